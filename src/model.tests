@@ -1,0 +1,51 @@
+// Towns for the tests, and a slow, obvious reading of the spec to compare the program with.
+import random
+import ./town { Road, Town, no_route }
+
+// Builds a town whose junctions are called j0, j1 and so on. A road is (from, to, time).
+pub fn town_of(junction_count: Size, roads: [(Int, Int, Int)], spots: [Int]) -> Town {
+  Town.new(
+    List.filled_by(junction_count, junction => "j{junction}"),
+    roads.map(((from, to, time)) => Road { from, to, time: u32(time) }),
+    spots.map(spot => Size(spot)),
+  )
+}
+
+// Returns a town of one-way roads, which may have ties, loops, twin roads, roads that take no time
+// and parts that are cut off.
+pub fn random_town(seed: u64, max_junctions: Size) -> Town {
+  var rng = random.new(seed), roads = List<(Int, Int, Int)>(), spots = List<Int>()
+  size = rng.between(1, max_junctions)
+  time_limit = if rng.chance(0.5) { 4 } else { 1000 }
+  if rng.chance(0.5) {
+    for from in 0..size { roads.push((from, (from + 1) % size, rng.below(time_limit))) }
+  }
+
+  for _ in 0..rng.below(3 * size) {
+    roads.push((rng.below(size), rng.below(size), rng.below(time_limit)))
+  }
+
+  for junction in 0..size {
+    if rng.chance(0.7) { spots.push(junction) }
+  }
+
+  rng.shuffle(edit spots)
+  town_of(size, roads, spots)
+}
+
+// Returns the time from each junction to each, as `times[from][to]`.
+pub fn all_times(town: Town) -> List<List<Int>> {
+  size = town.names.size
+  List.filled_by(size, start => {
+    var times = List.filled(size, no_route)
+    times[start] = 0
+    for _ in 0..size {
+      for road in town.roads {
+        if times[road.from] == no_route { continue }
+        times[road.to] = min(times[road.to], times[road.from] + road.time)
+      }
+    }
+
+    times
+  })
+}
