@@ -1,0 +1,71 @@
+const two_junctions = "junction\nA\nB\n"
+
+// Returns what's wrong with a town of A and B, after one of its files is replaced.
+fn complaint(file: File, text: Str) -> Text {
+  {
+    match file {
+      :junctions => _ = parse_town(text, "from,to,minutes\n", "junction\n")
+      :roads => _ = parse_town(two_junctions, text, "junction\n")
+      :parking => _ = parse_town(two_junctions, "from,to,minutes\n", text)
+      :fleet => _ = parse_fleet(text)
+    }
+  } catch mistake {
+    return mistake.explain()
+  }
+
+  "nothing"
+}
+
+test "a spreadsheet's export is read" {
+  town = parse_town(
+    "\u{feff}Junction,note\r\n\"Elm, 5th\",busy\r\n,\r\n Café ,\r\n",
+    "Minutes, To, From\n2.5, Café,\"Elm, 5th\"\n\n0,Café,Café\n1000000,\"Elm, 5th\",Café",
+    "junction\nCafé\n\"Elm, 5th\"\nCafé\n",
+  )
+
+  expect town.names == ["Elm, 5th", "Café"]
+  expect town.roads == [
+    Road { from: 0, to: 1, time: 2500 },
+    Road { from: 1, to: 1, time: 0 },
+    Road { from: 1, to: 0, time: 1_000_000_000 },
+  ]
+  expect town.spots == [1, 0]
+  expect parse_fleet("trucks\n4\n") == 4
+}
+
+test "a mistake is reported with its file and line" {
+  expect complaint(:junctions, "junction\nA\n\nA\n") == `junctions.csv, line 4: "A" is listed twice`
+  expect complaint(:junctions, "junction\n") == "junctions.csv: it lists no junctions"
+  expect complaint(:junctions, "junction,note\n,mill\n")
+    == `junctions.csv, line 2: the "junction" cell is empty`
+  expect complaint(:roads, "from,to,minutes\nA,b,1")
+    == `roads.csv, line 2: "b" isn't in junctions.csv`
+  expect complaint(:roads, "from,to,minutes\nC,B,1")
+    == `roads.csv, line 2: "C" isn't in junctions.csv`
+  expect complaint(:roads, "from,to,minutes\nA,B,1,5").starts_with("roads.csv, line 2: ")
+  expect complaint(:parking, "junction\nC") == `parking.csv, line 2: "C" isn't in junctions.csv`
+  expect complaint(:fleet, "trucks\n-1") == `fleet.csv, line 2: "-1" isn't a number of trucks`
+  expect complaint(:fleet, "trucks\n9223372036854775808").starts_with("fleet.csv, line 2: ")
+  expect complaint(:fleet, "trucks\n2\n3") == "fleet.csv, line 3: there can only be one fleet size"
+  expect complaint(:fleet, "trucks\n") == "fleet.csv: it gives no fleet size"
+}
+
+test "a first row that isn't a header is refused, so that no junction is lost" {
+  expect complaint(:junctions, each("A\nB\n", ""))
+    == `junctions.csv: the header row has no "junction"`
+  expect complaint(:roads, "from,to,seconds\n") == `roads.csv: the header row has no "minutes"`
+}
+
+test "a travel time is never rounded or guessed" {
+  minutes = each("-1", "0.0001", "1000000.001", "1e30", "NaN", "3 min")
+  expect complaint(:roads, "from,to,minutes\nA,B,{minutes}")
+    == "roads.csv, line 2: \"{minutes}\" isn't a number of minutes from 0 to 1000000, with at most 3 decimals"
+}
+
+test "a damaged file is read or refused, without a panic" (file: File, position: u8, byte: u8?) {
+  var bytes = copy "junction,from,to,minutes,trucks\n\"A\",A,B,1.5,2\r\nB,B,A,2,\n".bytes
+  at = Int(position) % bytes.size
+  if byte is some(new_byte) { bytes[at] = new_byte } else { bytes.truncate(at) }
+  said = complaint(file, bytes.utf8_lossy())
+  expect said == "nothing" or said.starts_with(file.file_name())
+}
