@@ -49,3 +49,26 @@ pub fn all_times(town: Town) -> List<List<Int>> {
     times
   })
 }
+
+// Returns how long the quickest truck other than `busy` takes to reach the junction.
+pub fn response_time(times: [List<Int>], placement: [Size], junction: Int, busy: Int) -> Int {
+  var quickest = no_route
+  for truck, spot in placement {
+    if truck != busy { quickest = min(quickest, times[spot][junction]) }
+  }
+
+  quickest
+}
+
+// Tries every junction with every busy truck.
+pub fn worst_time(times: [List<Int>], placement: [Size]) -> Int {
+  if placement.is_empty() { return no_route }
+  var worst = 0
+  for junction in 0..times.size {
+    for busy in 0..placement.size {
+      worst = max(worst, response_time(times, placement, junction, busy))
+    }
+  }
+
+  worst
+}

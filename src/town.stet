@@ -18,6 +18,7 @@ pub type Town {
   backward: graph.Network,
   road_times: List<u32>,
 }
+  claim @forward.graph.node_count == @names.size > 0
 
 // There has to be a junction, and the roads and the spots may only name those that exist.
 pub fn Town.new(take names: List<Text>, take roads: List<Road>, take spots: List<Size>) -> Town {
@@ -32,6 +33,8 @@ pub fn Town.new(take names: List<Text>, take roads: List<Road>, take spots: List
 
 // Returns the time that it takes to drive from `start` to each junction.
 pub fn Town.times_from(self, start: Size) -> List<Int> {
+  claim result.size == @names.size
+
   fastest_times(@forward, @road_times, start)
 }
 
