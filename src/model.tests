@@ -72,3 +72,19 @@ pub fn worst_time(times: [List<Int>], placement: [Size]) -> Int {
 
   worst
 }
+
+// Returns the lowest worst time of all the placements of exactly `fleet` trucks, by trying each.
+// It's `no_route` if every one of them leaves a junction out.
+pub fn best_time(town: Town, fleet: Int) -> Int {
+  best_with(all_times(town), town.spots, [], fleet)
+}
+
+fn best_with(times: [List<Int>], spots: [Size], placed: [Size], left: Int) -> Int {
+  if left == 0 { return worst_time(times, placed) }
+  var best = no_route
+  for at, spot in spots {
+    best = min(best, best_with(times, spots[at..], placed + [spot], left - 1))
+  }
+
+  best
+}

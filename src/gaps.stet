@@ -1,0 +1,51 @@
+// Decides whether any placement lets two trucks reach every junction. That takes no search, so the
+// answer never depends on a time limit.
+//
+// An *area* is a set of junctions that can all reach each other, and that no road enters. Only the
+// trucks that wait inside an area can reach it, so it needs two of its own. Every other junction
+// can be reached from some area, so two trucks in each are also enough.
+import ./town { Town }
+
+pub type Gap =
+  | unreachable(List<Size>)           // No parking spot has a route to these junctions.
+  | too_few_trucks(List<List<Size>>)  // Each of these areas needs two trucks.
+
+// Returns the junctions of each area. Both are in the order of the junctions' file.
+fn areas(town: Town) -> List<List<Size>> {
+  components = town.forward.graph.strongly_connected_components()
+  labels = components.labels
+  var is_entered = List.filled(components.count, false)
+  for road in town.roads {
+    if labels[road.from] != labels[road.to] { is_entered[labels[road.to]] = true }
+  }
+
+  var members = Map<u32, List<Size>>()
+  for junction, label in labels {
+    if not is_entered[label] { members.get_or_insert(label, []).push(junction) }
+  }
+
+  members.values()
+}
+
+// Returns a placement with the fewest trucks that reach every junction twice, or fails with the
+// reason why the fleet has no such placement.
+pub fn smallest_placement(town: Town, fleet: Int) -> List<Size> {
+  var unreachable = List<Size>()
+  for junction, is_reached in town.forward.graph.reached(town.spots.map(spot => Int(spot))) {
+    if not is_reached { unreachable.push(junction) }
+  }
+
+  if not unreachable.is_empty() { fail Gap.unreachable(unreachable) }
+  all_areas = areas(town)
+  if fleet < 2 * all_areas.size { fail Gap.too_few_trucks(all_areas) }
+
+  spots = Set.of(town.spots)
+  var placement = List<Size>()
+  for area in all_areas {
+    spot = area.first_where(junction => spots.has(junction))
+      else panic("an area that a spot reaches has that spot in it")
+    placement.extend([spot, spot])
+  }
+
+  placement
+}
