@@ -1,0 +1,37 @@
+// The exhaustive search for trucks that meet every junction's need.
+import ./candidates { Candidate, needs_after, undominated }
+
+pub type Outcome = found(List<Size>) | impossible | stopped
+
+// Looks for at most `trucks` spots that meet the needs. A spot may be used more than once.
+pub fn search(
+  candidates: [Candidate],
+  needs: [Size],
+  trucks: Size,
+  should_stop: fn() -> Bool,
+) -> Outcome {
+  if needs.all(need => need == 0) { return :found([]) }
+  if needs.any(need => need > trucks) { return :impossible }
+
+  // Each pass settles one candidate: either some answer has a truck there, or it's ruled out.
+  var open = undominated(candidates, needs)
+  loop {
+    if should_stop() { return :stopped }
+    junction = scarcest_junction(open, needs)
+    pick = open.find_where(candidate => candidate.reach.has(junction)) else return :impossible
+    match search(open, needs_after(needs, open[pick]), trucks - 1, should_stop) {
+      :found(others) => return :found(others + [open[pick].spot])
+      :stopped => return :stopped
+      :impossible => _ = open.remove(pick)
+    }
+  }
+}
+
+// Of the junctions that need a truck, returns the one that the fewest candidates reach.
+fn scarcest_junction(open: [Candidate], needs: [Size]) -> Size {
+  choices = List.filled_by(needs.size, junction => {
+    (needs[junction] == 0, open.count(candidate => candidate.reach.has(junction)))
+  })
+
+  choices.find_min_by(key => key) else panic("some junction needs a truck")
+}
