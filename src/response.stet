@@ -41,8 +41,7 @@ pub fn nearest_trucks(town: Town, placement: [Size]) -> List<Nearest> {
 
 // Returns none if there's a junction that fewer than two trucks can reach. Of several junctions
 // that are equally slow, it names the first.
-pub fn worst_case(town: Town, placement: [Size]) -> WorstCase? {
-  nearest = nearest_trucks(town, placement)
+pub fn worst_case(nearest: [Nearest]) -> WorstCase? {
   junction = nearest.find_max_by(pair => pair.backup_time) else panic("a town has a junction")
   pair = nearest[junction]
   if pair.backup_time == no_route { return none }

@@ -1,19 +1,23 @@
 import ./model { all_times, random_town, response_time, town_of, worst_time }
 
+fn worst_of(town: Town, placement: [Size]) -> WorstCase? {
+  worst_case(nearest_trucks(town, placement))
+}
+
 test "the worst case loses the nearest truck" {
   ring = town_of(3, [(0, 1, 1), (1, 2, 10), (2, 0, 100)], [])
-  expect worst_case(ring, [0, 1]) == WorstCase { time: 110, junction: 0, busy: 0, responder: 1 }
-  expect worst_case(ring, [1, 0, 0]) == WorstCase { time: 11, junction: 2, busy: 0, responder: 1 }
+  expect worst_of(ring, [0, 1]) == WorstCase { time: 110, junction: 0, busy: 0, responder: 1 }
+  expect worst_of(ring, [1, 0, 0]) == WorstCase { time: 11, junction: 2, busy: 0, responder: 1 }
 }
 
 test "two trucks at one spot back each other up" {
-  expect worst_case(town_of(2, [(0, 1, 7)], []), [0, 0])
+  expect worst_of(town_of(2, [(0, 1, 7)], []), [0, 0])
     == WorstCase { time: 7, junction: 1, busy: 0, responder: 1 }
 }
 
 test "a junction that only one truck reaches has no worst time" {
-  expect worst_case(town_of(2, [(0, 1, 7)], []), [0, 1]) is none
-  expect worst_case(town_of(1, [], []), [0]) is none
+  expect worst_of(town_of(2, [(0, 1, 7)], []), [0, 1]) is none
+  expect worst_of(town_of(1, [], []), [0]) is none
 }
 
 test "the worst case matches the model's" (seed: u64, picks: List<u8>) {
@@ -21,7 +25,7 @@ test "the worst case matches the model's" (seed: u64, picks: List<u8>) {
   times = all_times(town)
   placement = picks.first_items(6).map(pick => Size(Int(pick) % town.names.size))
   expected = worst_time(times, placement)
-  if worst_case(town, placement) is some(worst) {
+  if worst_of(town, placement) is some(worst) {
     expect worst.time == expected and expected != no_route
     expect response_time(times, placement, worst.junction, worst.busy) == expected
     expect worst.responder != worst.busy

@@ -1,0 +1,85 @@
+// Finds the placement with the lowest worst time, by narrowing the range in which that time lies.
+//
+// Few junctions decide the answer, so the search only *watches* some. If no placement serves those
+// within a target time, none serves the whole town. If one does, it's tried on the whole town, and
+// the junctions that it's late for are watched from then on.
+import bitset { BitSet }
+import ./candidates { Candidate }
+import ./cover
+import ./gaps
+import ./response { Nearest, WorstCase }
+import ./town { Town }
+
+// No placement of the fleet has a worst time below `lower_bound`.
+pub data Plan { placement: List<Size>, worst: WorstCase, lower_bound: Int }
+
+pub fn Plan.is_best(self) -> Bool { @worst.time <= @lower_bound }
+
+// Returns the best plan, or the best so far once `should_stop` returns true. It fails with a
+// `gaps.Gap` if no placement lets two trucks reach every junction.
+pub fn find(town: Town, fleet: Size, should_stop: fn() -> Bool) -> Plan {
+  // A third truck at a spot never helps.
+  trucks = min(fleet, 2 * town.spots.size)
+  (start, nearest) = with_spare_trucks(town, gaps.smallest_placement(town, fleet), trucks)
+  worst = response.worst_case(nearest) else panic("two trucks in each area reach everything")
+  var plan = Plan { placement: start, worst, lower_bound: 0 }
+  var watched: List<List<Int>> = [times_from_spots(town, worst.junction)]
+
+  while not plan.is_best() {
+    target = (plan.lower_bound + plan.worst.time - 1) / 2
+    needs = List.filled(watched.size, Size(2))
+    match cover.search(candidates_within(town, watched, target), needs, trucks, should_stop) {
+      :stopped => break
+      :impossible => plan.lower_bound = target + 1
+      :found(spots) => {
+        (placement, arrivals) = with_spare_trucks(town, spots, trucks)
+        if response.worst_case(arrivals) is some(case) and case.time < plan.worst.time {
+          plan = Plan { ..plan, placement, worst: case }
+        }
+
+        for junction in late_junctions(arrivals, target) {
+          watched.push(times_from_spots(town, junction))
+        }
+      }
+    }
+  }
+
+  plan
+}
+
+// Returns the time from each parking spot to the junction.
+fn times_from_spots(town: Town, junction: Size) -> List<Int> {
+  times = town.times_to(junction)
+  town.spots.map(spot => times[spot])
+}
+
+fn candidates_within(town: Town, watched: [List<Int>], target: Int) -> List<Candidate> {
+  var candidates = town.spots.map(spot => Candidate { spot, reach: BitSet.new() })
+  for junction, times in watched {
+    for at, time in times {
+      if time <= target { candidates[at].reach.add(junction) }
+    }
+  }
+
+  candidates
+}
+
+// Fills up a placement to `trucks`, and returns it with each junction's nearest trucks. Each spare
+// truck goes to the spot that's served worst so far.
+fn with_spare_trucks(town: Town, spots: [Size], trucks: Size) -> (List<Size>, List<Nearest>) {
+  var placement = copy spots, nearest = response.nearest_trucks(town, spots)
+  while placement.size < trucks {
+    spot = town.spots.max_by(spot => (nearest[spot].first_time, nearest[spot].backup_time))
+      else panic("there are only trucks if there's a spot")
+    response.add_truck(edit nearest, placement.size, town.times_from(spot))
+    placement.push(spot)
+  }
+
+  (placement, nearest)
+}
+
+// Returns the junction whose backup is latest, if it misses the target.
+fn late_junctions(nearest: [Nearest], target: Int) -> List<Size> {
+  junction = nearest.find_max_by(pair => pair.backup_time) else return []
+  if nearest[junction].backup_time > target { [junction] } else { [] }
+}

@@ -1,0 +1,55 @@
+import ./model { all_times, best_time, random_town, response_time, town_of, worst_time }
+import ./town { no_route }
+
+// Checks all that a plan says, apart from its lower bound.
+fn expect_sound(town: Town, fleet: Size, plan: Plan) {
+  times = all_times(town)
+  expect plan.placement.size == min(fleet, 2 * town.spots.size)
+  expect plan.placement.all(spot => town.spots.has(spot))
+  expect plan.worst.time == worst_time(times, plan.placement) and plan.worst.time != no_route
+  expect plan.worst.time
+    == response_time(times, plan.placement, plan.worst.junction, plan.worst.busy)
+}
+
+test "trucks wait where they can drive out quickly, not where they're quick to reach" {
+  town = town_of(3, [(0, 2, 50), (2, 0, 1), (1, 2, 1), (2, 1, 50), (1, 0, 1), (0, 1, 50)], [0, 1])
+  plan = find(town, 2, () => false)
+  expect plan.placement == [1, 1] and plan.worst.time == 1 and plan.is_best()
+}
+
+test "a fleet of any size is planned" {
+  town = town_of(3, [(0, 1, 5), (1, 2, 3), (2, 0, 9)], [0, 1])
+  plan = find(town, 1 << 50, () => false)
+  expect plan.placement.sorted() == [0, 0, 1, 1] and plan.worst.time == 3 and plan.is_best()
+}
+
+test "no placement beats a finished search" (seed: u64) {
+  town = random_town(seed, 9)
+  for fleet in 0..=5 {
+    best = best_time(town, fleet)
+    plan = find(town, fleet, () => false) catch _ {
+      expect best == no_route
+      continue
+    }
+
+    expect_sound(town, fleet, plan)
+    expect plan.is_best() and plan.worst.time == best and plan.lower_bound == best
+  }
+}
+
+test "wherever a search is cut short, what it says is true" (seed: u64) {
+  town = random_town(seed, 9)
+  best = best_time(town, 4)
+  if best == no_route { return }
+  for allowed in 0..20 {
+    var asked = 0
+    plan = find(town, 4, () => {
+      asked += 1
+      asked > allowed
+    })
+
+    expect_sound(town, 4, plan)
+    expect plan.lower_bound <= best
+    expect if plan.is_best() { plan.worst.time == best } else { asked > allowed }
+  }
+}
