@@ -17,7 +17,7 @@ pub fn Plan.is_best(self) -> Bool { @worst.time <= @lower_bound }
 
 // Returns the best plan, or the best so far once `should_stop` returns true. It fails with a
 // `gaps.Gap` if no placement lets two trucks reach every junction.
-pub fn find(town: Town, fleet: Size, should_stop: fn() -> Bool) -> Plan {
+pub fn find(town: Town, fleet: Int, should_stop: fn() -> Bool) -> Plan {
   // A third truck at a spot never helps.
   trucks = min(fleet, 2 * town.spots.size)
   (start, nearest) = with_spare_trucks(town, gaps.smallest_placement(town, fleet), trucks)
