@@ -1,8 +1,9 @@
-// standby FOLDER [--trucks N]
+// standby FOLDER [--trucks N] [--time-limit TIME]
 //
 // Reads a town's files, and prints where its tow trucks should wait.
 import cli
 import io
+import sockets
 import system
 import ./input
 import ./plan
@@ -12,16 +13,20 @@ import ./town { Town }
 // Picks where tow trucks should wait, so that the slowest response is as quick as it can be even
 // when any one truck is busy.
 data Options {
-  folder: cli.File,      // holds junctions.csv, roads.csv, parking.csv and fleet.csv
-  trucks: input.Fleet?,  // plan for this many trucks, and don't read fleet.csv
+  folder: cli.File,           // holds junctions.csv, roads.csv, parking.csv and fleet.csv
+  trucks: input.Fleet?,       // plan for this many trucks, and don't read fleet.csv
+  time_limit: Duration = 1m,  // cut the search short after this long, as Ctrl-C does
 }
 
-Options is cli.Cli { folder as "FOLDER", trucks as "--trucks N" }
+Options is cli.Cli {
+  folder as "FOLDER", trucks as "--trucks N", time_limit as "--time-limit TIME"
+}
 
 table Ending   | exit_code: u8 {
   best         | 0
   no_placement | 1
   bad_input    | 2
+  cut_short    | 3
   output_lost  | 4
 }
 
@@ -38,12 +43,24 @@ fn read_input(options: Options) -> (Town, Int) {
   (town, options.trucks else input.parse_fleet(read_file(folder, :fleet)))
 }
 
-fn answer(town: Town, fleet: Int) -> (Ending, Text) {
-  found = plan.find(town, fleet, () => false) catch gap {
+fn search(town: Town, fleet: Int, time_limit: Duration) -> plan.Plan {
+  start = Clock.monotonic()
+  sockets.receive_signals([:int], signals => {
+    var is_stopped = false
+    plan.find(town, fleet, () => {
+      is_stopped =
+        is_stopped or Clock.monotonic() - start >= time_limit or signals.next(wait: 0s) is not none
+      is_stopped
+    })
+  })
+}
+
+fn answer(town: Town, fleet: Int, time_limit: Duration) -> (Ending, Text) {
+  found = search(town, fleet, time_limit) catch gap {
     return (:no_placement, report.of_gap(town, fleet, gap))
   }
 
-  (:best, report.of_plan(town, fleet, found))
+  (if found.is_best() { :best } else { :cut_short }, report.of_plan(town, fleet, found))
 }
 
 fn complain(ending: Ending, message: Str) -> u8 {
@@ -59,7 +76,7 @@ fn main() -> u8 {
     }
   }
 
-  (ending, text) = answer(town, fleet)
+  (ending, text) = answer(town, fleet, options.time_limit)
   io.write_stdout(text) catch e {
     return complain(:output_lost, "the report is incomplete: {e}")
   }

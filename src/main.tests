@@ -47,6 +47,36 @@ test "--trucks stands in for the fleet's file" with scenarios {
   })
 }
 
+test "a search that runs out of time says so, and still covers the town" with scenarios {
+  with_town(() => {
+    write_file("town/parking.csv", "junction\nMill\nDepot\n")
+    expect run_command("town --time-limit 0s") == CommandResult {
+      exit_code: 3,
+      stdout: """
+        SEARCH CUT SHORT. A placement of 2 trucks may exist that beats this one.
+        To search for longer, raise --time-limit.
+
+          truck 1 at Depot
+          truck 2 at Depot
+
+        Worst time:    8.5 min
+        To junction:   Farm
+        Missing truck: truck 1 at Depot
+        Answered by:   truck 2 at Depot
+
+        """,
+    }
+
+    expect run_command("town").stdout.contains("Worst time:    7 min")
+  })
+}
+
+test "running out of time doesn't hide that there's no placement" with scenarios {
+  with_town(() => {
+    expect run_command("town --trucks 1 --time-limit 0s").exit_code == 1
+  })
+}
+
 test "one truck is never enough" with scenarios {
   with_town(() => {
     expect run_command("town --trucks 1") == CommandResult {

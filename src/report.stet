@@ -14,8 +14,21 @@ fn truck_at(town: Town, plan: Plan, truck: Size) -> Text {
   "truck {truck + 1} at {name(town, plan.placement[truck])}"
 }
 
+fn verdict(fleet: Int, plan: Plan) -> Text {
+  if plan.is_best() {
+    return "Best placement for {trucks(fleet)}. No other has a lower worst time."
+  }
+
+  var text = "SEARCH CUT SHORT. A placement of {trucks(fleet)} may exist that beats this one"
+  if plan.lower_bound > 0 {
+    text.add(",\nbut none has a worst time below {minutes(plan.lower_bound)}")
+  }
+
+  text + ".\nTo search for longer, raise --time-limit."
+}
+
 pub fn of_plan(town: Town, fleet: Int, plan: Plan) -> Text {
-  var text = "Best placement for {trucks(fleet)}. No other has a lower worst time.\n\n"
+  var text = "{verdict(fleet, plan)}\n\n"
   for truck in 0..plan.placement.size { text.add("  {truck_at(town, plan, truck)}\n") }
   if fleet > plan.placement.size {
     spare = trucks(fleet - plan.placement.size)
