@@ -34,3 +34,36 @@ pub fn undominated(candidates: [Candidate], needs: [Size]) -> List<Candidate> {
 
   kept
 }
+
+pub type Weight = u32
+
+// Leaves out the candidates that can't be part of an answer, whatever the weights are. Between
+// them, the trucks have to reach the weight of all the needs. So a candidate is no use if that's
+// out of reach even when all the other trucks are at the heaviest one.
+pub fn heavy_enough(
+  open: [Candidate],
+  needs: [Size],
+  trucks: Size,
+  weights: [Weight],
+) -> List<Candidate> {
+  var needed: i128 = 0
+  for junction, need in needs { needed += i128(need) * i128(weights[junction]) }
+
+  reached = open.map(candidate => weight_reached(candidate, weights))
+  heaviest = reached.max() else return []
+  var kept = List<Candidate>()
+  for at, candidate in open {
+    if i128(reached[at]) + i128(heaviest) * i128(trucks - 1) >= needed { kept.push(candidate) }
+  }
+
+  kept
+}
+
+fn weight_reached(candidate: Candidate, weights: [Weight]) -> Int {
+  var total = 0
+  for junction, weight in weights {
+    if candidate.reach.has(junction) { total += weight }
+  }
+
+  total
+}

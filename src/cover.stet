@@ -1,5 +1,6 @@
 // The exhaustive search for trucks that meet every junction's need.
-import ./candidates { Candidate, needs_after, undominated }
+import ./candidates { Candidate, heavy_enough, needs_after, undominated }
+import ./relaxation
 
 pub type Outcome = found(List<Size>) | impossible | stopped
 
@@ -18,7 +19,11 @@ pub fn search(
   loop {
     if should_stop() { return :stopped }
     junction = scarcest_junction(open, needs)
-    pick = open.find_where(candidate => candidate.reach.has(junction)) else return :impossible
+    if not open.any(candidate => candidate.reach.has(junction)) { return :impossible }
+    advice = relaxation.advise(open, needs, trucks, should_stop)
+    spot = likeliest_spot(open, junction, advice.shares)
+    open = heavy_enough(open, needs, trucks, advice.weights)
+    pick = open.find_where(candidate => candidate.spot == spot) else continue
     match search(open, needs_after(needs, open[pick]), trucks - 1, should_stop) {
       :found(others) => return :found(others + [open[pick].spot])
       :stopped => return :stopped
@@ -34,4 +39,10 @@ fn scarcest_junction(open: [Candidate], needs: [Size]) -> Size {
   })
 
   choices.find_min_by(key => key) else panic("some junction needs a truck")
+}
+
+// Of the candidates that reach the junction, returns the spot of the one with the largest share.
+fn likeliest_spot(open: [Candidate], junction: Size, shares: [F64]) -> Size {
+  ranks = List.filled_by(open.size, at => (open[at].reach.has(junction), shares[at]))
+  open[ranks.find_max_by(rank => rank) else panic("some candidate reaches the junction")].spot
 }

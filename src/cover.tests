@@ -62,3 +62,24 @@ test "the search agrees with trying every choice" (seed: u64) {
     }
   }
 }
+
+test "the advice shows at once that a ring of 99 needs more than 98 trucks" {
+  ring = candidates_of(List.filled_by(99, at => List.filled_by(2, step => Size((at + step) % 99))))
+  needs = List.filled(99, Size(2))
+  advice = relaxation.advise(ring, needs, 98, () => false)
+  expect heavy_enough(ring, needs, 98, advice.weights).is_empty()
+  expect search(ring, needs, 99, () => false) is :found(spots) and meets(ring, needs, spots)
+}
+
+test "the search goes on where only fractions of trucks would do" {
+  two_triangles = candidates_of([[0, 1], [1, 2], [0, 2], [3, 4], [4, 5], [3, 5]])
+  needs = List.filled(6, Size(1))
+  expect relaxation.advise(two_triangles, needs, 3, () => false).shares.all(share => share == 0.5)
+  expect search(two_triangles, needs, 3, () => false) == :impossible
+}
+
+test "no weights rule out a candidate that an answer uses" (weights: [u32; 3]) {
+  all = candidates_of([[0, 1], [1, 2], [0, 2], [0]])
+  kept = heavy_enough(all, [2, 2, 2], 3, weights).map(candidate => candidate.spot)
+  expect kept.first_items(3) == [0, 1, 2]
+}
