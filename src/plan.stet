@@ -78,8 +78,15 @@ fn with_spare_trucks(town: Town, spots: [Size], trucks: Size) -> (List<Size>, Li
   (placement, nearest)
 }
 
-// Returns the junction whose backup is latest, if it misses the target.
+// Returns the latest junction in each truck's district, if its backup misses the target. Those are
+// spread over the town, so they tell the search more than the latest few overall would.
 fn late_junctions(nearest: [Nearest], target: Int) -> List<Size> {
-  junction = nearest.find_max_by(pair => pair.backup_time) else return []
-  if nearest[junction].backup_time > target { [junction] } else { [] }
+  var latest = Map<Size, Size>()
+  for junction, pair in nearest {
+    if pair.backup_time <= target { continue }
+    edit so_far = latest.get_or_insert(pair.first, junction)
+    if pair.backup_time > nearest[so_far].backup_time { so_far = junction }
+  }
+
+  latest.values()
 }
