@@ -1,0 +1,76 @@
+#!/usr/bin/env python3
+"""Runs the built program on large cities, and checks each report's figures from the files."""
+import csv
+import heapq
+import os
+import re
+import signal
+import subprocess
+import sys
+import time
+
+PROGRAM = os.environ["PROGRAM"]
+MAKE_CITY = os.path.join(os.path.dirname(os.path.abspath(__file__)), "make_city.py")
+
+
+def rows(city, name):
+    with open(f"{city}/{name}.csv") as file:
+        return list(csv.reader(file))[1:]
+
+
+def thousandths(minutes):
+    return round(float(minutes) * 1000)
+
+
+def times_from(start, roads):
+    times, queue = {}, [(0, start)]
+    while queue:
+        so_far, here = heapq.heappop(queue)
+        if here not in times:
+            times[here] = so_far
+            for end, length in roads[here]:
+                heapq.heappush(queue, (so_far + length, end))
+    return times
+
+
+def check_figures(city, fleet, report):
+    roads = {name: [] for [name] in rows(city, "junctions")}
+    for start, end, minutes in rows(city, "roads"):
+        roads[start].append((end, thousandths(minutes)))
+    spots = re.findall(r"^  truck \d+ at (.*)", report, re.M)
+    assert len(spots) == fleet and set(spots) <= {name for [name] in rows(city, "parking")}, report
+
+    trucks = [times_from(spot, roads) for spot in spots]
+    worst = thousandths(re.search(r"Worst time: +(\S+)", report)[1])
+    assert worst == max(sorted(times[name] for times in trucks)[1] for name in roads), report
+    junction = re.search(r"To junction: +(.*)", report)[1]
+    del trucks[int(re.search(r"Missing truck: truck (\d+)", report)[1]) - 1]
+    assert worst == min(times[junction] for times in trucks), report
+
+
+def start(city, fleet, time_limit):
+    command = [PROGRAM, city, "--trucks", str(fleet), "--time-limit", time_limit]
+    return subprocess.Popen(command, stdout=subprocess.PIPE, text=True)
+
+
+def expect(run, city, fleet, exit_code, verdict):
+    try:
+        report, _ = run.communicate(timeout=60)
+    finally:
+        run.kill()
+    assert run.returncode == exit_code and report.startswith(verdict), (run.returncode, report)
+    check_figures(city, fleet, report)
+
+
+# A handful of trucks among 100,000 junctions.
+subprocess.run([sys.executable, MAKE_CITY, "large", "317", "2000"], check=True)
+expect(start("large", 5, "1m"), "large", 5, 0, "Best placement")
+
+# With 40 trucks and 10,000 spots, the search is far too long to finish.
+subprocess.run([sys.executable, MAKE_CITY, "hard", "100", "10000"], check=True)
+expect(start("hard", 40, "1s"), "hard", 40, 3, "SEARCH CUT SHORT")
+
+interrupted = start("hard", 40, "10m")
+time.sleep(3)
+interrupted.send_signal(signal.SIGINT)
+expect(interrupted, "hard", 40, 3, "SEARCH CUT SHORT")
