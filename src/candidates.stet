@@ -2,13 +2,52 @@
 // junctions has the trucks that it needs within a target time? This module has its terms. The
 // junctions are numbered by their positions in `needs`, which says how many trucks each still
 // lacks.
+part proofs/candidates
+
 import bitset { BitSet }
 
 // A parking spot, and the junctions that it reaches within the target time.
 pub data Candidate { spot: Size, reach: BitSet }
 
+// Whether `wider` reaches every junction in need that `narrower` does.
+pub spec fn dominates(wider: Candidate, narrower: Candidate, needs: [Size]) -> Bool {
+  every junction in 0..needs.size {
+    if needs[junction] > 0 and narrower.reach.has(junction) { wider.reach.has(junction) }
+  }
+}
+
+// Whether `open` has this candidate, or one that's as good.
+pub spec fn offers(open: [Candidate], wanted: Candidate, needs: [Size]) -> Bool {
+  any candidate in open { dominates(candidate, wanted, needs) }
+}
+
+// Whether `team`, which has a candidate for each of its trucks, meets every need.
+pub spec fn is_answer(team: [Candidate], open: [Candidate], needs: [Size], trucks: Int) -> Bool {
+  team.size <= trucks
+    and (every member in team { offers(open, member, needs) })
+    and every junction in 0..needs.size {
+      team.count(member => member.reach.has(junction)) >= needs[junction]
+    }
+}
+
+pub spec fn has_answer(open: [Candidate], needs: [Size], trucks: Int) -> Bool {
+  any team: List<Candidate> { is_answer(team, open, needs, trucks) }
+}
+
+pub spec fn remaining(needs: [Size], candidate: Candidate) -> [Size] {
+  range_list(0, needs.size).map(junction => {
+    if needs[junction] > 0 and candidate.reach.has(junction) {
+      Size(needs[junction] - 1)
+    } else {
+      needs[junction]
+    }
+  })
+}
+
 // Returns what the junctions still need once a truck waits at `candidate`.
 pub fn needs_after(needs: [Size], candidate: Candidate) -> List<Size> {
+  claim result == remaining(needs, candidate)
+
   List.filled_by(needs.size, junction => {
     need = needs[junction]
     if need > 0 and candidate.reach.has(junction) { need - 1 } else { need }
@@ -18,17 +57,34 @@ pub fn needs_after(needs: [Size], candidate: Candidate) -> List<Size> {
 // Leaves out the junctions that need nothing, and then each candidate that reaches no more than
 // another does. Trucks may share a spot, so a truck can always move to that other one.
 pub fn undominated(candidates: [Candidate], needs: [Size]) -> List<Candidate> {
+  claim every candidate in candidates { offers(result, candidate, needs) }
+
   var needy = BitSet.new()
   for junction, need in needs {
+    invariant every earlier in 0..junction {
+      if needs[earlier] > 0 { needy.has(earlier) }
+    }
+
     if need > 0 { needy.add(junction) }
   }
 
   var narrowed = copy candidates
-  for edit candidate in narrowed { candidate.reach.retain_all(needy) }
+  for at, edit candidate in narrowed {
+    invariant narrowed.size == candidates.size
+    invariant every i in 0..narrowed.size { dominates(narrowed[i], candidates[i], needs) }
+
+    candidate.reach.retain_all(needy)
+  }
+
+  prove every candidate in candidates { offers(narrowed, candidate, needs) }
   narrowed.sort_by_int(candidate => -candidate.reach.count())
+  prove every candidate in candidates { offers(narrowed, candidate, needs) }
+  spec sorted = narrowed
 
   var kept = List<Candidate>()
-  for candidate in take narrowed {
+  for at, candidate in take narrowed {
+    invariant every i in 0..at { offers(kept, sorted[i], needs) }
+
     if not kept.any(wider => wider.reach.has_all(candidate.reach)) { kept.push(candidate) }
   }
 
@@ -46,22 +102,46 @@ pub fn heavy_enough(
   trucks: Size,
   weights: [Weight],
 ) -> List<Candidate> {
-  var needed: i128 = 0
-  for junction, need in needs { needed += i128(need) * i128(weights[junction]) }
+  require weights.size == needs.size
+  claim if has_answer(open, needs, trucks) { has_answer(result, needs, trucks) }
 
+  needed = weight_needed(needs, weights)
   reached = open.map(candidate => weight_reached(candidate, weights))
   heaviest = reached.max() else return []
   var kept = List<Candidate>()
   for at, candidate in open {
-    if i128(reached[at]) + i128(heaviest) * i128(trucks - 1) >= needed { kept.push(candidate) }
+    invariant every i in 0..at {
+      if reached[i] + heaviest * (trucks - 1) >= needed { kept.has(open[i]) }
+    }
+
+    if reached[at] + i128(heaviest) * (trucks - 1) >= needed { kept.push(candidate) }
   }
 
+  proof light_ones_are_unused(open, kept, needs, trucks, weights, heaviest)
   kept
 }
 
+fn weight_needed(needs: [Size], weights: [Weight]) -> Int {
+  require weights.size == needs.size
+  claim result == load(needs, weights, needs.size)
+
+  var total = 0
+  for junction, need in needs {
+    invariant total == load(needs, weights, junction)
+
+    total += need * weights[junction]
+  }
+
+  total
+}
+
 fn weight_reached(candidate: Candidate, weights: [Weight]) -> Int {
+  claim result == lift(candidate, weights, weights.size)
+
   var total = 0
   for junction, weight in weights {
+    invariant total == lift(candidate, weights, junction)
+
     if candidate.reach.has(junction) { total += weight }
   }
 

@@ -1,5 +1,5 @@
 // The exhaustive search for trucks that meet every junction's need.
-import ./candidates { Candidate, heavy_enough, needs_after, undominated }
+import ./candidates as terms { Candidate, has_answer, heavy_enough, needs_after, undominated }
 import ./relaxation
 
 pub type Outcome = found(List<Size>) | impossible | stopped
@@ -11,19 +11,29 @@ pub fn search(
   trucks: Size,
   should_stop: fn() -> Bool,
 ) -> Outcome {
+  claim if result is :impossible { not has_answer(candidates, needs, trucks) }
+
   if needs.all(need => need == 0) { return :found([]) }
   if needs.any(need => need > trucks) { return :impossible }
 
   // Each pass settles one candidate: either some answer has a truck there, or it's ruled out.
   var open = undominated(candidates, needs)
+  proof terms.better_ones_do(candidates, open, needs, trucks)
   loop {
+    invariant if has_answer(candidates, needs, trucks) { has_answer(open, needs, trucks) }
+
     if should_stop() { return :stopped }
     junction = scarcest_junction(open, needs)
-    if not open.any(candidate => candidate.reach.has(junction)) { return :impossible }
+    if not open.any(candidate => candidate.reach.has(junction)) {
+      proof terms.need_is_reached(open, needs, trucks, junction)
+      return :impossible
+    }
+
     advice = relaxation.advise(open, needs, trucks, should_stop)
     spot = likeliest_spot(open, junction, advice.shares)
     open = heavy_enough(open, needs, trucks, advice.weights)
     pick = open.find_where(candidate => candidate.spot == spot) else continue
+    proof terms.used_or_not(open, needs, trucks, pick)
     match search(open, needs_after(needs, open[pick]), trucks - 1, should_stop) {
       :found(others) => return :found(others + [open[pick].spot])
       :stopped => return :stopped
@@ -34,6 +44,9 @@ pub fn search(
 
 // Of the junctions that need a truck, returns the one that the fewest candidates reach.
 fn scarcest_junction(open: [Candidate], needs: [Size]) -> Size {
+  require needs.any(need => need > 0)
+  claim result < needs.size and needs[result] > 0
+
   choices = List.filled_by(needs.size, junction => {
     (needs[junction] == 0, open.count(candidate => candidate.reach.has(junction)))
   })
