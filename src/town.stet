@@ -1,4 +1,6 @@
 // The road network. Junctions are numbered from 0, in the order of their file.
+part proofs/routes
+
 import graph
 
 pub type Minutes = Decimal(3)
@@ -18,28 +20,110 @@ pub type Town {
   backward: graph.Network,
   road_times: List<u32>,
 }
-  claim @forward.graph.node_count == @names.size > 0
+  claim @names.size > 0
+  claim @forward.graph.node_count == @backward.graph.node_count == @names.size
+  claim every road in @roads { road.from < @names.size and road.to < @names.size }
 
 // There has to be a junction, and the roads and the spots may only name those that exist.
 pub fn Town.new(take names: List<Text>, take roads: List<Road>, take spots: List<Size>) -> Town {
   require names.size > 0, spots.all(spot => spot < names.size)
+  require roads.all(road => road.from < names.size and road.to < names.size)
 
   forward = graph.Network.from_edges(names.size, roads.map(road => (Int(road.from), Int(road.to))))
-    else panic("each road joins two junctions, and there are under a billion of either")
+    else panic("there are under a billion junctions and roads")
   backward = forward.reversed()
   road_times = roads.map(road => road.time)
   Town { names, roads, spots, forward, backward, road_times }
 }
 
+pub spec data Route { roads: List<Road> }
+
+// Whether a driver can follow these roads from `start` to `goal`, each in its own direction.
+pub spec fn Town.leads(self, route: [Road], start: Int, goal: Int) -> Bool {
+  last = route.last() else return start == goal
+  @roads.has(last) and last.to == goal and @leads(route[..route.size - 1], start, last.from)
+}
+
+pub spec fn duration(route: [Road]) -> Int {
+  claim result >= 0
+
+  last = route.last() else return 0
+  duration(route[..route.size - 1]) + last.time
+}
+
+// Whether some route from `start` to `goal` takes no longer than `limit`.
+pub spec fn Town.can_drive(self, start: Int, goal: Int, limit: Int) -> Bool {
+  any route: Route {
+    @leads(route.roads, start, goal) and duration(route.roads) <= limit
+  }
+}
+
 // Returns the time that it takes to drive from `start` to each junction.
 pub fn Town.times_from(self, start: Size) -> List<Int> {
   claim result.size == @names.size
+  claim every goal, time in result { not @can_drive(start, goal, time - 1) }
+  claim every goal, time in result { time == no_route or @can_drive(start, goal, time) }
 
-  fastest_times(@forward, @road_times, start)
+  times = fastest_times(@forward, @road_times, start)
+  if times[start] != 0 or @roads.any(road => times[road.to] - road.time > times[road.from]) {
+    panic("no road is a shortcut to a fastest time")
+  }
+
+  proof nothing_beats_from(self, times, start)
+  @check_routes_exist(start, times)
+  times
 }
 
 // Returns the time that it takes to drive from each junction to `goal`.
-pub fn Town.times_to(self, goal: Size) -> List<Int> { fastest_times(@backward, @road_times, goal) }
+pub fn Town.times_to(self, goal: Size) -> List<Int> {
+  claim result.size == @names.size
+  claim every start, time in result { not @can_drive(start, goal, time - 1) }
+
+  times = fastest_times(@backward, @road_times, goal)
+  if times[goal] != 0 or @roads.any(road => times[road.from] - road.time > times[road.to]) {
+    panic("no road is a shortcut to a fastest time")
+  }
+
+  proof nothing_beats_to(self, times, goal)
+  times
+}
+
+// Drives from `start` along the roads that keep to `times`, and panics unless that gets to every
+// junction that has a time.
+fn Town.check_routes_exist(self, start: Size, times: [Int]) {
+  require times.size == @names.size, start < times.size, times[start] == 0
+  claim every goal, time in times { time == no_route or @can_drive(start, goal, time) }
+
+  var is_driven = List.filled(times.size, false), pending: List<Size> = [start]
+  is_driven[start] = true
+  proof staying_put(self, start)
+  while pending.pop() is some(here) {
+    invariant is_driven.size == times.size
+    invariant every goal, time in times {
+      if is_driven[goal] { @can_drive(start, goal, time) }
+    }
+
+    for number in @forward.out_edges(here) {
+      invariant is_driven.size == times.size
+      invariant every goal, time in times {
+        if is_driven[goal] { @can_drive(start, goal, time) }
+      }
+
+      road = @roads[number]
+      if is_driven[road.from]
+          and not is_driven[road.to]
+          and times[road.from] + road.time == times[road.to] {
+        proof one_more_road(self, start, road, times[road.from])
+        is_driven[road.to] = true
+        pending.push(road.to)
+      }
+    }
+  }
+
+  for goal, time in times {
+    if time != no_route and not is_driven[goal] { panic("some route takes each fastest time") }
+  }
+}
 
 fn fastest_times(network: graph.Network, road_times: [u32], start: Size) -> List<Int> {
   paths = network.shortest_paths([start], road_times)
