@@ -99,7 +99,7 @@ pub type Weight = u32
 pub fn heavy_enough(
   open: [Candidate],
   needs: [Size],
-  trucks: Size,
+  trucks: Int,
   weights: [Weight],
 ) -> List<Candidate> {
   require weights.size == needs.size

@@ -8,7 +8,7 @@ pub type Outcome = found(List<Size>) | impossible | stopped
 pub fn search(
   candidates: [Candidate],
   needs: [Size],
-  trucks: Size,
+  trucks: Int,
   should_stop: fn() -> Bool,
 ) -> Outcome {
   claim if result is :impossible { not has_answer(candidates, needs, trucks) }

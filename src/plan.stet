@@ -7,7 +7,7 @@ import bitset { BitSet }
 import ./candidates { Candidate }
 import ./cover
 import ./gaps
-import ./response { Nearest, WorstCase }
+import ./response { Coverage, Nearest, WorstCase, is_worst_case }
 import ./town { Town }
 
 // No placement of the fleet has a worst time below `lower_bound`.
@@ -18,26 +18,28 @@ pub fn Plan.is_best(self) -> Bool { @worst.time <= @lower_bound }
 // Returns the best plan, or the best so far once `should_stop` returns true. It fails with a
 // `gaps.Gap` if no placement lets two trucks reach every junction.
 pub fn find(town: Town, fleet: Int, should_stop: fn() -> Bool) -> Plan {
-  // A third truck at a spot never helps.
-  trucks = min(fleet, 2 * town.spots.size)
-  (start, nearest) = with_spare_trucks(town, gaps.smallest_placement(town, fleet), trucks)
-  worst = response.worst_case(nearest) else panic("two trucks in each area reach everything")
-  var plan = Plan { placement: start, worst, lower_bound: 0 }
+  claim if succeeds { is_worst_case(town, result.placement, result.worst) }
+
+  start = with_spare_trucks(town, gaps.smallest_placement(town, fleet), fleet)
+  worst = start.worst_case() else panic("two trucks in each area reach everything")
+  var plan = Plan { placement: start.placement, worst, lower_bound: 0 }
   var watched: List<List<Int>> = [times_from_spots(town, worst.junction)]
 
   while not plan.is_best() {
+    invariant is_worst_case(town, plan.placement, plan.worst)
+
     target = (plan.lower_bound + plan.worst.time - 1) / 2
     needs = List.filled(watched.size, Size(2))
-    match cover.search(candidates_within(town, watched, target), needs, trucks, should_stop) {
+    match cover.search(candidates_within(town, watched, target), needs, fleet, should_stop) {
       :stopped => break
       :impossible => plan.lower_bound = target + 1
       :found(spots) => {
-        (placement, arrivals) = with_spare_trucks(town, spots, trucks)
-        if response.worst_case(arrivals) is some(case) and case.time < plan.worst.time {
-          plan = Plan { ..plan, placement, worst: case }
+        tried = with_spare_trucks(town, spots, fleet)
+        if tried.worst_case() is some(case) and case.time < plan.worst.time {
+          plan = Plan { ..plan, placement: tried.placement, worst: case }
         }
 
-        for junction in late_junctions(arrivals, target) {
+        for junction in late_junctions(tried.nearest, target) {
           watched.push(times_from_spots(town, junction))
         }
       }
@@ -64,18 +66,22 @@ fn candidates_within(town: Town, watched: [List<Int>], target: Int) -> List<Cand
   candidates
 }
 
-// Fills up a placement to `trucks`, and returns it with each junction's nearest trucks. Each spare
-// truck goes to the spot that's served worst so far.
-fn with_spare_trucks(town: Town, spots: [Size], trucks: Size) -> (List<Size>, List<Nearest>) {
-  var placement = copy spots, nearest = response.nearest_trucks(town, spots)
-  while placement.size < trucks {
+// Adds the rest of the fleet to a placement, each truck at the spot that's served worst so far. It
+// stops at two trucks for each spot, since a third never helps.
+fn with_spare_trucks(town: Town, spots: [Size], fleet: Int) -> Coverage {
+  claim result.is_true_of(town)
+
+  var coverage = Coverage.new(town, spots)
+  while coverage.placement.size < min(fleet, 2 * town.spots.size) {
+    invariant coverage.is_true_of(town)
+
+    nearest = coverage.nearest
     spot = town.spots.max_by(spot => (nearest[spot].first_time, nearest[spot].backup_time))
       else panic("there are only trucks if there's a spot")
-    response.add_truck(edit nearest, placement.size, town.times_from(spot))
-    placement.push(spot)
+    coverage.add_truck(town, spot)
   }
 
-  (placement, nearest)
+  coverage
 }
 
 // Returns the latest junction in each truck's district, if its backup misses the target. Those are

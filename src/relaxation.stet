@@ -26,7 +26,7 @@ type Tableau {
 }
 
 // Stops early once the weights show that `trucks` aren't enough.
-pub fn advise(open: [Candidate], needs: [Size], trucks: Size, should_stop: fn() -> Bool) -> Advice {
+pub fn advise(open: [Candidate], needs: [Size], trucks: Int, should_stop: fn() -> Bool) -> Advice {
   claim result.weights.size == needs.size
 
   var tableau = Tableau.new(open, needs)

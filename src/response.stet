@@ -2,6 +2,34 @@
 // junction at which each truck waits, and a truck is known by its position in that list.
 import ./town { Town, no_route }
 
+// While `busy` is on a job, `responder` is the quickest to `junction`, and takes `time`.
+pub data WorstCase { time: Int, junction: Size, busy: Size, responder: Size }
+
+// Whether every junction can be reached within `limit`, whichever truck is busy.
+pub spec fn serves(town: Town, placement: [Size], limit: Int) -> Bool {
+  placement.size > 0 and every junction in 0..town.names.size {
+    every busy in 0..placement.size {
+      any truck in 0..placement.size {
+        truck != busy and town.can_drive(placement[truck], junction, limit)
+      }
+    }
+  }
+}
+
+// Whether nothing takes longer than the worst case says, and the case that it names takes that
+// long.
+pub spec fn is_worst_case(town: Town, placement: [Size], worst: WorstCase) -> Bool {
+  serves(town, placement, worst.time)
+    and worst.junction < town.names.size
+    and worst.busy < placement.size
+    and worst.responder < placement.size
+    and worst.responder != worst.busy
+    and town.can_drive(placement[worst.responder], worst.junction, worst.time)
+    and every truck, spot in placement {
+      truck == worst.busy or not town.can_drive(spot, worst.junction, worst.time - 1)
+    }
+}
+
 // The two trucks that are nearest to a junction. When the first is busy, the backup comes.
 pub data Nearest {
   first: Size = 0,
@@ -10,40 +38,89 @@ pub data Nearest {
   backup_time: Int = no_route,
 }
 
-// While `busy` is on a job, `responder` is the quickest to `junction`, and takes `time`.
-pub data WorstCase { time: Int, junction: Size, busy: Size, responder: Size }
+// A placement, and the nearest trucks to each junction.
+pub type Coverage { pub readonly placement: List<Size>, pub readonly nearest: List<Nearest> }
 
-// Takes one more truck into account, given its time to each junction. A tie goes to the earlier
-// truck.
-pub fn add_truck(edit nearest: [Nearest], truck: Size, times: [Int]) {
-  require times.size == nearest.size
-
-  for junction, time in times {
-    before = nearest[junction]
-    if time < before.first_time {
-      nearest[junction] = Nearest {
-        first: truck,
-        first_time: time,
-        backup: before.first,
-        backup_time: before.first_time,
-      }
-    } else if time < before.backup_time {
-      nearest[junction] = Nearest { ..before, backup: truck, backup_time: time }
-    }
-  }
+pub spec fn Coverage.is_true_of(self, town: Town) -> Bool {
+  @nearest.size == town.names.size
+    and every junction, pair in @nearest { is_nearest(town, @placement, junction, pair) }
 }
 
-pub fn nearest_trucks(town: Town, placement: [Size]) -> List<Nearest> {
-  var nearest = List.filled(town.names.size, Nearest {})
-  for truck, spot in placement { add_truck(edit nearest, truck, town.times_from(spot)) }
-  nearest
+spec fn is_nearest(town: Town, placement: [Size], junction: Int, pair: Nearest) -> Bool {
+  pair.first_time <= pair.backup_time
+    and (pair.first_time == no_route
+      or arrives(town, placement, pair.first, junction, pair.first_time))
+    and (pair.backup_time == no_route
+      or (pair.backup != pair.first
+        and arrives(town, placement, pair.backup, junction, pair.backup_time)))
+    and every truck, spot in placement {
+      not town.can_drive(
+        spot,
+        junction,
+        (if truck == pair.first { pair.first_time } else { pair.backup_time }) - 1,
+      )
+    }
+}
+
+spec fn arrives(town: Town, placement: [Size], truck: Size, junction: Int, time: Int) -> Bool {
+  truck < placement.size and town.can_drive(placement[truck], junction, time)
+}
+
+pub fn Coverage.new(town: Town, placement: [Size]) -> Coverage {
+  claim result.placement == placement and result.is_true_of(town)
+
+  var coverage = Coverage { placement: [], nearest: List.filled(town.names.size, Nearest {}) }
+  for truck, spot in placement {
+    invariant coverage.placement == placement[..truck] and coverage.is_true_of(town)
+
+    coverage.add_truck(town, spot)
+  }
+
+  coverage
+}
+
+pub fn Coverage.add_truck(edit self, town: Town, spot: Size) {
+  proved require @is_true_of(town)
+  claim @placement == old @placement + [spot] and @is_true_of(town)
+
+  times = town.times_from(spot)
+  truck = @placement.size
+  spec placed = @placement
+  spec before = @nearest
+  for junction, time in times {
+    invariant @nearest.size == before.size and @placement == placed
+    invariant every done in 0..junction { is_nearest(town, placed + [spot], done, @nearest[done]) }
+    invariant every left in junction..before.size { @nearest[left] == before[left] }
+
+    prove is_nearest(town, placed, junction, @nearest[junction])
+    @nearest[junction] = @nearest[junction].with_truck(truck, time)
+    prove is_nearest(town, placed + [spot], junction, @nearest[junction])
+  }
+
+  @placement.push(spot)
+}
+
+// A tie goes to the earlier truck.
+fn Nearest.with_truck(self, truck: Size, time: Int) -> Nearest {
+  if time < @first_time {
+    Nearest { first: truck, first_time: time, backup: @first, backup_time: @first_time }
+  } else if time < @backup_time {
+    Nearest { ..self, backup: truck, backup_time: time }
+  } else {
+    self
+  }
 }
 
 // Returns none if there's a junction that fewer than two trucks can reach. Of several junctions
 // that are equally slow, it names the first.
-pub fn worst_case(nearest: [Nearest]) -> WorstCase? {
-  junction = nearest.find_max_by(pair => pair.backup_time) else panic("a town has a junction")
-  pair = nearest[junction]
+pub fn Coverage.worst_case(self) -> WorstCase? {
+  claim every town: Town {
+    if @is_true_of(town) and result is some(worst) { is_worst_case(town, @placement, worst) }
+  }
+
+  junction = @nearest.find_max_by(pair => pair.backup_time) else panic("a town has a junction")
+  pair = @nearest[junction]
   if pair.backup_time == no_route { return none }
+  prove every other in @nearest { other.backup_time <= pair.backup_time }
   WorstCase { time: pair.backup_time, junction, busy: pair.first, responder: pair.backup }
 }

@@ -1,7 +1,7 @@
 import ./model { all_times, random_town, response_time, town_of, worst_time }
 
 fn worst_of(town: Town, placement: [Size]) -> WorstCase? {
-  worst_case(nearest_trucks(town, placement))
+  Coverage.new(town, placement).worst_case()
 }
 
 test "the worst case loses the nearest truck" {
