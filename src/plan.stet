@@ -3,11 +3,13 @@
 // Few junctions decide the answer, so the search only *watches* some. If no placement serves those
 // within a target time, none serves the whole town. If one does, it's tried on the whole town, and
 // the junctions that it's late for are watched from then on.
+part proofs/plan
+
 import bitset { BitSet }
-import ./candidates { Candidate }
+import ./candidates { Candidate, has_answer, is_answer, offers }
 import ./cover
 import ./gaps
-import ./response { Coverage, Nearest, WorstCase, is_worst_case }
+import ./response { Coverage, Nearest, WorstCase, is_worst_case, serves }
 import ./town { Town }
 
 // No placement of the fleet has a worst time below `lower_bound`.
@@ -15,22 +17,50 @@ pub data Plan { placement: List<Size>, worst: WorstCase, lower_bound: Int }
 
 pub fn Plan.is_best(self) -> Bool { @worst.time <= @lower_bound }
 
+// Whether the fleet has enough trucks for a placement, and they all wait where parking is allowed.
+spec fn is_allowed(town: Town, fleet: Int, placement: [Size]) -> Bool {
+  placement.size <= fleet and every spot in placement { town.spots.has(spot) }
+}
+
+// Whether no allowed placement reaches every junction within `limit`, whichever truck is busy.
+spec fn is_out_of_reach(town: Town, fleet: Int, limit: Int) -> Bool {
+  every rival: List<Size> {
+    not (is_allowed(town, fleet, rival) and serves(town, rival, limit))
+  }
+}
+
+// A junction, and the time to it from each parking spot.
+type Watched { junction: Size, times: List<Int> }
+
+spec fn Watched.is_true_of(self, town: Town) -> Bool {
+  @junction < town.names.size
+    and @times.size == town.spots.size
+    and every at, time in @times { not town.can_drive(town.spots[at], @junction, time - 1) }
+}
+
 // Returns the best plan, or the best so far once `should_stop` returns true. It fails with a
 // `gaps.Gap` if no placement lets two trucks reach every junction.
 pub fn find(town: Town, fleet: Int, should_stop: fn() -> Bool) -> Plan {
   claim if succeeds { is_worst_case(town, result.placement, result.worst) }
+  claim if succeeds { is_out_of_reach(town, fleet, result.lower_bound - 1) }
+  claim if succeeds and result.is_best() { is_out_of_reach(town, fleet, result.worst.time - 1) }
 
   start = with_spare_trucks(town, gaps.smallest_placement(town, fleet), fleet)
   worst = start.worst_case() else panic("two trucks in each area reach everything")
   var plan = Plan { placement: start.placement, worst, lower_bound: 0 }
-  var watched: List<List<Int>> = [times_from_spots(town, worst.junction)]
+  var watched: List<Watched> = [watch(town, worst.junction)]
+  proof nobody_arrives_early(town, fleet)
 
   while not plan.is_best() {
     invariant is_worst_case(town, plan.placement, plan.worst)
+    invariant is_out_of_reach(town, fleet, plan.lower_bound - 1)
+    invariant every each in watched { each.is_true_of(town) }
 
     target = (plan.lower_bound + plan.worst.time - 1) / 2
     needs = List.filled(watched.size, Size(2))
-    match cover.search(candidates_within(town, watched, target), needs, fleet, should_stop) {
+    open = candidates_within(town, watched, target)
+    proof rivals_are_answers(town, fleet, watched, open, needs, target)
+    match cover.search(open, needs, fleet, should_stop) {
       :stopped => break
       :impossible => plan.lower_bound = target + 1
       :found(spots) => {
@@ -40,30 +70,50 @@ pub fn find(town: Town, fleet: Int, should_stop: fn() -> Bool) -> Plan {
         }
 
         for junction in late_junctions(tried.nearest, target) {
-          watched.push(times_from_spots(town, junction))
+          invariant every each in watched { each.is_true_of(town) }
+
+          watched.push(watch(town, junction))
         }
       }
     }
   }
 
+  proof less_time_is_no_better(town, fleet, plan.lower_bound - 1, plan.worst.time - 1)
   plan
 }
 
-// Returns the time from each parking spot to the junction.
-fn times_from_spots(town: Town, junction: Size) -> List<Int> {
+fn watch(town: Town, junction: Size) -> Watched {
+  require junction < town.names.size
+  claim result.is_true_of(town)
+
   times = town.times_to(junction)
-  town.spots.map(spot => times[spot])
+  Watched { junction, times: town.spots.map(spot => times[spot]) }
 }
 
-fn candidates_within(town: Town, watched: [List<Int>], target: Int) -> List<Candidate> {
-  var candidates = town.spots.map(spot => Candidate { spot, reach: BitSet.new() })
-  for junction, times in watched {
-    for at, time in times {
-      if time <= target { candidates[at].reach.add(junction) }
-    }
+fn candidates_within(town: Town, watched: [Watched], target: Int) -> List<Candidate> {
+  claim result.size == town.spots.size
+  claim every at, candidate in result {
+    candidate.spot == town.spots[at] and has_all_within(candidate.reach, watched, at, target)
   }
 
-  candidates
+  List.filled_by(town.spots.size, at => Candidate {
+    spot: town.spots[at],
+    reach: reach_within(watched, at, target),
+  })
+}
+
+// Returns the watched junctions that the spot at position `at` reaches within the target.
+fn reach_within(watched: [Watched], at: Size, target: Int) -> BitSet {
+  claim has_all_within(result, watched, at, target)
+
+  var reach = BitSet.new()
+  for number, each in watched {
+    invariant has_all_within(reach, watched[..number], at, target)
+
+    if each.times[at] <= target { reach.add(number) }
+  }
+
+  reach
 }
 
 // Adds the rest of the fleet to a placement, each truck at the spot that's served worst so far. It

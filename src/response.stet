@@ -5,14 +5,23 @@ import ./town { Town, no_route }
 // While `busy` is on a job, `responder` is the quickest to `junction`, and takes `time`.
 pub data WorstCase { time: Int, junction: Size, busy: Size, responder: Size }
 
+// Whether a truck other than `busy` can reach the junction within `limit`.
+pub spec fn has_responder(
+  town: Town,
+  placement: [Size],
+  junction: Int,
+  busy: Int,
+  limit: Int,
+) -> Bool {
+  any truck in 0..placement.size {
+    truck != busy and town.can_drive(placement[truck], junction, limit)
+  }
+}
+
 // Whether every junction can be reached within `limit`, whichever truck is busy.
 pub spec fn serves(town: Town, placement: [Size], limit: Int) -> Bool {
   placement.size > 0 and every junction in 0..town.names.size {
-    every busy in 0..placement.size {
-      any truck in 0..placement.size {
-        truck != busy and town.can_drive(placement[truck], junction, limit)
-      }
-    }
+    every busy in 0..placement.size { has_responder(town, placement, junction, busy, limit) }
   }
 }
 
