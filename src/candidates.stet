@@ -34,6 +34,10 @@ pub spec fn has_answer(open: [Candidate], needs: [Size], trucks: Int) -> Bool {
   any team: List<Candidate> { is_answer(team, open, needs, trucks) }
 }
 
+pub spec fn has_spot(open: [Candidate], spot: Size) -> Bool {
+  any candidate in open { candidate.spot == spot }
+}
+
 pub spec fn remaining(needs: [Size], candidate: Candidate) -> [Size] {
   range_list(0, needs.size).map(junction => {
     if needs[junction] > 0 and candidate.reach.has(junction) {
@@ -58,6 +62,7 @@ pub fn needs_after(needs: [Size], candidate: Candidate) -> List<Size> {
 // another does. Trucks may share a spot, so a truck can always move to that other one.
 pub fn undominated(candidates: [Candidate], needs: [Size]) -> List<Candidate> {
   claim every candidate in candidates { offers(result, candidate, needs) }
+  claim every candidate in result { has_spot(candidates, candidate.spot) }
 
   var needy = BitSet.new()
   for junction, need in needs {
@@ -71,18 +76,22 @@ pub fn undominated(candidates: [Candidate], needs: [Size]) -> List<Candidate> {
   var narrowed = copy candidates
   for at, edit candidate in narrowed {
     invariant narrowed.size == candidates.size
+    invariant every i in 0..narrowed.size { narrowed[i].spot == candidates[i].spot }
     invariant every i in 0..narrowed.size { dominates(narrowed[i], candidates[i], needs) }
 
     candidate.reach.retain_all(needy)
   }
 
   prove every candidate in candidates { offers(narrowed, candidate, needs) }
+  prove every candidate in narrowed { has_spot(candidates, candidate.spot) }
   narrowed.sort_by_int(candidate => -candidate.reach.count())
   prove every candidate in candidates { offers(narrowed, candidate, needs) }
+  prove every candidate in narrowed { has_spot(candidates, candidate.spot) }
   spec sorted = narrowed
 
   var kept = List<Candidate>()
   for at, candidate in take narrowed {
+    invariant every each in kept { has_spot(candidates, each.spot) }
     invariant every i in 0..at { offers(kept, sorted[i], needs) }
 
     if not kept.any(wider => wider.reach.has_all(candidate.reach)) { kept.push(candidate) }
@@ -104,12 +113,14 @@ pub fn heavy_enough(
 ) -> List<Candidate> {
   require weights.size == needs.size
   claim if has_answer(open, needs, trucks) { has_answer(result, needs, trucks) }
+  claim every candidate in result { open.has(candidate) }
 
   needed = weight_needed(needs, weights)
   reached = open.map(candidate => weight_reached(candidate, weights))
   heaviest = reached.max() else return []
   var kept = List<Candidate>()
   for at, candidate in open {
+    invariant every each in kept { open.has(each) }
     invariant every i in 0..at {
       if reached[i] + heaviest * (trucks - 1) >= needed { kept.has(open[i]) }
     }

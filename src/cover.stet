@@ -1,5 +1,7 @@
 // The exhaustive search for trucks that meet every junction's need.
-import ./candidates as terms { Candidate, has_answer, heavy_enough, needs_after, undominated }
+import ./candidates as terms {
+  Candidate, has_answer, has_spot, heavy_enough, needs_after, undominated,
+}
 import ./relaxation
 
 pub type Outcome = found(List<Size>) | impossible | stopped
@@ -11,6 +13,11 @@ pub fn search(
   trucks: Int,
   should_stop: fn() -> Bool,
 ) -> Outcome {
+  require trucks >= 0
+  claim if result is :found(spots) {
+    spots.size <= trucks and every spot in spots { has_spot(candidates, spot) }
+  }
+
   claim if result is :impossible { not has_answer(candidates, needs, trucks) }
 
   if needs.all(need => need == 0) { return :found([]) }
@@ -20,6 +27,7 @@ pub fn search(
   var open = undominated(candidates, needs)
   proof terms.better_ones_do(candidates, open, needs, trucks)
   loop {
+    invariant every candidate in open { has_spot(candidates, candidate.spot) }
     invariant if has_answer(candidates, needs, trucks) { has_answer(open, needs, trucks) }
 
     if should_stop() { return :stopped }

@@ -30,6 +30,10 @@ fn areas(town: Town) -> List<List<Size>> {
 // Returns a placement with the fewest trucks that reach every junction twice, or fails with the
 // reason why the fleet has no such placement.
 pub fn smallest_placement(town: Town, fleet: Int) -> List<Size> {
+  claim if succeeds {
+    result.size <= fleet and every spot in result { town.spots.has(spot) }
+  }
+
   var unreachable = List<Size>()
   for junction, is_reached in town.forward.graph.reached(town.spots.map(spot => Int(spot))) {
     if not is_reached { unreachable.push(junction) }
@@ -41,7 +45,9 @@ pub fn smallest_placement(town: Town, fleet: Int) -> List<Size> {
 
   spots = Set.of(town.spots)
   var placement = List<Size>()
-  for area in all_areas {
+  for done, area in all_areas {
+    invariant placement.size == 2 * done and every spot in placement { town.spots.has(spot) }
+
     spot = area.first_where(junction => spots.has(junction))
       else panic("an area that a spot reaches has that spot in it")
     placement.extend([spot, spot])

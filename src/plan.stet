@@ -41,6 +41,7 @@ spec fn Watched.is_true_of(self, town: Town) -> Bool {
 // Returns the best plan, or the best so far once `should_stop` returns true. It fails with a
 // `gaps.Gap` if no placement lets two trucks reach every junction.
 pub fn find(town: Town, fleet: Int, should_stop: fn() -> Bool) -> Plan {
+  claim if succeeds { is_allowed(town, fleet, result.placement) }
   claim if succeeds { is_worst_case(town, result.placement, result.worst) }
   claim if succeeds { is_out_of_reach(town, fleet, result.lower_bound - 1) }
   claim if succeeds and result.is_best() { is_out_of_reach(town, fleet, result.worst.time - 1) }
@@ -52,6 +53,7 @@ pub fn find(town: Town, fleet: Int, should_stop: fn() -> Bool) -> Plan {
   proof nobody_arrives_early(town, fleet)
 
   while not plan.is_best() {
+    invariant is_allowed(town, fleet, plan.placement)
     invariant is_worst_case(town, plan.placement, plan.worst)
     invariant is_out_of_reach(town, fleet, plan.lower_bound - 1)
     invariant every each in watched { each.is_true_of(town) }
@@ -119,11 +121,12 @@ fn reach_within(watched: [Watched], at: Size, target: Int) -> BitSet {
 // Adds the rest of the fleet to a placement, each truck at the spot that's served worst so far. It
 // stops at two trucks for each spot, since a third never helps.
 fn with_spare_trucks(town: Town, spots: [Size], fleet: Int) -> Coverage {
-  claim result.is_true_of(town)
+  proved require is_allowed(town, fleet, spots)
+  claim result.is_true_of(town) and is_allowed(town, fleet, result.placement)
 
   var coverage = Coverage.new(town, spots)
   while coverage.placement.size < min(fleet, 2 * town.spots.size) {
-    invariant coverage.is_true_of(town)
+    invariant coverage.is_true_of(town) and is_allowed(town, fleet, coverage.placement)
 
     nearest = coverage.nearest
     spot = town.spots.max_by(spot => (nearest[spot].first_time, nearest[spot].backup_time))
