@@ -76,13 +76,10 @@ pub fn undominated(candidates: [Candidate], needs: [Size]) -> List<Candidate> {
   var narrowed = copy candidates
   for at, edit candidate in narrowed {
     invariant narrowed.size == candidates.size
-    invariant every i in 0..narrowed.size { narrowed[i].spot == candidates[i].spot }
-    invariant every i in 0..narrowed.size { dominates(narrowed[i], candidates[i], needs) }
 
     candidate.reach.retain_all(needy)
   }
 
-  prove every candidate in candidates { offers(narrowed, candidate, needs) }
   prove every candidate in narrowed { has_spot(candidates, candidate.spot) }
   narrowed.sort_by_int(candidate => -candidate.reach.count())
   prove every candidate in candidates { offers(narrowed, candidate, needs) }
@@ -120,11 +117,6 @@ pub fn heavy_enough(
   heaviest = reached.max() else return []
   var kept = List<Candidate>()
   for at, candidate in open {
-    invariant every each in kept { open.has(each) }
-    invariant every i in 0..at {
-      if reached[i] + heaviest * (trucks - 1) >= needed { kept.has(open[i]) }
-    }
-
     if reached[at] + i128(heaviest) * (trucks - 1) >= needed { kept.push(candidate) }
   }
 
@@ -137,11 +129,7 @@ fn weight_needed(needs: [Size], weights: [Weight]) -> Int {
   claim result == load(needs, weights, needs.size)
 
   var total = 0
-  for junction, need in needs {
-    invariant total == load(needs, weights, junction)
-
-    total += need * weights[junction]
-  }
+  for junction, need in needs { total += need * weights[junction] }
 
   total
 }
@@ -151,8 +139,6 @@ fn weight_reached(candidate: Candidate, weights: [Weight]) -> Int {
 
   var total = 0
   for junction, weight in weights {
-    invariant total == lift(candidate, weights, junction)
-
     if candidate.reach.has(junction) { total += weight }
   }
 

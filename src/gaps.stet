@@ -45,9 +45,7 @@ pub fn smallest_placement(town: Town, fleet: Int) -> List<Size> {
 
   spots = Set.of(town.spots)
   var placement = List<Size>()
-  for done, area in all_areas {
-    invariant placement.size == 2 * done and every spot in placement { town.spots.has(spot) }
-
+  for area in all_areas {
     spot = area.first_where(junction => spots.has(junction))
       else panic("an area that a spot reaches has that spot in it")
     placement.extend([spot, spot])

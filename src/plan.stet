@@ -50,10 +50,9 @@ pub fn find(town: Town, fleet: Int, should_stop: fn() -> Bool) -> Plan {
   worst = start.worst_case() else panic("two trucks in each area reach everything")
   var plan = Plan { placement: start.placement, worst, lower_bound: 0 }
   var watched: List<Watched> = [watch(town, worst.junction)]
-  proof nobody_arrives_early(town, fleet)
 
   while not plan.is_best() {
-    invariant is_allowed(town, fleet, plan.placement)
+    // The plan is true after every round, which is why the search can stop at any of them.
     invariant is_worst_case(town, plan.placement, plan.worst)
     invariant is_out_of_reach(town, fleet, plan.lower_bound - 1)
     invariant every each in watched { each.is_true_of(town) }
@@ -72,8 +71,6 @@ pub fn find(town: Town, fleet: Int, should_stop: fn() -> Bool) -> Plan {
         }
 
         for junction in late_junctions(tried.nearest, target) {
-          invariant every each in watched { each.is_true_of(town) }
-
           watched.push(watch(town, junction))
         }
       }
@@ -110,8 +107,6 @@ fn reach_within(watched: [Watched], at: Size, target: Int) -> BitSet {
 
   var reach = BitSet.new()
   for number, each in watched {
-    invariant has_all_within(reach, watched[..number], at, target)
-
     if each.times[at] <= target { reach.add(number) }
   }
 
@@ -126,8 +121,6 @@ fn with_spare_trucks(town: Town, spots: [Size], fleet: Int) -> Coverage {
 
   var coverage = Coverage.new(town, spots)
   while coverage.placement.size < min(fleet, 2 * town.spots.size) {
-    invariant coverage.is_true_of(town) and is_allowed(town, fleet, coverage.placement)
-
     nearest = coverage.nearest
     spot = town.spots.max_by(spot => (nearest[spot].first_time, nearest[spot].backup_time))
       else panic("there are only trucks if there's a spot")

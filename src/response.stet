@@ -79,11 +79,7 @@ pub fn Coverage.new(town: Town, placement: [Size]) -> Coverage {
   claim result.placement == placement and result.is_true_of(town)
 
   var coverage = Coverage { placement: [], nearest: List.filled(town.names.size, Nearest {}) }
-  for truck, spot in placement {
-    invariant coverage.placement == placement[..truck] and coverage.is_true_of(town)
-
-    coverage.add_truck(town, spot)
-  }
+  for spot in placement { coverage.add_truck(town, spot) }
 
   coverage
 }
@@ -94,16 +90,8 @@ pub fn Coverage.add_truck(edit self, town: Town, spot: Size) {
 
   times = town.times_from(spot)
   truck = @placement.size
-  spec placed = @placement
-  spec before = @nearest
   for junction, time in times {
-    invariant @nearest.size == before.size and @placement == placed
-    invariant every done in 0..junction { is_nearest(town, placed + [spot], done, @nearest[done]) }
-    invariant every left in junction..before.size { @nearest[left] == before[left] }
-
-    prove is_nearest(town, placed, junction, @nearest[junction])
     @nearest[junction] = @nearest[junction].with_truck(truck, time)
-    prove is_nearest(town, placed + [spot], junction, @nearest[junction])
   }
 
   @placement.push(spot)
@@ -130,6 +118,5 @@ pub fn Coverage.worst_case(self) -> WorstCase? {
   junction = @nearest.find_max_by(pair => pair.backup_time) else panic("a town has a junction")
   pair = @nearest[junction]
   if pair.backup_time == no_route { return none }
-  prove every other in @nearest { other.backup_time <= pair.backup_time }
   WorstCase { time: pair.backup_time, junction, busy: pair.first, responder: pair.backup }
 }

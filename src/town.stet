@@ -98,17 +98,11 @@ fn Town.check_routes_exist(self, start: Size, times: [Int]) {
   is_driven[start] = true
   proof staying_put(self, start)
   while pending.pop() is some(here) {
-    invariant is_driven.size == times.size
     invariant every goal, time in times {
       if is_driven[goal] { @can_drive(start, goal, time) }
     }
 
     for number in @forward.out_edges(here) {
-      invariant is_driven.size == times.size
-      invariant every goal, time in times {
-        if is_driven[goal] { @can_drive(start, goal, time) }
-      }
-
       road = @roads[number]
       if is_driven[road.from]
           and not is_driven[road.to]

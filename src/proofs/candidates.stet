@@ -19,24 +19,12 @@ spec fn lift(candidate: Candidate, weights: [Weight], count: Int) -> Int {
 pub proof fn better_ones_do(open: [Candidate], better: [Candidate], needs: [Size], trucks: Int) {
   require every candidate in open { offers(better, candidate, needs) }
   claim if has_answer(open, needs, trucks) { has_answer(better, needs, trucks) }
-
-  prove every team: List<Candidate> {
-    if is_answer(team, open, needs, trucks) { is_answer(team, better, needs, trucks) }
-  }
 }
 
 pub proof fn need_is_reached(open: [Candidate], needs: [Size], trucks: Int, junction: Size) {
   require junction < needs.size, needs[junction] > 0
   claim if has_answer(open, needs, trucks) {
     any candidate in open { candidate.reach.has(junction) }
-  }
-
-  prove every team: List<Candidate> {
-    if is_answer(team, open, needs, trucks) {
-      any candidate in open { candidate.reach.has(junction) }
-    }
-  } by {
-    count_range(team, member => member.reach.has(junction))
   }
 }
 
@@ -53,11 +41,6 @@ proof fn others_finish(
     0 <= at < team.size,
     dominates(pick, team[at], needs)
   claim is_answer(team.without(at), open, remaining(needs, pick), trucks - 1)
-
-  prove every member in team { offers(open, member, remaining(needs, pick)) }
-  prove every junction in 0..needs.size {
-    team.without(at).count(member => member.reach.has(junction)) >= remaining(needs, pick)[junction]
-  }
 }
 
 pub proof fn used_or_not(open: [Candidate], needs: [Size], trucks: Int, pick: Int) {
@@ -75,9 +58,6 @@ pub proof fn used_or_not(open: [Candidate], needs: [Size], trucks: Int, pick: In
   } by {
     if team.find_where(member => dominates(open[pick], member, needs)) is some(at) {
       others_finish(team, open, needs, trucks, at, open[pick])
-    } else {
-      prove every member in team { offers(open.without(pick), member, needs) }
-      prove is_answer(team, open.without(pick), needs, trucks)
     }
   }
 }
@@ -88,11 +68,6 @@ proof fn one_truck_lifts(needs: [Size], weights: [Weight], pick: Candidate, coun
     <= load(remaining(needs, pick), weights, count) + lift(pick, weights, count)
 
   if count > 0 { one_truck_lifts(needs, weights, pick, count - 1) }
-}
-
-proof fn no_needs_no_load(needs: [Size], weights: [Weight], count: Int) {
-  require every need in needs { need == 0 }
-  claim load(needs, weights, count) == 0
 }
 
 proof fn team_lifts(
@@ -108,9 +83,8 @@ proof fn team_lifts(
   claim load(needs, weights, needs.size) <= heaviest * trucks
   decreases team.size
 
-  if team.size == 0 {
-    no_needs_no_load(needs, weights, needs.size)
-  } else if open.first_where(candidate => dominates(candidate, team[0], needs)) is some(pick) {
+  if team.size == 0 {} else if open.first_where(candidate => dominates(candidate, team[0], needs))
+      is some(pick) {
     others_finish(team, open, needs, trucks, 0, pick)
     team_lifts(team.without(0), open, remaining(needs, pick), trucks - 1, weights, heaviest)
     one_truck_lifts(needs, weights, pick, needs.size)

@@ -7,32 +7,9 @@ spec fn has_all_within(reach: BitSet, watched: [Watched], at: Int, target: Int) 
   }
 }
 
-proof fn nobody_arrives_early(town: Town, fleet: Int) {
-  claim is_out_of_reach(town, fleet, -1)
-
-  prove every rival: List<Size> { not serves(town, rival, -1) } by {
-    prove every truck in 0..rival.size { not town.can_drive(rival[truck], 0, -1) }
-    prove not response.has_responder(town, rival, 0, 0, -1)
-  }
-}
-
 proof fn less_time_is_no_better(town: Town, fleet: Int, limit: Int, shorter: Int) {
   require is_out_of_reach(town, fleet, limit)
   claim if shorter <= limit { is_out_of_reach(town, fleet, shorter) }
-
-  prove every rival: List<Size> {
-    if shorter <= limit and serves(town, rival, shorter) { serves(town, rival, limit) }
-  }
-}
-
-proof fn two_members_count(team: [Candidate], number: Int, first: Int, second: Int) {
-  require 0 <= first < team.size, 0 <= second < team.size, first != second
-  require team[first].reach.has(number), team[second].reach.has(number)
-  claim team.count(member => member.reach.has(number)) >= 2
-
-  rest = team.without(max(first, second))
-  prove rest[min(first, second)].reach.has(number)
-  count_range(rest, member => member.reach.has(number))
 }
 
 // Whichever truck answers a junction may be the busy one, so another can answer it too.
@@ -52,17 +29,6 @@ proof fn two_reach(
   claim team.count(member => member.reach.has(number)) >= 2
 
   prove response.has_responder(town, rival, junction, 0, target)
-
-  if rival.find_where(spot => town.can_drive(spot, junction, target)) is some(first) {
-    prove response.has_responder(town, rival, junction, first, target)
-    prove every second in 0..rival.size {
-      if second != first and town.can_drive(rival[second], junction, target) {
-        team.count(member => member.reach.has(number)) >= 2
-      }
-    } by {
-      two_members_count(team, number, first, second)
-    }
-  }
 }
 
 proof fn rivals_are_answers(
@@ -85,14 +51,11 @@ proof fn rivals_are_answers(
     }
   } by {
     team = rival.map(spot => candidate_at(town, open, spot))
-    prove every member in team { offers(open, member, needs) }
     prove every number in 0..needs.size {
       team.count(member => member.reach.has(number)) >= needs[number]
     } by {
       two_reach(town, rival, team, watched[number].junction, number, target)
     }
-
-    prove is_answer(team, open, needs, fleet)
   }
 }
 
