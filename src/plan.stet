@@ -38,9 +38,9 @@ spec fn Watched.is_true_of(self, town: Town) -> Bool {
     and every at, time in @times { not town.can_drive(town.spots[at], @junction, time - 1) }
 }
 
-// Returns the best plan, or the best so far once `should_stop` returns true. It fails with a
-// `gaps.Gap` if no placement lets two trucks reach every junction.
-pub fn find(town: Town, fleet: Int, should_stop: fn() -> Bool) -> Plan {
+// Returns the best plan, or the best so far once `should_stop` returns true, as it then has to keep
+// doing. It fails with a `gaps.Gap` if no placement lets two trucks reach every junction.
+pub fn find(town: Town, fleet: Int, should_stop: fn() -> Bool, patience: Int = 2_000) -> Plan {
   claim if succeeds { is_allowed(town, fleet, result.placement) }
   claim if succeeds { is_worst_case(town, result.placement, result.worst) }
   claim if succeeds { is_out_of_reach(town, fleet, result.lower_bound - 1) }
@@ -51,18 +51,25 @@ pub fn find(town: Town, fleet: Int, should_stop: fn() -> Bool) -> Plan {
   var plan = Plan { placement: start.placement, worst, lower_bound: 0 }
   var watched: List<Watched> = [watch(town, worst.junction)]
 
+  var aim = Aim { floor: 0, patience }
   while not plan.is_best() {
     // The plan is true after every round, which is why the search can stop at any of them.
     invariant is_worst_case(town, plan.placement, plan.worst)
     invariant is_out_of_reach(town, fleet, plan.lower_bound - 1)
     invariant every each in watched { each.is_true_of(town) }
 
-    target = (plan.lower_bound + plan.worst.time - 1) / 2
+    target = aim.next_target(plan)
     needs = List.filled(watched.size, Size(2))
     open = candidates_within(town, watched, target)
     proof rivals_are_answers(town, fleet, watched, open, needs, target)
-    match cover.search(open, needs, fleet, should_stop) {
-      :stopped => break
+    var steps = 0
+    outcome = cover.search(open, needs, fleet, () => {
+      steps += 1
+      steps > aim.patience or should_stop()
+    })
+
+    match outcome {
+      :stopped => if should_stop() { break } else { aim.floor = target + 1 }
       :impossible => plan.lower_bound = target + 1
       :found(spots) => {
         tried = with_spare_trucks(town, spots, fleet)
@@ -79,6 +86,19 @@ pub fn find(town: Town, fleet: Int, should_stop: fn() -> Bool) -> Plan {
 
   proof less_time_is_no_better(town, fleet, plan.lower_bound - 1, plan.worst.time - 1)
   plan
+}
+
+// One hard target could use up all the time while better placements are still easy to find. So a
+// target is put off after `patience` steps, and until the next pass, no target is below `floor`.
+type Aim { floor: Int, patience: Int }
+
+fn Aim.next_target(edit self, plan: Plan) -> Int {
+  if @floor >= plan.worst.time {
+    @floor = 0
+    @patience *= 4
+  }
+
+  (max(@floor, plan.lower_bound) + plan.worst.time - 1) / 2
 }
 
 fn watch(town: Town, junction: Size) -> Watched {

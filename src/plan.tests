@@ -37,6 +37,15 @@ test "no placement beats a finished search" (seed: u64) {
   }
 }
 
+test "a target that's put off is come back to" (seed: u64) {
+  town = random_town(seed, 9)
+  best = best_time(town, 4)
+  if best == no_route { return }
+  plan = find(town, 4, () => false, patience: 1)
+  expect_sound(town, 4, plan)
+  expect plan.is_best() and plan.worst.time == best
+}
+
 test "wherever a search is cut short, what it says is true" (seed: u64) {
   town = random_town(seed, 9)
   best = best_time(town, 4)
