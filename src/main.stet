@@ -5,6 +5,7 @@ import cli
 import io
 import sockets
 import system
+import tasks
 import ./input
 import ./plan
 import ./report
@@ -43,16 +44,14 @@ fn read_input(options: Options) -> (Town, Int) {
   (town, options.trucks else input.parse_fleet(read_file(folder, :fleet)))
 }
 
+// The search only notices Ctrl-C between its steps, so a second one ends the program at once.
 fn search(town: Town, fleet: Int, time_limit: Duration) -> plan.Plan {
   start = Clock.monotonic()
-  sockets.receive_signals([:int], signals => {
-    var is_stopped = false
-    plan.find(town, fleet, () => {
-      is_stopped =
-        is_stopped or Clock.monotonic() - start >= time_limit or signals.next(wait: 0s) is not none
-      is_stopped
-    })
+  (found, _) = sockets.until_signal([:int], forever, () => {
+    plan.find(town, fleet, () => Clock.monotonic() - start >= time_limit or not tasks.yield_now())
   })
+
+  found
 }
 
 fn answer(town: Town, fleet: Int, time_limit: Duration) -> (Ending, Text) {

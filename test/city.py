@@ -74,3 +74,13 @@ interrupted = start("hard", 40, "10m")
 time.sleep(3)
 interrupted.send_signal(signal.SIGINT)
 expect(interrupted, "hard", 40, 3, "SEARCH CUT SHORT")
+
+# Just timing 4,000 trucks takes long, and a second Ctrl-C doesn't wait for that.
+impatient = start("large", 4000, "10m")
+try:
+    for pause in 3, 0.5:
+        time.sleep(pause)
+        impatient.send_signal(signal.SIGINT)
+    assert impatient.wait(timeout=10) == -signal.SIGINT
+finally:
+    impatient.kill()
