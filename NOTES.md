@@ -18,3 +18,19 @@
 7. A mistake in my files is pointed out, and never skipped or guessed at.
 
 ## Other rules that a user would notice
+- Junction names have to match exactly, apart from spaces around them. Headers may be in any case.
+- A junction that's listed twice is a mistake, and so is a town with none. A parking spot that's
+  listed twice counts once, and of two roads between the same junctions, the quicker is used.
+- Blank rows are skipped. A time with too many decimals is refused, and never rounded.
+- A truck takes no time to reach the junction where it waits.
+- A fleet of 0 or 1, or an empty list of spots, gets NO PLACEMENT, and isn't a mistake in the files.
+  That verdict never depends on the time limit.
+- If some junctions can't be reached at all, the report only lists those, even if the fleet is too
+  small as well.
+- Only the worst time is minimized. Of placements that tie, any may be given, but a finished search
+  gives the same one for the same files. Of junctions that tie, the first in the file is named.
+- The whole fleet is placed, up to two trucks for each spot. Any more are reported as free to wait
+  at any spot.
+- The time limit starts once the files are read. Each placement that's tried is timed in full, so
+  hundreds of trucks in a large town can overrun it. A second Ctrl-C ends the program at once, with
+  no report.

@@ -35,6 +35,8 @@ pub fn smallest_placement(town: Town, fleet: Int) -> List<Size> {
   }
 
   var unreachable = List<Size>()
+
+  // allow(slow-guard): it passes over the spots once in a run.
   for junction, is_reached in town.forward.graph.reached(town.spots.map(spot => Int(spot))) {
     if not is_reached { unreachable.push(junction) }
   }

@@ -120,6 +120,7 @@ fn Town.check_routes_exist(self, start: Size, times: [Int]) {
 }
 
 fn fastest_times(network: graph.Network, road_times: [u32], start: Size) -> List<Int> {
+  // allow(slow-guard): the list that's checked has one item.
   paths = network.shortest_paths([start], road_times)
   List.filled_by(network.graph.node_count, junction => paths.cost(junction) else no_route)
 }

@@ -1,0 +1,2 @@
+trucks
+4

@@ -1,0 +1,9 @@
+junction
+Depot
+Market
+Station
+Hospital
+Bridge
+Harbor
+Airport
+Hilltop

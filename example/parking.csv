@@ -1,0 +1,5 @@
+junction
+Depot
+Station
+Hospital
+Harbor
