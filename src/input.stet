@@ -25,26 +25,46 @@ type Row { file: File, line: Int, cells: List<Text> }
 
 fn Row.mistake(self, message: Str) -> Mistake { Mistake { file: @file, line: @line, message } }
 
+// Moves to the next row that isn't blank, and returns false if there's none.
+fn next_filled(file: File, edit reader: csv.Reader) -> Bool {
+  loop {
+    has_row = reader.next() catch e { fail malformed(file, e.line, e.kind) }
+    if not has_row { return false }
+    if not reader.row.all(cell => cell.is_blank()) { return true }
+  }
+}
+
+fn malformed(file: File, line: Int, kind: csv.ErrorKind) -> Mistake {
+  Mistake { file, line, message: "{kind.message()}" }
+}
+
+// Returns where each of the file's columns is in its header row.
+fn find_columns(file: File, header: [Text], line: Int) -> List<Int> {
+  names = header.map(name => name.trim().lower_ascii())
+  var seen = Set<Text>()
+  for name in names {
+    if not name.is_empty() and not seen.add(name) { fail malformed(file, line, :duplicate_column) }
+  }
+
+  file.columns.map(column => {
+    names.find_where(name => name == column)
+      else fail Mistake { file, line: none, message: `the header row has no "` + column + `"` }
+  })
+}
+
+// It doesn't use `csv.named_reader`, which refuses a blank row that isn't as wide as the header.
 fn each_row(file: File, text: Str, handle: fn(Row) fails Mistake) {
-  {
-    var reader = csv.named_reader(text, ',')
-    reader.rename_columns(name => name.trim().lower_ascii())
-    positions = file.columns.map(column => {
-      reader.names.find_where(name => name == column)
-        else fail Mistake { file, line: none, message: `the header row has no "` + column + `"` }
-    })
-
-    while reader.next() {
-      if reader.row.all(cell => cell.is_blank()) { continue }
-      row = Row { file, line: reader.line, cells: positions.map(at => copy reader.row[at].trim()) }
-      if row.cells.find_where(cell => cell.is_empty()) is some(at) {
-        fail row.mistake("the \"{file.columns[at]}\" cell is empty")
-      }
-
-      handle(row)
+  var reader = csv.reader(text, ',')
+  header: List<Text> = if next_filled(file, edit reader) { reader.row } else { [] }
+  positions = find_columns(file, header, reader.line)
+  while next_filled(file, edit reader) {
+    if reader.row.size != header.size { fail malformed(file, reader.line, :wrong_cell_count) }
+    row = Row { file, line: reader.line, cells: positions.map(at => copy reader.row[at].trim()) }
+    if row.cells.find_where(cell => cell.is_empty()) is some(at) {
+      fail row.mistake("the \"{file.columns[at]}\" cell is empty")
     }
-  } catch csv.ParseError(e) {
-    fail Mistake { file, line: e.line, message: "{e.kind.message()}" }
+
+    handle(row)
   }
 }
 

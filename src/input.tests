@@ -1,3 +1,6 @@
+import random
+import ./drawn { draw_town, sheets_of }
+
 const two_junctions = "junction\nA\nB\n"
 
 // Returns what's wrong with a town of A and B, after one of its files is replaced.
@@ -56,6 +59,18 @@ test "a first row that isn't a header is refused, so that no junction is lost" {
   expect complaint(:roads, "from,to,seconds\n") == `roads.csv: the header row has no "minutes"`
 }
 
+test "a blank row is skipped, however many cells it has" {
+  blank = each("", "  ", ",", ",,", ", ,,,")
+  town = parse_town(two_junctions, "{blank}\nfrom,to,minutes\n{blank}\nA,B,1\n", "junction\n")
+  expect town.roads == [Road { from: 0, to: 1, time: 1000 }]
+}
+
+test "a header can't name a column twice, since either could be the one that's meant" {
+  expect complaint(:roads, "from,to,minutes, To\nA,B,1,A")
+    == "roads.csv, line 1: two columns have the same name"
+  expect complaint(:roads, "from,to,minutes,,\nA,B,1,x,y") == "nothing"
+}
+
 test "a travel time is never rounded or guessed" {
   minutes = each("-1", "0.0001", "1000000.001", "1e30", "NaN", "3 min")
   expect complaint(:roads, "from,to,minutes\nA,B,{minutes}")
@@ -68,4 +83,17 @@ test "a damaged file is read or refused, without a panic" (file: File, position:
   if byte is some(new_byte) { bytes[at] = new_byte } else { bytes.truncate(at) }
   said = complaint(file, bytes.utf8_lossy())
   expect said == "nothing" or said.starts_with(file.file_name())
+}
+
+test "a town holds all that its files say, and nothing else" (seed: u64) {
+  var rng = random.new(seed)
+  town = draw_town(edit rng, 12)
+  fleet = rng.below(1000)
+  texts = sheets_of(edit rng, town, fleet).map(sheet => sheet.spell(edit rng).text)
+
+  found = parse_town(texts[0], texts[1], texts[2])
+  expect found.names == town.names
+  expect found.roads == town.roads
+  expect found.spots == town.spots
+  expect parse_fleet(texts[3]) == fleet
 }
