@@ -1,5 +1,5 @@
-import random
-import ./drawn { draw_town, sheets_of }
+import random { Rng }
+import ./drawn { Sheet, draw_town, sheets_of }
 
 const two_junctions = "junction\nA\nB\n"
 
@@ -96,4 +96,62 @@ test "a town holds all that its files say, and nothing else" (seed: u64) {
   expect found.roads == town.roads
   expect found.spots == town.spots
   expect parse_fleet(texts[3]) == fleet
+}
+
+type Slip = empty_cell | wrong_value | repeated_row
+
+// Spoils one row, and returns its position and what should be said of it. It returns none where
+// that slip wouldn't be a mistake.
+fn spoil(edit rng: Rng, file: File, edit sheet: Sheet, slip: Slip) -> (Int, Text)? {
+  if sheet.rows.is_empty() { return none }
+  at = rng.below(sheet.rows.size)
+  column = rng.below(sheet.header.size)
+  match slip {
+    :empty_cell => {
+      // A note keeps the row from being blank.
+      sheet.header.push("remark")
+      for edit row in sheet.rows { row.push("checked") }
+      sheet.rows[at][column] = ""
+      (at, "the \"{sheet.header[column]}\" cell is empty")
+    }
+    :wrong_value => {
+      (value, problem) = match sheet.header[column] {
+        "minutes" => ("2.0005", "a number of minutes from 0 to 1000000, with at most 3 decimals")
+        "trucks" => ("2.5", "a number of trucks")
+        else => ("MILL", "in junctions.csv")
+      }
+
+      if file == :junctions { return none }
+      sheet.rows[at][column] = value
+      (at, "\"{value}\" isn't {problem}")
+    }
+    :repeated_row => {
+      later = rng.between(at + 1, sheet.rows.size)
+      sheet.rows.insert(later, sheet.rows[at])
+      match file {
+        :junctions => (later, "\"{sheet.rows[at][0]}\" is listed twice")
+        :fleet => (later, "there can only be one fleet size")
+        :roads | :parking => none
+      }
+    }
+  }
+}
+
+test "a mistake in any row of a drawn file is pointed out, on its own line" (seed: u64) {
+  var rng = random.new(seed)
+  sound = sheets_of(edit rng, draw_town(edit rng, 12), 3)
+  for file in File.all {
+    for slip in Slip.all {
+      var sheets = copy sound
+      (at, message) = spoil(edit rng, file, edit sheets[Int(file)], slip) else continue
+      files = sheets.map(sheet => sheet.spell(edit rng))
+      expected = Mistake { file, line: files[Int(file)].lines[at], message }
+      if file == :fleet {
+        expect parse_fleet(files[3].text) fails mistake and mistake == expected
+      } else {
+        expect parse_town(files[0].text, files[1].text, files[2].text) fails mistake
+          and mistake == expected
+      }
+    }
+  }
 }
