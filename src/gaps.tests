@@ -1,4 +1,6 @@
-import ./model { all_times, best_time, random_town, town_of, worst_time }
+import ./model {
+  all_times, best_time, closed_areas, fewest_trucks, random_town, town_of, worst_time,
+}
 import ./town { no_route }
 
 test "every junction that no spot reaches is named" {
@@ -33,4 +35,15 @@ test "there's a gap exactly when every placement leaves a junction out" (seed: u
     expect placement.size <= fleet and placement.all(spot => town.spots.has(spot))
     expect worst_time(times, placement) != no_route
   }
+}
+
+test "the areas are the model's, and two trucks for each is the smallest fleet" (seed: u64) {
+  // Parking is allowed everywhere, so that no junction is cut off.
+  drawn = random_town(seed, 6)
+  town = Town.new(drawn.names, drawn.roads, List.filled_by(drawn.names.size, spot => Size(spot)))
+  fewest = fewest_trucks(town)
+  expect smallest_placement(town, fewest - 1) fails Gap.too_few_trucks(listed)
+    and listed == closed_areas(town)
+    and 2 * listed.size == fewest
+  expect smallest_placement(town, fewest).size == fewest
 }

@@ -1,5 +1,8 @@
 // These tests run the real main on a simulated machine.
+import random
 import server/scenarios { CommandResult, run_command, start_command, write_file }
+import ./drawn { draw_town, sheets_of }
+import ./model_report { check_report }
 
 // A one-way ring of three junctions, with a two-way lane out to the Farm.
 fn with_town(scene: fn()) {
@@ -153,5 +156,26 @@ test "a report that can't be written isn't a success" with scenarios {
     process = start_command("town")
     process.close_output()
     expect process.wait_for_exit(1m) == 4
+  })
+}
+
+test "drawn files get the model's report and exit code" (seed: u64) with scenarios {
+  var rng = random.new(seed)
+  with_town(() => {
+    town = draw_town(edit rng, 6)
+    for fleet in 0..=6 {
+      for at, sheet in sheets_of(edit rng, town, fleet) {
+        name = ["junctions", "roads", "parking", "fleet"][at]
+        write_file("town/{name}.csv", sheet.spell(edit rng).text)
+      }
+
+      finished = run_command("town")
+      expect finished.exit_code == check_report(town, fleet, finished.stdout)
+      expect finished.exit_code != 3 and finished.stderr == ""
+
+      hurried = run_command("town --time-limit 0s")
+      expect hurried.exit_code == check_report(town, fleet, hurried.stdout)
+      expect hurried.stderr == ""
+    }
   })
 }

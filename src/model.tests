@@ -88,3 +88,32 @@ fn best_with(times: [List<Int>], spots: [Size], placed: [Size], left: Int) -> In
 
   best
 }
+
+// Returns the junctions that no parking spot has a route to.
+pub fn cut_off_junctions(town: Town) -> List<Size> {
+  times = all_times(town)
+  junctions(town).filter(junction => town.spots.all(spot => times[spot][junction] == no_route))
+}
+
+// Returns each group of junctions that can reach each other, and that no other junction can reach.
+pub fn closed_areas(town: Town) -> List<List<Size>> {
+  times = all_times(town)
+  var areas = List<List<Size>>()
+  for junction in junctions(town) {
+    upstream = junctions(town).filter(other => times[other][junction] != no_route)
+    if upstream.all(other => times[junction][other] != no_route) { areas.push_unique(upstream) }
+  }
+
+  areas
+}
+
+// Returns the smallest fleet that has a placement, by trying each. No junction may be cut off.
+pub fn fewest_trucks(town: Town) -> Int {
+  var fleet = 0
+  while best_time(town, fleet) == no_route { fleet += 1 }
+  fleet
+}
+
+fn junctions(town: Town) -> List<Size> {
+  List.filled_by(town.names.size, junction => Size(junction))
+}

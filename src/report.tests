@@ -1,4 +1,7 @@
+import random
+import ./drawn { draw_town }
 import ./model { town_of }
+import ./model_report { check_report }
 import ./response { WorstCase }
 
 test "a plan that's a thousandth of a minute from its bound isn't called best" {
@@ -18,4 +21,42 @@ test "a plan that's a thousandth of a minute from its bound isn't called best" {
       Answered by:   truck 1 at j2
 
       """
+}
+
+test "wherever a search is cut short, its report is the model's" (seed: u64) {
+  var rng = random.new(seed)
+  town = draw_town(edit rng, 8)
+  for allowed in 0..12 {
+    var asked = 0
+    found = plan.find(town, 3, () => {
+      asked += 1
+      asked > allowed
+    }) catch _ {
+      return
+    }
+
+    expect check_report(town, 3, of_plan(town, 3, found)) == if found.is_best() { 0 } else { 3 }
+  }
+}
+
+// Few of the random towns have several areas, so this tries every town of three junctions.
+test "each town of three junctions gets the model's report" {
+  pairs = [(0, 1), (1, 0), (0, 2), (2, 0), (1, 2), (2, 1)]
+  for road_bits in 0..64 {
+    for spot_bits in 0..8 {
+      var roads = List<(Int, Int, Int)>()
+      for at, (from, to) in pairs {
+        if (road_bits >> at) % 2 == 1 { roads.push((from, to, 1000)) }
+      }
+
+      town = town_of(3, roads, [0, 1, 2].filter(spot => (spot_bits >> spot) % 2 == 1))
+      for fleet in 0..=7 {
+        text = of_plan(town, fleet, plan.find(town, fleet, () => false)) catch gap {
+          of_gap(town, fleet, gap)
+        }
+
+        expect check_report(town, fleet, text) != 3
+      }
+    }
+  }
 }

@@ -1,0 +1,115 @@
+// Checks each word of a report against the slow model. The choices that the spec leaves free, such
+// as which of several best placements is given, are read from the report and then checked.
+import ./drawn { short_minutes }
+import ./model {
+  all_times, best_time, closed_areas, cut_off_junctions, fewest_trucks, response_time, worst_time,
+}
+import ./town { Town, no_route }
+
+// Returns the exit code that has to go with the report.
+pub fn check_report(town: Town, fleet: Int, report: Str) -> Int {
+  best = best_time(town, fleet)
+  if best == no_route {
+    expect report == no_placement(town, fleet)
+    return 1
+  }
+
+  (heading, some(body)) = report.cut_text("\n\n") else panic("the report has a heading")
+  time = check_body(town, fleet, body)
+  if heading.starts_with("Best") {
+    expect heading == "Best placement for {fleet} trucks. No other has a lower worst time."
+    expect time == best
+    return 0
+  }
+
+  var expected = "SEARCH CUT SHORT. A placement of {fleet} trucks may exist that beats this one"
+  if word_after(heading, "below ") is some(word) {
+    bound = (word.to_float() else panic("the bound is a number")) * 1000.0
+    rounded = bound.round().to_int() else panic("the bound is finite")
+    expect 0 < rounded <= best and rounded < time
+    expected.add(",\nbut none has a worst time below {short_minutes(rounded)} min")
+  }
+
+  expect heading == expected + ".\nTo search for longer, raise --time-limit."
+  3
+}
+
+// Returns the worst time of the placement that's listed.
+fn check_body(town: Town, fleet: Int, body: Str) -> Int {
+  var expected = "", placement = List<Size>()
+  for truck in 1..=min(fleet, 2 * town.spots.size) {
+    line = body.lines()[truck - 1]
+    spot = town.spots.first_where(spot => line == "  truck {truck} at {shown(town, spot)}")
+      else panic("a truck waits at a parking spot")
+    placement.push(spot)
+    expected.add("{line}\n")
+  }
+
+  if fleet > placement.size {
+    expected.add("  {trucks(fleet - placement.size)} more at any parking spot")
+    expected.add(", since a third truck at a spot never helps\n")
+  }
+
+  times = all_times(town)
+  time = worst_time(times, placement)
+  junction = first_slowest(times, placement, time)
+  busy = truck_after(body, "Missing truck: truck ")
+  responder = truck_after(body, "Answered by:   truck ")
+  expect time != no_route and response_time(times, placement, junction, busy) == time
+  expect responder != busy and times[placement[responder]][junction] == time
+
+  expected.add("\nWorst time:    {short_minutes(time)} min\n")
+  expected.add("To junction:   {shown(town, junction)}\n")
+  expected.add("Missing truck: truck {busy + 1} at {shown(town, placement[busy])}\n")
+  expected.add("Answered by:   truck {responder + 1} at {shown(town, placement[responder])}\n")
+  expect body == expected
+  time
+}
+
+fn first_slowest(times: [List<Int>], placement: [Size], time: Int) -> Int {
+  for junction in 0..times.size {
+    for busy in 0..placement.size {
+      if response_time(times, placement, junction, busy) == time { return junction }
+    }
+  }
+
+  panic("some junction takes the worst time")
+}
+
+fn no_placement(town: Town, fleet: Int) -> Text {
+  var text = "NO PLACEMENT of {trucks(fleet)} lets two trucks reach every junction.\n\n"
+  cut_off = cut_off_junctions(town)
+  if not cut_off.is_empty() {
+    text.add("More trucks won't help. No parking spot has a route to:\n")
+    for junction in cut_off { text.add("  {shown(town, junction)}\n") }
+    return text
+  }
+
+  text.add("It takes at least {fewest_trucks(town)} trucks")
+  areas = closed_areas(town)
+  if areas.size == 1 { return text + ", as one may be busy.\n" }
+  text.add(". No road leads into these areas, so each needs two of its own:\n")
+  for area in areas {
+    text.add("  {shown(town, area[0])}")
+    text.add(match area.size {
+      1 => "\n"
+      2 => ", and 1 other junction that can reach it\n"
+      else => ", and {area.size - 1} other junctions that can reach it\n"
+    })
+  }
+
+  text
+}
+
+fn trucks(count: Int) -> Text {
+  if count == 1 { "1 truck" } else { "{count} trucks" }
+}
+
+fn shown(town: Town, junction: Int) -> Text { town.names[junction].replace("\n", "\u{fffd}") }
+
+fn word_after(text: Str, label: Str) -> Str? { (try text.cut_text(label).1).cut(' ').0 }
+
+// Returns the truck's position in the placement.
+fn truck_after(text: Str, label: Str) -> Int {
+  (word_after(text, label)?.to_int() else panic("the report names a truck")) - 1
+}
