@@ -173,6 +173,8 @@ test "drawn files get the model's report and exit code" (seed: u64) with scenari
       expect finished.exit_code == check_report(town, fleet, finished.stdout)
       expect finished.exit_code != 3 and finished.stderr == ""
 
+      expect run_command("town --time-limit 1h") == finished
+
       hurried = run_command("town --time-limit 0s")
       expect hurried.exit_code == check_report(town, fleet, hurried.stdout)
       expect hurried.stderr == ""

@@ -40,7 +40,10 @@ spec fn Watched.is_true_of(self, town: Town) -> Bool {
 
 // Returns the best plan, or the best so far once `should_stop` returns true, as it then has to keep
 // doing. It fails with a `gaps.Gap` if no placement lets two trucks reach every junction.
-pub fn find(town: Town, fleet: Int, should_stop: fn() -> Bool, patience: Int = 2_000) -> Plan {
+//
+// It may use no clock or random numbers of its own, so that the same town gets the same plan.
+pub fn find(town: Town, fleet: Int, should_stop: fn() -> Bool, patience: Int = 2_000) -> Plan
+    uses nothing {
   claim if succeeds { is_allowed(town, fleet, result.placement) }
   claim if succeeds { is_worst_case(town, result.placement, result.worst) }
   claim if succeeds { is_out_of_reach(town, fleet, result.lower_bound - 1) }

@@ -51,14 +51,35 @@ test "wherever a search is cut short, what it says is true" (seed: u64) {
   best = best_time(town, 4)
   if best == no_route { return }
   for allowed in 0..20 {
-    var asked = 0
-    plan = find(town, 4, () => {
-      asked += 1
-      asked > allowed
-    })
-
+    (plan, was_stopped) = find_within(town, 4, allowed)
     expect_sound(town, 4, plan)
     expect plan.lower_bound <= best
-    expect if plan.is_best() { plan.worst.time == best } else { asked > allowed }
+    expect if plan.is_best() { plan.worst.time == best } else { was_stopped }
+  }
+}
+
+// Returns the plan of a search that's told to stop once it has asked `allowed` times, and whether
+// it came to that.
+fn find_within(town: Town, fleet: Int, allowed: Int) -> (Plan, Bool) {
+  var asked = 0
+  plan = find(town, fleet, () => {
+    asked += 1
+    asked > allowed
+  })
+
+  (plan, asked > allowed)
+}
+
+test "a best placement is the same, however near the time limit came" (seed: u64) {
+  town = random_town(seed, 9)
+  for fleet in 2..=5 {
+    unhurried = find(town, fleet, () => false) catch _ { continue }
+    var allowed = 0
+    loop {
+      (plan, was_stopped) = find_within(town, fleet, allowed)
+      if plan.is_best() { expect plan == unhurried }
+      if not was_stopped { break }
+      allowed += 1
+    }
   }
 }

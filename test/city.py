@@ -60,11 +60,18 @@ def expect(run, city, fleet, exit_code, verdict):
         run.kill()
     assert run.returncode == exit_code and report.startswith(verdict), (run.returncode, report)
     check_figures(city, fleet, report)
+    return report
 
 
 # A handful of trucks among 100,000 junctions.
 subprocess.run([sys.executable, MAKE_CITY, "large", "317", "2000"], check=True)
 expect(start("large", 5, "1m"), "large", 5, 0, "Best placement")
+
+# Runs that compete for the processor, each with its own limit, all give the same best placement.
+subprocess.run([sys.executable, MAKE_CITY, "small", "30", "900"], check=True)
+runs = [start("small", 8, time_limit) for time_limit in ("1m", "1m", "5m", "1h")]
+reports = {expect(run, "small", 8, 0, "Best placement") for run in runs}
+assert len(reports) == 1, reports
 
 # With 40 trucks and 10,000 spots, the search is far too long to finish.
 subprocess.run([sys.executable, MAKE_CITY, "hard", "100", "10000"], check=True)
