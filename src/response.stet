@@ -25,8 +25,8 @@ pub spec fn serves(town: Town, placement: [Size], limit: Int) -> Bool {
   }
 }
 
-// Whether nothing takes longer than the worst case says, and the case that it names takes that
-// long.
+// Whether nothing takes longer than the worst case says, the case that it names takes that long,
+// and no junction that's earlier in the file does.
 pub spec fn is_worst_case(town: Town, placement: [Size], worst: WorstCase) -> Bool {
   serves(town, placement, worst.time)
     and worst.junction < town.names.size
@@ -34,6 +34,11 @@ pub spec fn is_worst_case(town: Town, placement: [Size], worst: WorstCase) -> Bo
     and worst.responder < placement.size
     and worst.responder != worst.busy
     and town.can_drive(placement[worst.responder], worst.junction, worst.time)
+    and (every earlier in 0..worst.junction {
+      every busy in 0..placement.size {
+        has_responder(town, placement, earlier, busy, worst.time - 1)
+      }
+    })
     and every truck, spot in placement {
       truck == worst.busy or not town.can_drive(spot, worst.junction, worst.time - 1)
     }

@@ -15,6 +15,11 @@ test "two trucks at one spot back each other up" {
     == WorstCase { time: 7, junction: 1, busy: 0, responder: 1 }
 }
 
+test "of junctions that tie, the first in the file is named" {
+  star = town_of(5, [(2, 4, 7), (2, 3, 7), (2, 1, 7), (2, 0, 6)], [])
+  expect worst_of(star, [2, 2]) == WorstCase { time: 7, junction: 1, busy: 0, responder: 1 }
+}
+
 test "a junction that only one truck reaches has no worst time" {
   expect worst_of(town_of(2, [(0, 1, 7)], []), [0, 1]) is none
   expect worst_of(town_of(1, [], []), [0]) is none
