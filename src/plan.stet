@@ -22,6 +22,11 @@ spec fn is_allowed(town: Town, fleet: Int, placement: [Size]) -> Bool {
   placement.size <= fleet and every spot in placement { town.spots.has(spot) }
 }
 
+// Whether trucks are only left over once there are two for each spot.
+spec fn uses_fleet(town: Town, fleet: Int, placement: [Size]) -> Bool {
+  placement.size >= min(fleet, 2 * town.spots.size)
+}
+
 // Whether no allowed placement reaches every junction within `limit`, whichever truck is busy.
 spec fn is_out_of_reach(town: Town, fleet: Int, limit: Int) -> Bool {
   every rival: List<Size> {
@@ -45,6 +50,7 @@ spec fn Watched.is_true_of(self, town: Town) -> Bool {
 pub fn find(town: Town, fleet: Int, should_stop: fn() -> Bool, patience: Int = 2_000) -> Plan
     uses nothing {
   claim if succeeds { is_allowed(town, fleet, result.placement) }
+  claim if succeeds { uses_fleet(town, fleet, result.placement) }
   claim if succeeds { is_worst_case(town, result.placement, result.worst) }
   claim if succeeds { is_out_of_reach(town, fleet, result.lower_bound - 1) }
   claim if succeeds and result.is_best() { is_out_of_reach(town, fleet, result.worst.time - 1) }
@@ -141,12 +147,18 @@ fn reach_within(watched: [Watched], at: Size, target: Int) -> BitSet {
 fn with_spare_trucks(town: Town, spots: [Size], fleet: Int) -> Coverage {
   proved require is_allowed(town, fleet, spots)
   claim result.is_true_of(town) and is_allowed(town, fleet, result.placement)
+  claim uses_fleet(town, fleet, result.placement)
 
-  var coverage = Coverage.new(town, spots)
+  var coverage = Coverage.new(town, spots), counts = Map<Size, Int>()
+  for spot in spots { counts.increment(spot) }
   while coverage.placement.size < min(fleet, 2 * town.spots.size) {
+    // Where roads take no time, an empty spot can be served as well as one that has two trucks.
     nearest = coverage.nearest
-    spot = town.spots.max_by(spot => (nearest[spot].first_time, nearest[spot].backup_time))
-      else panic("there are only trucks if there's a spot")
+    spot = town.spots.max_by(spot => {
+      ((counts.get(spot) else 0) < 2, nearest[spot].first_time, nearest[spot].backup_time)
+    }) else panic("there are only trucks if there's a spot")
+
+    counts.increment(spot)
     coverage.add_truck(town, spot)
   }
 

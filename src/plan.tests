@@ -6,6 +6,7 @@ fn expect_sound(town: Town, fleet: Size, plan: Plan) {
   times = all_times(town)
   expect plan.placement.size == min(fleet, 2 * town.spots.size)
   expect plan.placement.all(spot => town.spots.has(spot))
+  expect plan.placement.all(spot => plan.placement.count(other => other == spot) <= 2)
   expect plan.worst.time == worst_time(times, plan.placement) and plan.worst.time != no_route
   expect plan.worst.time
     == response_time(times, plan.placement, plan.worst.junction, plan.worst.busy)
@@ -21,6 +22,11 @@ test "a fleet of any size is planned" {
   town = town_of(3, [(0, 1, 5), (1, 2, 3), (2, 0, 9)], [0, 1])
   plan = find(town, 1 << 50, () => false)
   expect plan.placement.sorted() == [0, 0, 1, 1] and plan.worst.time == 3 and plan.is_best()
+}
+
+test "spots that are no time apart still get two trucks each" {
+  town = town_of(2, [(0, 1, 0), (1, 0, 0)], [0, 1])
+  expect find(town, 5, () => false).placement.sorted() == [0, 0, 1, 1]
 }
 
 test "no placement beats a finished search" (seed: u64) {
