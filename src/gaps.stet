@@ -10,6 +10,39 @@ pub type Gap =
   | unreachable(List<Size>)           // No parking spot has a route to these junctions.
   | too_few_trucks(List<List<Size>>)  // Each of these areas needs two trucks.
 
+spec fn is_cut_off(town: Town, junction: Int) -> Bool {
+  every spot in town.spots { not town.has_route(spot, junction) }
+}
+
+spec fn is_ascending(junctions: [Size]) -> Bool {
+  every at in 1..junctions.size { junctions[at - 1] < junctions[at] }
+}
+
+spec fn lists_unreachable(town: Town, junctions: [Size]) -> Bool {
+  is_ascending(junctions)
+    and (every junction in junctions { junction < town.names.size })
+    and every junction in 0..town.names.size {
+      junctions.has(junction) == is_cut_off(town, junction)
+    }
+}
+
+// Returns the junctions that no parking spot has a route to, in the order of their file.
+fn unreachable_junctions(town: Town) -> List<Size> {
+  claim lists_unreachable(town, result)
+
+  var unreachable = List<Size>()
+
+  // allow(slow-guard): it passes over the spots once in a run.
+  for junction, is_reached in town.reached(:forward, town.spots) {
+    invariant is_ascending(unreachable) and every each in unreachable { each < junction }
+    invariant every each in 0..junction { unreachable.has(each) == is_cut_off(town, each) }
+
+    if not is_reached { unreachable.push(junction) }
+  }
+
+  unreachable
+}
+
 // Returns the junctions of each area. Both are in the order of the junctions' file.
 fn areas(town: Town) -> List<List<Size>> {
   components = town.forward.graph.strongly_connected_components()
@@ -34,13 +67,11 @@ pub fn smallest_placement(town: Town, fleet: Int) -> List<Size> {
     result.size <= fleet and every spot in result { town.spots.has(spot) }
   }
 
-  var unreachable = List<Size>()
+  claim (fails Gap.unreachable(_))
+    == any junction in 0..town.names.size { is_cut_off(town, junction) }
+  claim if fails Gap.unreachable(junctions) { lists_unreachable(town, junctions) }
 
-  // allow(slow-guard): it passes over the spots once in a run.
-  for junction, is_reached in town.forward.graph.reached(town.spots.map(spot => Int(spot))) {
-    if not is_reached { unreachable.push(junction) }
-  }
-
+  unreachable = unreachable_junctions(town)
   if not unreachable.is_empty() { fail Gap.unreachable(unreachable) }
   all_areas = areas(town)
   if fleet < 2 * all_areas.size { fail Gap.too_few_trucks(all_areas) }

@@ -23,11 +23,13 @@ pub type Town {
   claim @names.size > 0
   claim @forward.graph.node_count == @backward.graph.node_count == @names.size
   claim every road in @roads { road.from < @names.size and road.to < @names.size }
+  claim every spot in @spots { spot < @names.size }
 
 // There has to be a junction, and the roads and the spots may only name those that exist.
 pub fn Town.new(take names: List<Text>, take roads: List<Road>, take spots: List<Size>) -> Town {
   require names.size > 0, spots.all(spot => spot < names.size)
   require roads.all(road => road.from < names.size and road.to < names.size)
+  claim result.names == old names and result.roads == old roads and result.spots == old spots
 
   forward = graph.Network.from_edges(names.size, roads.map(road => (Int(road.from), Int(road.to))))
     else panic("there are under a billion junctions and roads")
@@ -56,6 +58,87 @@ pub spec fn Town.can_drive(self, start: Int, goal: Int, limit: Int) -> Bool {
   any route: Route {
     @leads(route.roads, start, goal) and duration(route.roads) <= limit
   }
+}
+
+// Whether a driver can get from `start` to `goal` at all.
+pub spec fn Town.has_route(self, start: Int, goal: Int) -> Bool {
+  any route: Route { @leads(route.roads, start, goal) }
+}
+
+pub type Direction = forward | backward
+
+pub spec fn Town.links(self, direction: Direction, source: Int, junction: Int) -> Bool {
+  if direction == :forward { @has_route(source, junction) } else { @has_route(junction, source) }
+}
+
+// Flags each junction that one of the sources has a route to, or going backward, each that has a
+// route to one of them.
+pub fn Town.reached(self, direction: Direction, sources: [Size]) -> List<Bool> {
+  require sources.all(source => source < @names.size)
+  claim result.size == @names.size
+  claim every junction, is_reached in result {
+    is_reached == any source in sources { @links(direction, source, junction) }
+  }
+
+  network = if direction == :forward { @forward } else { @backward }
+  var is_reached = List.filled(@names.size, false), pending = copy sources
+  for at, source in sources {
+    invariant is_reached.size == @names.size
+    invariant every junction, flag in is_reached { flag == sources[..at].has(junction) }
+
+    is_reached[source] = true
+  }
+
+  prove every source in sources { @links(direction, source, source) } by {
+    route_to_itself(self, source)
+  }
+
+  while pending.pop() is some(here) {
+    invariant is_reached.size == @names.size
+    invariant every source in sources { is_reached[source] }
+    invariant every junction, flag in is_reached {
+      if flag {
+        any source in sources { @links(direction, source, junction) }
+      }
+    }
+
+    for number in network.out_edges(here) {
+      invariant is_reached.size == @names.size
+      invariant every source in sources { is_reached[source] }
+      invariant every junction, flag in is_reached {
+        if flag {
+          any source in sources { @links(direction, source, junction) }
+        }
+      }
+
+      road = @roads[number]
+      if road.leaves(direction, is_reached) {
+        proof road_links(self, direction, sources, road)
+        is_reached[road.far_end(direction)] = true
+        pending.push(road.far_end(direction))
+      }
+    }
+  }
+
+  if @roads.any(road => road.leaves(direction, is_reached)) { panic("the network has every road") }
+
+  proof no_route_leaves(self, direction, is_reached)
+  is_reached
+}
+
+fn Road.near_end(self, direction: Direction) -> Size {
+  if direction == :forward { @from } else { @to }
+}
+
+fn Road.far_end(self, direction: Direction) -> Size {
+  if direction == :forward { @to } else { @from }
+}
+
+// Whether the road goes from a junction that's been reached to one that hasn't.
+fn Road.leaves(self, direction: Direction, is_reached: [Bool]) -> Bool {
+  require @from < is_reached.size, @to < is_reached.size
+
+  is_reached[@near_end(direction)] and not is_reached[@far_end(direction)]
 }
 
 // Returns the time that it takes to drive from `start` to each junction.

@@ -11,11 +11,13 @@ test "a route may take longer than any one road can" {
   expect line.times_from(0) == [0, 4_000_000_000, 8_000_000_000]
 }
 
-test "travel times match the model's" (seed: u64) {
+test "travel times and routes match the model's" (seed: u64) {
   town = random_town(seed, 10)
   expected = all_times(town)
   for junction in 0..town.names.size {
     expect town.times_from(junction) == expected[junction]
     expect town.times_to(junction) == expected.map(times => times[junction])
+    expect town.reached(:forward, [junction]) == expected[junction].map(time => time != no_route)
+    expect town.reached(:backward, [junction]) == expected.map(times => times[junction] != no_route)
   }
 }

@@ -69,3 +69,108 @@ proof fn nothing_beats_to(town: Town, times: [Int], goal: Int) {
     }
   }
 }
+
+pub proof fn route_to_itself(town: Town, junction: Int) {
+  claim town.has_route(junction, junction)
+
+  staying_put(town, junction)
+}
+
+pub proof fn road_is_route(town: Town, road: Road) {
+  require town.roads.has(road)
+  claim town.has_route(road.from, road.to)
+
+  staying_put(town, road.from)
+  one_more_road(town, road.from, road, 0)
+}
+
+proof fn route_goes_on(town: Town, start: Int, via: Int, goal: Int, rest: [Road]) {
+  require town.has_route(start, via), town.leads(rest, via, goal)
+  claim town.has_route(start, goal)
+
+  if rest.last() is some(last) {
+    route_goes_on(town, start, via, last.from, rest[..rest.size - 1])
+    prove every route: Route {
+      if town.leads(route.roads, start, last.from) { town.has_route(start, goal) }
+    } by {
+      one_more_road(town, start, last, duration(route.roads))
+    }
+  }
+}
+
+pub proof fn routes_join(town: Town, start: Int, via: Int, goal: Int) {
+  claim if town.has_route(start, via) and town.has_route(via, goal) { town.has_route(start, goal) }
+
+  prove every rest: Route {
+    if town.has_route(start, via) and town.leads(rest.roads, via, goal) {
+      town.has_route(start, goal)
+    }
+  } by {
+    route_goes_on(town, start, via, goal, rest.roads)
+  }
+}
+
+proof fn road_links(town: Town, direction: Direction, sources: [Size], road: Road) {
+  require town.roads.has(road)
+  require any source in sources { town.links(direction, source, road.near_end(direction)) }
+  claim any source in sources { town.links(direction, source, road.far_end(direction)) }
+
+  road_is_route(town, road)
+  if sources.first_where(source => town.links(direction, source, road.near_end(direction)))
+      is some(source) {
+    routes_join(town, source, road.from, road.to)
+    routes_join(town, road.from, road.to, source)
+  }
+}
+
+proof fn route_stays(
+  town: Town,
+  direction: Direction,
+  is_inside: [Bool],
+  route: [Road],
+  start: Int,
+  goal: Int,
+) {
+  require is_inside.size == town.names.size, 0 <= start < is_inside.size, 0 <= goal < is_inside.size
+  require every road in town.roads {
+    if is_inside[road.near_end(direction)] { is_inside[road.far_end(direction)] }
+  }
+
+  require town.leads(route, start, goal)
+  claim if direction == :forward and is_inside[start] { is_inside[goal] }
+  claim if direction == :backward and is_inside[goal] { is_inside[start] }
+
+  if route.last() is some(last) {
+    route_stays(town, direction, is_inside, route[..route.size - 1], start, last.from)
+  }
+}
+
+// If no road leaves a set of junctions, nor does a route.
+proof fn no_route_leaves(town: Town, direction: Direction, is_inside: [Bool]) {
+  require is_inside.size == town.names.size
+  require every road in town.roads {
+    if is_inside[road.near_end(direction)] { is_inside[road.far_end(direction)] }
+  }
+
+  claim every source in 0..is_inside.size {
+    every junction in 0..is_inside.size {
+      if is_inside[source] and town.links(direction, source, junction) { is_inside[junction] }
+    }
+  }
+
+  prove every start in 0..is_inside.size {
+    every goal in 0..is_inside.size {
+      every route: Route {
+        if town.leads(route.roads, start, goal) {
+          if direction == :forward {
+            not is_inside[start] or is_inside[goal]
+          } else {
+            not is_inside[goal] or is_inside[start]
+          }
+        }
+      }
+    }
+  } by {
+    route_stays(town, direction, is_inside, route.roads, start, goal)
+  }
+}
