@@ -8,7 +8,7 @@ part proofs/plan
 import bitset { BitSet }
 import ./candidates { Candidate, has_answer, is_answer, offers }
 import ./cover
-import ./gaps
+import ./gaps { has_placement, is_allowed }
 import ./response { Coverage, Nearest, WorstCase, is_worst_case, serves }
 import ./town { Town }
 
@@ -16,11 +16,6 @@ import ./town { Town }
 pub data Plan { placement: List<Size>, worst: WorstCase, lower_bound: Int }
 
 pub fn Plan.is_best(self) -> Bool { @worst.time <= @lower_bound }
-
-// Whether the fleet has enough trucks for a placement, and they all wait where parking is allowed.
-spec fn is_allowed(town: Town, fleet: Int, placement: [Size]) -> Bool {
-  placement.size <= fleet and every spot in placement { town.spots.has(spot) }
-}
 
 // Whether trucks are only left over once there are two for each spot.
 spec fn uses_fleet(town: Town, fleet: Int, placement: [Size]) -> Bool {
@@ -49,6 +44,8 @@ spec fn Watched.is_true_of(self, town: Town) -> Bool {
 // It may use no clock or random numbers of its own, so that the same town gets the same plan.
 pub fn find(town: Town, fleet: Int, should_stop: fn() -> Bool, patience: Int = 2_000) -> Plan
     uses nothing {
+  claim succeeds == has_placement(town, fleet)
+  claim if fails gap { gap.is_true_of(town, fleet) }
   claim if succeeds { is_allowed(town, fleet, result.placement) }
   claim if succeeds { uses_fleet(town, fleet, result.placement) }
   claim if succeeds { is_worst_case(town, result.placement, result.worst) }

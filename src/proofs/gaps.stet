@@ -1,0 +1,131 @@
+// Why two trucks in each area are needed, and are enough.
+part of gaps
+
+spec fn is_closed(town: Town, area: [Size]) -> Bool {
+  every road in town.roads {
+    if area.has(road.to) { area.has(road.from) }
+  }
+}
+
+// Whether `homes` says which of the first `count` areas each junction is in.
+spec fn has_homes(homes: [Size?], areas: [List<Size>], count: Int) -> Bool {
+  count <= areas.size and every junction, home in homes {
+    (if home is some(number) { number < count })
+      and every number in 0..count { areas[number].has(junction) == (home == number) }
+  }
+}
+
+proof fn no_fleet_reaches(town: Town, junction: Int) {
+  require 0 <= junction < town.names.size, is_cut_off(town, junction)
+  claim every fleet: Int { not has_placement(town, fleet) }
+}
+
+proof fn route_starts_inside(town: Town, area: [Size], route: [Road], start: Size, goal: Size) {
+  require is_closed(town, area), area.has(goal), town.leads(route, start, goal)
+  claim area.has(start)
+
+  if route.last() is some(last) {
+    route_starts_inside(town, area, route[..route.size - 1], start, last.from)
+  }
+}
+
+proof fn no_route_enters(town: Town, area: [Size], start: Size, goal: Size) {
+  require is_closed(town, area)
+  claim if area.has(goal) and town.has_route(start, goal) { area.has(start) }
+
+  prove every route: Route {
+    if area.has(goal) and town.leads(route.roads, start, goal) { area.has(start) }
+  } by {
+    route_starts_inside(town, area, route.roads, start, goal)
+  }
+}
+
+// No route enters an area, so if its members can reach some area's first junction, and be reached
+// from one, that's their own.
+proof fn heads_are_own(town: Town, areas: [List<Size>], at: Int) {
+  require 0 <= at < areas.size, are_apart(areas)
+  require every area in areas { area.size > 0 and is_closed(town, area) }
+  require every member in areas[at] {
+    any area in areas { town.has_route(area[0], member) }
+  }
+
+  require every member in areas[at] {
+    any area in areas { town.has_route(member, area[0]) }
+  }
+
+  claim every member in areas[at] {
+    town.has_route(member, areas[at][0]) and town.has_route(areas[at][0], member)
+  }
+
+  prove every member in areas[at] {
+    town.has_route(member, areas[at][0]) and town.has_route(areas[at][0], member)
+  } by {
+    if areas.find_where(area => town.has_route(area[0], member)) is some(other) {
+      no_route_enters(town, areas[at], areas[other][0], member)
+      prove other == at
+    }
+
+    if areas.find_where(area => town.has_route(member, area[0])) is some(other) {
+      no_route_enters(town, areas[other], member, areas[other][0])
+      prove other == at
+    }
+  }
+}
+
+spec fn is_in_first(areas: [List<Size>], count: Int, spot: Size) -> Bool {
+  any at in 0..min(count, areas.size) { areas[at].has(spot) }
+}
+
+proof fn first_areas_need_two_each(town: Town, areas: [List<Size>], placement: [Size], count: Int) {
+  require lists_areas(town, areas), reaches_all_twice(town, placement), 0 <= count <= areas.size
+  claim placement.count(spot => is_in_first(areas, count, spot)) >= 2 * count
+
+  if count > 0 {
+    area = areas[count - 1]
+    first_areas_need_two_each(town, areas, placement, count - 1)
+    prove every spot in placement {
+      if town.has_route(spot, area[0]) { area.has(spot) }
+    } by {
+      no_route_enters(town, area, spot, area[0])
+    }
+
+    prove area[0] < town.names.size
+    prove trucks_reaching(town, placement, area[0]) >= 2
+    prove placement.count(spot => is_in_first(areas, count, spot))
+      >= placement.count(spot => is_in_first(areas, count - 1, spot))
+        + trucks_reaching(town, placement, area[0])
+  }
+}
+
+proof fn areas_need_two_each(town: Town, areas: [List<Size>]) {
+  require lists_areas(town, areas)
+  claim every placement: List<Size> {
+    if reaches_all_twice(town, placement) { placement.size >= 2 * areas.size }
+  }
+
+  prove every placement: List<Size> {
+    if reaches_all_twice(town, placement) { placement.size >= 2 * areas.size }
+  } by {
+    first_areas_need_two_each(town, areas, placement, areas.size)
+  }
+}
+
+proof fn two_each_are_enough(town: Town, areas: [List<Size>], placement: [Size]) {
+  require lists_areas(town, areas), placement.size == 2 * areas.size
+  require every at, area in areas {
+    area.has(placement[2 * at]) and area.has(placement[2 * at + 1])
+  }
+
+  claim reaches_all_twice(town, placement)
+
+  prove every junction in 0..town.names.size {
+    trucks_reaching(town, placement, junction) >= 2
+  } by {
+    if areas.find_where(area => town.has_route(area[0], junction)) is some(at) {
+      routes_join(town, placement[2 * at], areas[at][0], junction)
+      routes_join(town, placement[2 * at + 1], areas[at][0], junction)
+      prove town.has_route(placement[2 * at], junction)
+        and town.has_route(placement[2 * at + 1], junction)
+    }
+  }
+}
