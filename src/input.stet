@@ -25,13 +25,70 @@ type Row { file: File, line: Int, cells: List<Text> }
 
 fn Row.mistake(self, message: Str) -> Mistake { Mistake { file: @file, line: @line, message } }
 
+// The rest of a CSV text, as the csv library defines it, without its blank rows.
+spec fn filled_rows(text: [u8]) -> [List<List<u8>>] {
+  csv.table_of(text, ',').filter(row => not is_blank_row(row))
+}
+
+spec fn is_blank_row(row: [List<u8>]) -> Bool {
+  every cell in row { is_blank_cell(cell) }
+}
+
+spec fn is_blank_cell(cell: [u8]) -> Bool {
+  every code in utf8_chars(cell) { is_blank_char(code) }
+}
+
+// What a file says: for each row below its header, the cells that are under these columns.
+pub spec fn records(text: [u8], columns: [Str]) -> [List<List<u8>>] {
+  rows = filled_rows(csv.without_bom(text, true))
+  header = rows.first() else return []
+  positions = columns.map(column => position_of(header, column))
+  rows[1..].map(row => cells_at(row, positions))
+}
+
+spec fn position_of(header: [List<u8>], column: [u8]) -> Int {
+  header.find_where(name => name.trim().lower_ascii() == column) else header.size
+}
+
+spec fn cells_at(row: [List<u8>], positions: [Int]) -> List<List<u8>> {
+  positions.map(at => if 0 <= at < row.size { row[at].trim() } else { [] })
+}
+
+spec fn bytes_of(cells: [Text]) -> List<List<u8>> { cells.map(cell => cell.bytes) }
+
+spec fn is_plain(reader: csv.Reader) -> Bool {
+  reader.separator_byte() == ',' and not reader.is_exact()
+}
+
 // Moves to the next row that isn't blank, and returns false if there's none.
 fn next_filled(file: File, edit reader: csv.Reader) -> Bool {
+  proved require is_plain(reader)
+  claim is_plain(reader)
+  claim if succeeds and result {
+    filled_rows((old reader).remaining())
+      == [bytes_of(reader.row)] + filled_rows(reader.remaining())
+  }
+
+  claim if succeeds and not result { filled_rows((old reader).remaining()).size == 0 }
+
   loop {
+    invariant is_plain(reader)
+    invariant filled_rows(reader.remaining()) == filled_rows((old reader).remaining())
+
+    spec before = reader.remaining()
     has_row = reader.next() catch e { fail malformed(file, e.line, e.kind) }
     if not has_row { return false }
-    if not reader.row.all(cell => cell.is_blank()) { return true }
+    prove csv.table_of(before, ',')[0] == bytes_of(reader.row)
+    prove csv.table_of(before, ',')
+      == [bytes_of(reader.row)] + csv.table_of(reader.remaining(), ',')
+    if not is_blank(reader.row) { return true }
   }
+}
+
+fn is_blank(row: [Text]) -> Bool {
+  claim result == is_blank_row(bytes_of(row))
+
+  row.all(cell => cell.is_blank())
 }
 
 fn malformed(file: File, line: Int, kind: csv.ErrorKind) -> Mistake {
@@ -40,32 +97,67 @@ fn malformed(file: File, line: Int, kind: csv.ErrorKind) -> Mistake {
 
 // Returns where each of the file's columns is in its header row.
 fn find_columns(file: File, header: [Text], line: Int) -> List<Int> {
+  claim if succeeds { header.size > 0 }
+  claim if succeeds {
+    result == file.columns.map(column => position_of(bytes_of(header), column))
+  }
+
   names = header.map(name => name.trim().lower_ascii())
   var seen = Set<Text>()
   for name in names {
     if not name.is_empty() and not seen.add(name) { fail malformed(file, line, :duplicate_column) }
   }
 
-  file.columns.map(column => {
-    names.find_where(name => name == column)
+  var positions = List<Int>()
+  for done, column in file.columns {
+    invariant positions == file.columns[..done].map(each => position_of(bytes_of(header), each))
+    invariant done == 0 or header.size > 0
+
+    at = names.find_where(name => name == column)
       else fail Mistake { file, line: none, message: `the header row has no "` + column + `"` }
-  })
+    prove every i, name in bytes_of(header) { name.trim().lower_ascii() == names[i] }
+    prove at == position_of(bytes_of(header), column)
+    positions.push(at)
+  }
+
+  positions
 }
 
-// It doesn't use `csv.named_reader`, which refuses a blank row that isn't as wide as the header.
-fn each_row(file: File, text: Str, handle: fn(Row) fails Mistake) {
+// The rows of a file that haven't been read yet. It doesn't use `csv.named_reader`, which refuses a
+// blank row that isn't as wide as the header.
+type Rows { file: File, reader: csv.Reader, width: Size, positions: List<Int> }
+  claim is_plain(@reader)
+
+spec fn Rows.remaining(self) -> [List<List<u8>>] {
+  filled_rows(@reader.remaining()).map(row => cells_at(row, @positions))
+}
+
+fn Rows.new(file: File, text: Str) -> Rows {
+  claim if succeeds { result.remaining() == records(text, file.columns) }
+
   var reader = csv.reader(text, ',')
   header: List<Text> = if next_filled(file, edit reader) { reader.row } else { [] }
   positions = find_columns(file, header, reader.line)
-  while next_filled(file, edit reader) {
-    if reader.row.size != header.size { fail malformed(file, reader.line, :wrong_cell_count) }
-    row = Row { file, line: reader.line, cells: positions.map(at => copy reader.row[at].trim()) }
-    if row.cells.find_where(cell => cell.is_empty()) is some(at) {
-      fail row.mistake("the \"{file.columns[at]}\" cell is empty")
-    }
+  Rows { file, reader, width: header.size, positions }
+}
 
-    handle(row)
+fn Rows.next(edit self) -> Row? {
+  claim if succeeds and result is some(row) {
+    (old self).remaining() == [bytes_of(row.cells)] + @remaining()
   }
+
+  claim if succeeds and result is none { (old self).remaining().size == 0 }
+
+  if not next_filled(@file, edit @reader) { return none }
+  if @reader.row.size != @width { fail malformed(@file, @reader.line, :wrong_cell_count) }
+  cells = @positions.map(at => copy @reader.row[at].trim())
+  prove bytes_of(cells) == cells_at(bytes_of(@reader.row), @positions)
+  row = Row { file: @file, line: @reader.line, cells }
+  if row.cells.find_where(cell => cell.is_empty()) is some(at) {
+    fail row.mistake("the \"{@file.columns[at]}\" cell is empty")
+  }
+
+  row
 }
 
 fn Row.junction(self, column: Size, numbers: Map<Text, Size>) -> Size {
@@ -84,12 +176,12 @@ fn Row.road_time(self, column: Size) -> u32 {
 
 // Returns each junction's number, by its name.
 fn parse_junctions(text: Str) -> Map<Text, Size> {
-  var numbers = Map<Text, Size>()
-  each_row(:junctions, text, row => {
+  var numbers = Map<Text, Size>(), rows = Rows.new(:junctions, text)
+  while rows.next() is some(row) {
     name = row.cells[0]
     if numbers.has(name) { fail row.mistake("\"{name}\" is listed twice") }
     numbers[name] = numbers.size
-  })
+  }
 
   if numbers.is_empty() {
     fail Mistake { file: :junctions, line: none, message: "it lists no junctions" }
@@ -98,29 +190,45 @@ fn parse_junctions(text: Str) -> Map<Text, Size> {
   numbers
 }
 
-pub fn parse_town(junctions_text: Str, roads_text: Str, parking_text: Str) -> Town {
-  numbers = parse_junctions(junctions_text)
-  var roads = List<Road>(), spots = Set<Size>()
-  each_row(:roads, roads_text, row => {
+fn parse_roads(text: Str, numbers: Map<Text, Size>) -> List<Road> {
+  var roads = List<Road>(), rows = Rows.new(:roads, text)
+  while rows.next() is some(row) {
     from = row.junction(0, numbers)
     to = row.junction(1, numbers)
     roads.push(Road { from, to, time: row.road_time(2) })
-  })
+  }
 
-  each_row(:parking, parking_text, row => { spots.add(row.junction(0, numbers)) })
-  Town.new(numbers.keys(), roads, spots.keys())
+  roads
+}
+
+fn parse_spots(text: Str, numbers: Map<Text, Size>) -> List<Size> {
+  var spots = Set<Size>(), rows = Rows.new(:parking, text)
+  while rows.next() is some(row) { spots.add(row.junction(0, numbers)) }
+
+  spots.keys()
+}
+
+pub fn parse_town(junctions_text: Str, roads_text: Str, parking_text: Str) -> Town {
+  numbers = parse_junctions(junctions_text)
+  roads = parse_roads(roads_text, numbers)
+  spots = parse_spots(parking_text, numbers)
+  Town.new(numbers.keys(), roads, spots)
 }
 
 pub type Fleet = Int where it >= 0, "can't be negative"
 
 pub fn parse_fleet(text: Str) -> Fleet {
-  var fleet: Fleet? = none
-  each_row(:fleet, text, row => {
-    if fleet is not none { fail row.mistake("there can only be one fleet size") }
-    count = row.cells[0].parse_digits(10)
-      else fail row.mistake("\"{row.cells[0]}\" isn't a number of trucks")
-    fleet = count
-  })
+  claim if succeeds { gives_fleet(text, result) }
 
-  fleet else fail Mistake { file: :fleet, line: none, message: "it gives no fleet size" }
+  var rows = Rows.new(:fleet, text)
+  row = rows.next()
+    else fail Mistake { file: :fleet, line: none, message: "it gives no fleet size" }
+  fleet = row.cells[0].parse_digits(10)
+    else fail row.mistake("\"{row.cells[0]}\" isn't a number of trucks")
+  if rows.next() is some(extra) { fail extra.mistake("there can only be one fleet size") }
+  fleet
+}
+
+pub spec fn gives_fleet(text: [u8], fleet: Int) -> Bool {
+  records(text, ["trucks"]) is [[trucks]] and trucks.parse_digits(10) == fleet
 }
