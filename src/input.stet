@@ -40,6 +40,10 @@ spec fn is_blank_cell(cell: [u8]) -> Bool {
 
 // What a file says: for each row below its header, the cells that are under these columns.
 pub spec fn records(text: [u8], columns: [Str]) -> [List<List<u8>>] {
+  opaque
+
+  claim every row in result { row.size == columns.size }
+
   rows = filled_rows(csv.without_bom(text, true))
   header = rows.first() else return []
   positions = columns.map(column => position_of(header, column))
@@ -160,11 +164,67 @@ fn Rows.next(edit self) -> Row? {
   row
 }
 
+// Whether the town has every junction, road and spot that's in the files, and nothing else.
+pub spec fn is_town_of(town: Town, junctions: [u8], roads: [u8], parking: [u8]) -> Bool {
+  are_junctions(town.names, records(junctions, ["junction"]))
+    and are_roads(town.roads, town.names, records(roads, ["from", "to", "minutes"]))
+    and are_spots(town.spots, town.names, records(parking, ["junction"]))
+}
+
+spec fn are_junctions(names: [Text], rows: [List<List<u8>>]) -> Bool {
+  names.all_distinct(name => name)
+    and names.size == rows.size
+    and every at, row in rows { row is [name] and names[at] == name }
+}
+
+spec fn are_roads(roads: [Road], names: [Text], rows: [List<List<u8>>]) -> Bool {
+  roads.size == rows.size and every at, row in rows { is_road(roads[at], names, row) }
+}
+
+spec fn is_road(road: Road, names: [Text], row: [List<u8>]) -> Bool {
+  row is [from, to, minutes]
+    and is_named(road.from, names, from)
+    and is_named(road.to, names, to)
+    and is_time(road.time, minutes)
+}
+
+spec fn are_spots(spots: [Size], names: [Text], rows: [List<List<u8>>]) -> Bool {
+  spots.all_distinct(spot => spot)
+    and (every row in rows {
+      any spot in spots { row is [name] and is_named(spot, names, name) }
+    })
+    and every spot in spots {
+      any row in rows { row is [name] and is_named(spot, names, name) }
+    }
+}
+
+spec fn is_named(junction: Size, names: [Text], name: [u8]) -> Bool {
+  junction < names.size and names[junction] == name
+}
+
+spec fn is_time(thousandths: Int, minutes: [u8]) -> Bool {
+  any text: Text {
+    text == minutes and Minutes.read(text) is some(time) and time.units == thousandths
+  }
+}
+
+// Whether each name's number is its position.
+spec fn is_numbered(numbers: Map<Text, Size>) -> Bool {
+  every at, entry in numbers.entry_list() { entry.value == at }
+}
+
 fn Row.junction(self, column: Size, numbers: Map<Text, Size>) -> Size {
+  proved require is_numbered(numbers)
+  claim if succeeds {
+    column < @cells.size and is_named(result, numbers.keys(), @cells[column])
+  }
+
   numbers.get(@cells[column]) else fail @mistake("\"{@cells[column]}\" isn't in junctions.csv")
 }
 
 fn Row.road_time(self, column: Size) -> u32 {
+  claim if succeeds { column < @cells.size and is_time(result, @cells[column]) }
+
   if Minutes.read(@cells[column]) is some(minutes) and 0 <= minutes <= max_road_minutes {
     return u32(minutes.units)
   }
@@ -176,8 +236,16 @@ fn Row.road_time(self, column: Size) -> u32 {
 
 // Returns each junction's number, by its name.
 fn parse_junctions(text: Str) -> Map<Text, Size> {
+  claim if succeeds {
+    is_numbered(result) and are_junctions(result.keys(), records(text, ["junction"]))
+  }
+
   var numbers = Map<Text, Size>(), rows = Rows.new(:junctions, text)
+  spec all = records(text, ["junction"])
   while rows.next() is some(row) {
+    invariant numbers.size <= all.size and rows.remaining() == all[numbers.size..]
+    invariant is_numbered(numbers) and are_junctions(numbers.keys(), all[..numbers.size])
+
     name = row.cells[0]
     if numbers.has(name) { fail row.mistake("\"{name}\" is listed twice") }
     numbers[name] = numbers.size
@@ -191,8 +259,17 @@ fn parse_junctions(text: Str) -> Map<Text, Size> {
 }
 
 fn parse_roads(text: Str, numbers: Map<Text, Size>) -> List<Road> {
+  proved require is_numbered(numbers)
+  claim if succeeds {
+    are_roads(result, numbers.keys(), records(text, ["from", "to", "minutes"]))
+  }
+
   var roads = List<Road>(), rows = Rows.new(:roads, text)
+  spec all = records(text, ["from", "to", "minutes"])
   while rows.next() is some(row) {
+    invariant roads.size <= all.size and rows.remaining() == all[roads.size..]
+    invariant are_roads(roads, numbers.keys(), all[..roads.size])
+
     from = row.junction(0, numbers)
     to = row.junction(1, numbers)
     roads.push(Road { from, to, time: row.road_time(2) })
@@ -202,13 +279,28 @@ fn parse_roads(text: Str, numbers: Map<Text, Size>) -> List<Road> {
 }
 
 fn parse_spots(text: Str, numbers: Map<Text, Size>) -> List<Size> {
+  proved require is_numbered(numbers)
+  claim if succeeds {
+    are_spots(result, numbers.keys(), records(text, ["junction"]))
+  }
+
   var spots = Set<Size>(), rows = Rows.new(:parking, text)
-  while rows.next() is some(row) { spots.add(row.junction(0, numbers)) }
+  spec all = records(text, ["junction"])
+  spec var done = 0
+  while rows.next() is some(row) {
+    invariant 0 <= done <= all.size and rows.remaining() == all[done..]
+    invariant are_spots(spots.keys(), numbers.keys(), all[..done])
+
+    spots.add(row.junction(0, numbers))
+    spec done += 1
+  }
 
   spots.keys()
 }
 
 pub fn parse_town(junctions_text: Str, roads_text: Str, parking_text: Str) -> Town {
+  claim if succeeds { is_town_of(result, junctions_text, roads_text, parking_text) }
+
   numbers = parse_junctions(junctions_text)
   roads = parse_roads(roads_text, numbers)
   spots = parse_spots(parking_text, numbers)
