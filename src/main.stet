@@ -6,8 +6,9 @@ import io
 import sockets
 import system
 import tasks
+import ./gaps { Gap, has_placement }
 import ./input
-import ./plan
+import ./plan { Plan }
 import ./report
 import ./town { Town }
 
@@ -45,7 +46,12 @@ fn read_input(options: Options) -> (Town, Int) {
 }
 
 // The search only notices Ctrl-C between its steps, so a second one ends the program at once.
-fn search(town: Town, fleet: Int, time_limit: Duration) -> plan.Plan {
+fn search(town: Town, fleet: Int, time_limit: Duration) -> Plan {
+  claim succeeds == has_placement(town, fleet)
+  claim if fails gap { gap.is_true_of(town, fleet) }
+  claim if succeeds { result.is_true_of(town, fleet) }
+  claim if succeeds and result.is_best() { result.is_unbeaten(town, fleet) }
+
   start = Clock.monotonic()
   (found, _) = sockets.until_signal([:int], forever, () => {
     plan.find(town, fleet, () => Clock.monotonic() - start >= time_limit or not tasks.yield_now())
@@ -54,7 +60,29 @@ fn search(town: Town, fleet: Int, time_limit: Duration) -> plan.Plan {
   found
 }
 
+// Whether the exit code and the heading give the true verdict, and the report is the one for a plan
+// or a gap that's true.
+spec fn is_right_answer(town: Town, fleet: Int, exit_code: Int, text: Text) -> Bool {
+  if not has_placement(town, fleet) {
+    return exit_code == 1 and text.starts_with("NO PLACEMENT") and any gap: Gap {
+      gap.is_true_of(town, fleet) and text == report.of_gap(town, fleet, gap)
+    }
+  }
+
+  any found: Plan {
+    found.is_true_of(town, fleet)
+      and text == report.of_plan(town, fleet, found)
+      and if found.is_best() {
+        exit_code == 0 and text.starts_with("Best placement") and found.is_unbeaten(town, fleet)
+      } else {
+        exit_code == 3 and text.starts_with("SEARCH CUT SHORT")
+      }
+  }
+}
+
 fn answer(town: Town, fleet: Int, time_limit: Duration) -> (Ending, Text) {
+  claim is_right_answer(town, fleet, result.0.exit_code, result.1)
+
   found = search(town, fleet, time_limit) catch gap {
     return (:no_placement, report.of_gap(town, fleet, gap))
   }

@@ -29,6 +29,19 @@ spec fn is_out_of_reach(town: Town, fleet: Int, limit: Int) -> Bool {
   }
 }
 
+// Whether the plan keeps to the rules, its worst case is true, and no placement beats its bound.
+pub spec fn Plan.is_true_of(self, town: Town, fleet: Int) -> Bool {
+  is_allowed(town, fleet, @placement)
+    and uses_fleet(town, fleet, @placement)
+    and is_worst_case(town, @placement, @worst)
+    and is_out_of_reach(town, fleet, @lower_bound - 1)
+}
+
+// Whether the plan is true, and no placement has a lower worst time.
+pub spec fn Plan.is_unbeaten(self, town: Town, fleet: Int) -> Bool {
+  @is_true_of(town, fleet) and is_out_of_reach(town, fleet, @worst.time - 1)
+}
+
 // A junction, and the time to it from each parking spot.
 type Watched { junction: Size, times: List<Int> }
 

@@ -28,6 +28,12 @@ fn verdict(fleet: Int, plan: Plan) -> Text {
 }
 
 pub fn of_plan(town: Town, fleet: Int, plan: Plan) -> Text {
+  claim if plan.is_best() {
+    result.starts_with("Best placement")
+  } else {
+    result.starts_with("SEARCH CUT SHORT")
+  }
+
   var text = "{verdict(fleet, plan)}\n\n"
   for truck in 0..plan.placement.size { text.add("  {truck_at(town, plan, truck)}\n") }
   if fleet > plan.placement.size {
@@ -43,6 +49,8 @@ pub fn of_plan(town: Town, fleet: Int, plan: Plan) -> Text {
 }
 
 pub fn of_gap(town: Town, fleet: Int, gap: Gap) -> Text {
+  claim result.starts_with("NO PLACEMENT")
+
   var text = "NO PLACEMENT of {trucks(fleet)} lets two trucks reach every junction.\n\n"
   match gap {
     :unreachable(junctions) => {
