@@ -35,6 +35,27 @@ table Ending   | exit_code: u8 {
 fn read_file(folder: Path, file: input.File) -> Text { io.read_text("{folder}/{file.file_name()}") }
 
 fn read_input(options: Options) -> (Town, Int) {
+  claim if succeeds {
+    any read_file(_, first) returned junctions {
+      any read_file(_, second) returned roads {
+        any read_file(_, third) returned parking {
+          first == :junctions
+            and second == :roads
+            and third == :parking
+            and input.is_town_of(result.0, junctions, roads, parking)
+        }
+      }
+    }
+  }
+
+  claim if succeeds {
+    if options.trucks is some(trucks) {
+      result.1 == trucks
+    } else {
+      any read_file(_, file) returned text { file == :fleet and input.gives_fleet(text, result.1) }
+    }
+  }
+
   folder = options.folder.path()
   town = input.parse_town(
     read_file(folder, :junctions),
@@ -95,6 +116,15 @@ fn complain(ending: Ending, message: Str) -> u8 {
 }
 
 fn main() -> u8 {
+  // Once the files are read, it prints the right answer for them and nothing else, or exits with 4.
+  claim after read_input(_) returned given {
+    (result == 4 and io.write_stdout failed _) or any answer(_, _, _) returned said {
+      io.printed() == said.1 and is_right_answer(given.0, given.1, result, said.1)
+    }
+  }
+
+  claim if read_input failed _ { result == 2 and io.write_stdout never called }
+
   options = cli.read<Options>("standby") catch e { return cli.report(e) }
   (town, fleet) = read_input(options) catch e {
     return match e {
