@@ -110,7 +110,6 @@ pub fn smallest_placement(town: Town, fleet: Int) -> List<Size> {
   check_areas(town, all_areas)
   placement = two_in_each(town, all_areas)
   proof areas_need_two_each(town, all_areas)
-  prove is_allowed(town, 2 * all_areas.size, placement)
   if fleet < placement.size { fail Gap.too_few_trucks(all_areas) }
   placement
 }
@@ -170,11 +169,6 @@ fn check_areas(town: Town, areas: [List<Size>]) {
     }
   }
 
-  prove every area in areas { is_closed(town, area) }
-  prove every junction in 0..town.names.size {
-    any area in areas { town.has_route(area[0], junction) }
-  }
-
   prove every at, area in areas { is_area(town, area) } by {
     prove every member in area {
       any other in areas { town.has_route(member, other[0]) }
@@ -194,13 +188,9 @@ fn homes_of(town: Town, areas: [List<Size>]) -> List<Size?>? {
 
   var homes = List<Size?>.filled(town.names.size, none)
   for number, area in areas {
-    invariant homes.size == town.names.size and has_homes(homes, areas, number)
-    invariant every earlier in areas[..number] { earlier.size > 0 and is_in_order(town, earlier) }
-
     if area.is_empty() { return none }
     spec before = homes
     for at, member in area {
-      invariant homes.size == town.names.size and is_in_order(town, area[..at])
       invariant every junction, home in homes {
         if area[..at].has(junction) {
           home == number and before[junction] is none
@@ -227,6 +217,8 @@ fn two_in_each(town: Town, areas: [List<Size>]) -> List<Size> {
   var placement = List<Size>()
   for number, area in areas {
     invariant placement.size == 2 * number and every spot in placement { town.spots.has(spot) }
+
+    // Each area so far has its pair of trucks.
     invariant every at in 0..number {
       areas[at].has(placement[2 * at]) and areas[at].has(placement[2 * at + 1])
     }

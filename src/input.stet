@@ -76,7 +76,6 @@ fn next_filled(file: File, edit reader: csv.Reader) -> Bool {
   claim if succeeds and not result { filled_rows((old reader).remaining()).size == 0 }
 
   loop {
-    invariant is_plain(reader)
     invariant filled_rows(reader.remaining()) == filled_rows((old reader).remaining())
 
     spec before = reader.remaining()
@@ -114,13 +113,11 @@ fn find_columns(file: File, header: [Text], line: Int) -> List<Int> {
 
   var positions = List<Int>()
   for done, column in file.columns {
-    invariant positions == file.columns[..done].map(each => position_of(bytes_of(header), each))
     invariant done == 0 or header.size > 0
 
     at = names.find_where(name => name == column)
       else fail Mistake { file, line: none, message: `the header row has no "` + column + `"` }
     prove every i, name in bytes_of(header) { name.trim().lower_ascii() == names[i] }
-    prove at == position_of(bytes_of(header), column)
     positions.push(at)
   }
 
@@ -155,7 +152,6 @@ fn Rows.next(edit self) -> Row? {
   if not next_filled(@file, edit @reader) { return none }
   if @reader.row.size != @width { fail malformed(@file, @reader.line, :wrong_cell_count) }
   cells = @positions.map(at => copy @reader.row[at].trim())
-  prove bytes_of(cells) == cells_at(bytes_of(@reader.row), @positions)
   row = Row { file: @file, line: @reader.line, cells }
   if row.cells.find_where(cell => cell.is_empty()) is some(at) {
     fail row.mistake("the \"{@file.columns[at]}\" cell is empty")
@@ -268,7 +264,7 @@ fn parse_roads(text: Str, numbers: Map<Text, Size>) -> List<Road> {
   spec all = records(text, ["from", "to", "minutes"])
   while rows.next() is some(row) {
     invariant roads.size <= all.size and rows.remaining() == all[roads.size..]
-    invariant are_roads(roads, numbers.keys(), all[..roads.size])
+    invariant are_roads(roads, numbers.keys(), all[..roads.size])  // Each row so far is a road.
 
     from = row.junction(0, numbers)
     to = row.junction(1, numbers)

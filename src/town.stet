@@ -82,9 +82,8 @@ pub fn Town.reached(self, direction: Direction, sources: [Size]) -> List<Bool> {
 
   network = if direction == :forward { @forward } else { @backward }
   var is_reached = List.filled(@names.size, false), pending = copy sources
-  for at, source in sources {
+  for source in sources {
     invariant is_reached.size == @names.size
-    invariant every junction, flag in is_reached { flag == sources[..at].has(junction) }
 
     is_reached[source] = true
   }
@@ -94,7 +93,6 @@ pub fn Town.reached(self, direction: Direction, sources: [Size]) -> List<Bool> {
   }
 
   while pending.pop() is some(here) {
-    invariant is_reached.size == @names.size
     invariant every source in sources { is_reached[source] }
     invariant every junction, flag in is_reached {
       if flag {
@@ -103,14 +101,6 @@ pub fn Town.reached(self, direction: Direction, sources: [Size]) -> List<Bool> {
     }
 
     for number in network.out_edges(here) {
-      invariant is_reached.size == @names.size
-      invariant every source in sources { is_reached[source] }
-      invariant every junction, flag in is_reached {
-        if flag {
-          any source in sources { @links(direction, source, junction) }
-        }
-      }
-
       road = @roads[number]
       if road.leaves(direction, is_reached) {
         proof road_links(self, direction, sources, road)

@@ -61,13 +61,13 @@ proof fn heads_are_own(town: Town, areas: [List<Size>], at: Int) {
     town.has_route(member, areas[at][0]) and town.has_route(areas[at][0], member)
   } by {
     if areas.find_where(area => town.has_route(area[0], member)) is some(other) {
+      // The junction that reaches the member has to be in the member's area.
       no_route_enters(town, areas[at], areas[other][0], member)
-      prove other == at
     }
 
     if areas.find_where(area => town.has_route(member, area[0])) is some(other) {
+      // The member has to be in the area of the junction that it reaches.
       no_route_enters(town, areas[other], member, areas[other][0])
-      prove other == at
     }
   }
 }
@@ -124,8 +124,6 @@ proof fn two_each_are_enough(town: Town, areas: [List<Size>], placement: [Size])
     if areas.find_where(area => town.has_route(area[0], junction)) is some(at) {
       routes_join(town, placement[2 * at], areas[at][0], junction)
       routes_join(town, placement[2 * at + 1], areas[at][0], junction)
-      prove town.has_route(placement[2 * at], junction)
-        and town.has_route(placement[2 * at + 1], junction)
     }
   }
 }

@@ -118,8 +118,8 @@ proof fn road_links(town: Town, direction: Direction, sources: [Size], road: Roa
   road_is_route(town, road)
   if sources.first_where(source => town.links(direction, source, road.near_end(direction)))
       is some(source) {
-    routes_join(town, source, road.from, road.to)
-    routes_join(town, road.from, road.to, source)
+    routes_join(town, source, road.from, road.to)  // Going forward, the road comes last.
+    routes_join(town, road.from, road.to, source)  // Going backward, it comes first.
   }
 }
 
