@@ -65,6 +65,13 @@ test "a blank row is skipped, however many cells it has" {
   expect town.roads == [Road { from: 0, to: 1, time: 1000 }]
 }
 
+test "a row that isn't valid CSV is refused, so that the rows after it aren't lost" {
+  expect complaint(:roads, "from,to,minutes\nA,B,1\n\"B,A,1\nA,A,1\n")
+    == "roads.csv, line 3: a quote isn't closed"
+  expect complaint(:roads, "from,to,minutes\nA,B,1\nB,A\nA,A,1\n")
+    == "roads.csv, line 3: a row has a different number of cells than the header"
+}
+
 test "a header can't name a column twice, since either could be the one that's meant" {
   expect complaint(:roads, "from,to,minutes, To\nA,B,1,A")
     == "roads.csv, line 1: two columns have the same name"
