@@ -21,7 +21,9 @@
 - Junction names have to match exactly, apart from spaces around them. Headers may be in any case.
 - A junction that's listed twice is a mistake, and so is a town with none. A parking spot that's
   listed twice counts once, and of two roads between the same junctions, the quicker is used.
-- Blank rows are skipped. A time with too many decimals is refused, and never rounded.
+- Blank rows are skipped, however many cells they have, and above the header too. Any other row has
+  to have as many cells as the header, which can't name a column twice.
+- A time with too many decimals is refused, and never rounded.
 - A truck takes no time to reach the junction where it waits.
 - A fleet of 0 or 1, or an empty list of spots, gets NO PLACEMENT, and isn't a mistake in the files.
   That verdict never depends on the time limit.
@@ -29,7 +31,7 @@
   small as well.
 - Only the worst time is minimized. Of placements that tie, any may be given, but a finished search
   gives the same one for the same files. Of junctions that tie, the first in the file is named.
-- The whole fleet is placed, up to two trucks for each spot. Any more are reported as free to wait
+- The whole fleet is placed, up to two trucks at each spot. Any more are reported as free to wait
   at any spot.
 - The time limit starts once the files are read. Each placement that's tried is timed in full, so
   hundreds of trucks in a large town can overrun it. A second Ctrl-C ends the program at once, with

@@ -61,19 +61,48 @@ These times to find the best placement are for made-up street grids (test/make_c
 With 15 or more trucks and many hundreds of spots, expect that the search may be cut short.
 
 ## What's proved
-For any town that has been read, and any plan that the search returns:
-- Trucks only wait where parking is allowed, and there are no more than the fleet has.
+These hold for every run that gets as far as a report.
+
+**The files**
+- The town has every junction, road and spot in the files, and nothing else. Each road has its own
+  row's direction and time. The fleet is that of `--trucks`, or else of fleet.csv's one row.
+
+**A placement**
+- Trucks only wait where parking is allowed, and there are no more than the fleet has. None is left
+  over unless twice as many as there are spots have been placed.
 - Whichever truck is busy, another can drive to any junction within the worst time, following each
   road's direction. So a plan leaves no junction out.
 - Without the missing truck that's named, the junction that's named takes exactly the worst time,
-  and the truck that's said to answer gets there in that time.
-- If the plan counts as best, no allowed placement has a lower worst time. If it was cut short, none
-  has one below the bound that it gives.
+  and the truck that's said to answer gets there in that time. No earlier junction in the file
+  takes that long.
+- If the report is headed "Best placement", no allowed placement has a lower worst time. Any other
+  plan is headed SEARCH CUT SHORT, and no placement has a worst time below its bound.
 
-The last three rest on the travel times, which come from a library and are **checked on every
-call**. The program would stop rather than use a wrong one.
+**No placement**
+- The heading is NO PLACEMENT exactly when no allowed placement lets two trucks reach every junction.
+- If some junctions have no route from any spot, exactly those are listed, and no fleet would do.
+- Otherwise the areas are exactly the groups of junctions that can all reach each other and that no
+  road enters. Two trucks for each are enough, and one fewer in all isn't.
 
-**Only tested:** reading the files; the report's words and the exit codes; the time limit and
-Ctrl-C; that the search finishes; that it places the whole fleet; and that NO PLACEMENT is only said
-when it's true, with the right junctions. The search and that verdict are compared with trying every
-placement on small random towns, and the built program's figures are checked on large ones.
+**The exit code** is 0, 1 or 3 to match the heading, or 4 if the report couldn't be written. A file
+that's refused gets 2, and no report.
+
+### Where the proofs stop
+- The travel times and the areas come from a library, and are **checked on every call**. So is that
+  no road leads out of the junctions that were found to be reachable. The claims on routes, times
+  and areas rest on those checks, and the program would stop rather than use a wrong answer.
+- They start from each file's text, and rely on Stet's libraries for what a CSV cell or a decimal
+  number is. They don't say which files have to be accepted.
+- They end at the heading, and the plan or the lists that the report is written from. Turning those
+  into the lines below the heading, with their names and numbers, is only tested.
+
+### Only tested
+- That the right files are opened, that sound ones are accepted, and that a mistake is refused with
+  its file and line. Random towns are written as CSV in many spellings, with and without a mistake.
+- The report's words. On such files the whole report and the exit code are compared with a slow
+  model that tries every placement, and on large towns the built program's figures are checked.
+- That the search finishes, that it's only cut short by the time limit or Ctrl-C, and that the checks
+  above never stop the program.
+- That no spot gets a third truck, and that the areas are listed in the order of the file.
+- That a finished search gives the same placement for the same files, however near the time limit
+  came. The compiler also rules out the search's using a clock or random numbers of its own.
