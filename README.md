@@ -93,8 +93,8 @@ that's refused gets 2, and no report.
   and areas rest on those checks, and the program would stop rather than use a wrong answer.
 - They start from each file's text, and rely on Stet's libraries for what a CSV cell or a decimal
   number is. They don't say which files have to be accepted.
-- They end at the heading, and the plan or the lists that the report is written from. Turning those
-  into the lines below the heading, with their names and numbers, is only tested.
+- They end at the heading's first words, and the plan or the lists that the report is written from.
+  Turning those into the rest of the report, with its names and numbers, is only tested.
 
 ### Only tested
 - That the right files are opened, that sound ones are accepted, and that a mistake is refused with
