@@ -72,6 +72,14 @@ test "a row that isn't valid CSV is refused, so that the rows after it aren't lo
     == "roads.csv, line 3: a row has a different number of cells than the header"
 }
 
+test "a ditto mark is refused, so that the rows up to the next one aren't lost" {
+  problem = `a lone " joins this row to a later one. If it's a ditto mark, write the cell out`
+  expect complaint(:junctions, "junction,district\nA,North\nB,\"\nIsle,\"\n")
+    == "junctions.csv, line 3: {problem}"
+  expect complaint(:roads, "street,from,to,minutes\nElm,A,B,1\n\",B,A,1\n\",B,B,2\n")
+    == "roads.csv, line 3: {problem}"
+}
+
 test "a header can't name a column twice, since either could be the one that's meant" {
   expect complaint(:roads, "from,to,minutes, To\nA,B,1,A")
     == "roads.csv, line 1: two columns have the same name"
