@@ -1,5 +1,6 @@
 import random { Rng }
 import ./drawn { Sheet, draw_town, sheets_of }
+import ./model { random_town }
 
 const two_junctions = "junction\nA\nB\n"
 
@@ -167,6 +168,48 @@ test "a mistake in any row of a drawn file is pointed out, on its own line" (see
         expect parse_town(files[0].text, files[1].text, files[2].text) fails mistake
           and mistake == expected
       }
+    }
+  }
+}
+
+// Writes a sheet as someone might type it, with a row on each line and no thought for CSV's quotes.
+// Some of its remarks are ditto marks, or have a mark for inches.
+fn typed_by_hand(edit rng: Rng, sheet: Sheet) -> Text {
+  var rows = [sheet.header] + sheet.rows
+  for number in 0..rng.between(1, 3) {
+    column = rng.between(0, rows[0].size)
+    for at, edit row in rows {
+      remark = match rng.below(12) {
+        _ if at == 0 => "remark {number}"
+        0..=2 => `"`
+        3 => `" `
+        4 => `clearance 90"`
+        5 => ""
+        else => "North"
+      }
+
+      row.insert(column, remark)
+    }
+  }
+
+  ending = if rng.chance(0.5) { "\n" } else { "\r\n" }
+  rows.map(row => row.join(",") + ending).join("")
+}
+
+test "a file that's typed by hand is read in full, or else refused" (seed: u64) {
+  var rng = random.new(seed)
+  town = random_town(rng.next(), 4)
+  sheets = sheets_of(edit rng, town, 3)
+  for file in [File.junctions, File.roads, File.parking] {
+    var texts = sheets.map(sheet => sheet.spell(edit rng).text)
+    for _ in 0..20 {
+      texts[Int(file)] = typed_by_hand(edit rng, sheets[Int(file)])
+      found = parse_town(texts[0], texts[1], texts[2]) catch mistake {
+        expect mistake.file == file and texts[Int(file)].has('"')
+        continue
+      }
+
+      expect (found.names, found.roads, found.spots) == (town.names, town.roads, town.spots)
     }
   }
 }
