@@ -23,6 +23,8 @@
   listed twice counts once, and of two roads between the same junctions, the quicker is used.
 - Blank rows are skipped, however many cells they have, and above the header too. Any other row has
   to have as many cells as the header, which can't name a column twice.
+- A ditto mark (`"`) is a mistake, in any column. A real note of several lines can be taken for one,
+  and refused, if it starts with a comma or a line break.
 - A time with too many decimals is refused, and never rounded.
 - A truck takes no time to reach the junction where it waits.
 - A fleet of 0 or 1, or an empty list of spots, gets NO PLACEMENT, and isn't a mistake in the files.

@@ -81,6 +81,7 @@ fn next_filled(file: File, edit reader: csv.Reader) -> Bool {
     spec before = reader.remaining()
     has_row = reader.next() catch e { fail malformed(file, e.line, e.kind) }
     if not has_row { return false }
+    if hides_rows(reader.row) { fail lone_quote(file, reader.line) }
     prove csv.table_of(before, ',')[0] == bytes_of(reader.row)
     prove csv.table_of(before, ',')
       == [bytes_of(reader.row)] + csv.table_of(reader.remaining(), ',')
@@ -92,6 +93,19 @@ fn is_blank(row: [Text]) -> Bool {
   claim result == is_blank_row(bytes_of(row))
 
   row.all(cell => cell.is_blank())
+}
+
+// To CSV, a ditto mark opens a quoted cell, which takes in every row up to the next quote. Unlike a
+// real note of several lines, that cell starts with the comma or the line break after the mark. And
+// if the joined rows still have one row's number of cells, their other commas are inside a cell.
+fn hides_rows(row: [Text]) -> Bool {
+  row.any(cell => cell.has('\n') and cell.cut('\n').0.cut(',').0.is_blank())
+    and row.any(cell => cell.has(','))
+}
+
+fn lone_quote(file: File, line: Int) -> Mistake {
+  message = `a lone " joins this row to a later one. If it's a ditto mark, write the cell out`
+  Mistake { file, line, message }
 }
 
 fn malformed(file: File, line: Int, kind: csv.ErrorKind) -> Mistake {

@@ -79,6 +79,14 @@ test "a ditto mark is refused, so that the rows up to the next one aren't lost" 
     == "junctions.csv, line 3: {problem}"
   expect complaint(:roads, "street,from,to,minutes\nElm,A,B,1\n\",B,A,1\n\",B,B,2\n")
     == "roads.csv, line 3: {problem}"
+  expect complaint(:junctions, "a,b,junction,c\n\",\",A,\"\n90\",\",B,\"\n")
+    == "junctions.csv, line 2: {problem}"
+}
+
+test "a real note may have commas and several lines" {
+  note = each("12 Elm St\nSpringfield, IL", "12 Elm St,\r\nSpringfield,\r\n", "\nshut", ", or so")
+  town = parse_town("junction,note\nA,\"{note}\"\nB,\n", "from,to,minutes\n", "junction\n")
+  expect town.names == ["A", "B"]
 }
 
 test "a header can't name a column twice, since either could be the one that's meant" {
