@@ -1,7 +1,9 @@
 // These tests run the real main on a simulated machine.
 import random
+import sockets { FakeSignals }
 import server/scenarios { CommandResult, run_command, start_command, write_file }
 import ./drawn { draw_town, sheets_of }
+import ./model { town_of }
 import ./model_report { check_report }
 
 // A one-way ring of three junctions, with a two-way lane out to the Farm.
@@ -180,4 +182,10 @@ test "drawn files get the model's report and exit code" (seed: u64) with scenari
       expect hurried.stderr == ""
     }
   })
+}
+
+test "Ctrl-C doesn't take the exit code from NO PLACEMENT" with Signals = FakeSignals.new() {
+  Signals.scheduled.push(:int)
+  (ending, _) = answer(town_of(1, [], [0]), 1, 1m)
+  expect ending == :no_placement and Signals.exit_signal is none
 }
