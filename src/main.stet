@@ -125,6 +125,9 @@ fn main() -> u8 {
 
   claim if read_input failed _ { result == 2 and io.write_stdout never called }
 
+  // The result is the exit code. A failure in `until_signal` would let a Ctrl-C take its place.
+  claim sockets.until_signal never failed _
+
   options = cli.read<Options>("standby") catch e { return cli.report(e) }
   (town, fleet) = read_input(options) catch e {
     return match e {
