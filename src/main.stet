@@ -66,7 +66,7 @@ fn read_input(options: Options) -> (Town, Int) {
   (town, options.trucks else input.parse_fleet(read_file(folder, :fleet)))
 }
 
-// The search only notices Ctrl-C between its steps, so a second one ends the program at once.
+// Stops at the time limit, or once its task is canceled.
 fn search(town: Town, fleet: Int, time_limit: Duration) -> Plan {
   claim succeeds == has_placement(town, fleet)
   claim if fails gap { gap.is_true_of(town, fleet) }
@@ -74,11 +74,7 @@ fn search(town: Town, fleet: Int, time_limit: Duration) -> Plan {
   claim if succeeds and result.is_best() { result.is_unbeaten(town, fleet) }
 
   start = Clock.monotonic()
-  (found, _) = sockets.until_signal([:int], forever, () => {
-    plan.find(town, fleet, () => Clock.monotonic() - start >= time_limit or not tasks.yield_now())
-  })
-
-  found
+  plan.find(town, fleet, () => Clock.monotonic() - start >= time_limit or not tasks.yield_now())
 }
 
 // Whether the exit code and the heading give the true verdict, and the report is the one for a plan
@@ -101,14 +97,20 @@ spec fn is_right_answer(town: Town, fleet: Int, exit_code: Int, text: Text) -> B
   }
 }
 
+// The search only notices Ctrl-C between its steps, so a second one ends the program at once.
 fn answer(town: Town, fleet: Int, time_limit: Duration) -> (Ending, Text) {
   claim is_right_answer(town, fleet, result.0.exit_code, result.1)
 
-  found = search(town, fleet, time_limit) catch gap {
-    return (:no_placement, report.of_gap(town, fleet, gap))
-  }
+  (said, _) = sockets.until_signal([:int], forever, () => {
+    found = search(town, fleet, time_limit) catch gap {
+      return (Ending.no_placement, report.of_gap(town, fleet, gap))
+    }
 
-  (if found.is_best() { :best } else { :cut_short }, report.of_plan(town, fleet, found))
+    ending: Ending = if found.is_best() { :best } else { :cut_short }
+    (ending, report.of_plan(town, fleet, found))
+  })
+
+  said
 }
 
 fn complain(ending: Ending, message: Str) -> u8 {
