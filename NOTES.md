@@ -5,6 +5,16 @@
   `--trucks` stands in for that file, to ask "what if I had one more?".
 - The spec leaves it open whether trucks may share a spot. They may, and no spot has a capacity. If
   some of the real spots only have room for one truck, this has to change.
+- May a cell have several lines? It may, as a spreadsheet's notes do. But a quote that's left open
+  in a note, as in `"North`, and a stray one further down that column, as in `bridge 90"`, then read
+  as one long note, and the rows that it takes in are lost without warning. Refusing every cell of
+  several lines would end that, and would refuse those spreadsheets too.
+- Should a file be allowed to be a link to somewhere outside its folder, so that several plans can
+  share one roads.csv? It's refused, with "access is denied". To follow it, the program would need
+  leave to read outside the folder that it's given.
+- The spec gives no sizes. Is any real town mostly one long loop, with thousands of parking spots
+  along it, or any real fleet in the hundreds? The first is cut short even for a few trucks, and the
+  second overruns the time limit. README.md has the figures.
 
 ## Rules that must always hold
 1. The worst time that I'm told is true: whichever truck is busy, another reaches any junction
@@ -18,7 +28,8 @@
 7. A mistake in my files is pointed out, and never skipped or guessed at.
 
 ## Other rules that a user would notice
-- Junction names have to match exactly, apart from spaces around them. Headers may be in any case.
+- Junction names have to match exactly, apart from spaces around them. A no-break space counts as
+  part of the name. Headers may be in any case.
 - A junction that's listed twice is a mistake, and so is a town with none. A parking spot that's
   listed twice counts once, and of two roads between the same junctions, the quicker is used.
 - Blank rows are skipped, however many cells they have, and above the header too. Any other row has

@@ -60,6 +60,12 @@ These times to find the best placement are for made-up street grids (test/make_c
 
 With 15 or more trucks and many hundreds of spots, expect that the search may be cut short.
 
+A town that's one long loop is much harder than a grid. With a spot at each of 2,000 junctions, 2
+trucks take half a minute and 5 are cut short. With 200 spots on a loop of 4,000, it's under 1 s.
+
+Even a search that's cut short has to time each truck. Among 100,000 junctions, 500 trucks take 15 s
+however low the time limit is.
+
 ## What's proved
 These hold for every run that gets as far as a report.
 
@@ -92,13 +98,16 @@ that's refused gets 2, and no report.
   no road leads out of the junctions that were found to be reachable. The claims on routes, times
   and areas rest on those checks, and the program would stop rather than use a wrong answer.
 - They start from each file's text, and rely on Stet's libraries for what a CSV cell or a decimal
-  number is. They don't say which files have to be accepted.
+  number is. So rows that stand between two stray quotes count as one cell, and not as junctions,
+  roads or spots. They don't say which files have to be accepted.
 - They end at the heading's first words, and the plan or the lists that the report is written from.
   Turning those into the rest of the report, with its names and numbers, is only tested.
 
 ### Only tested
 - That the right files are opened, that sound ones are accepted, and that a mistake is refused with
   its file and line. Random towns are written as CSV in many spellings, with and without a mistake.
+- That ditto marks (`"`) are refused, so that they hide no rows. A quote that's left open at the
+  start of a note can still hide some, if a stray one closes it further down that column.
 - The report's words. On such files the whole report and the exit code are compared with a slow
   model that tries every placement, and on large towns the built program's figures are checked.
 - That the search finishes, that it's only cut short by the time limit or Ctrl-C, and that the checks
