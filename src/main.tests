@@ -153,6 +153,80 @@ test "bad input gets a message and no report" with scenarios {
   })
 }
 
+// The way from A to C takes 2 minutes through B, or 9 by the direct road.
+fn write_shortcut_town() {
+  write_file("town/junctions.csv", "junction\nA\nB\nC\n")
+  write_file("town/roads.csv", "from,to,minutes\nA,B,1\nA,C,9\nB,C,1\n")
+  write_file("town/parking.csv", "junction\nA\n")
+}
+
+fn refusal(message: Str) -> CommandResult {
+  CommandResult { exit_code: 2, stderr: "standby: {message}\n" }
+}
+
+test "a quote that isn't closed on its line is refused, so that it hides no rows" with scenarios {
+  (name, line, text) = each(
+    ("junctions.csv", 4, "junction,note\nA,town\nB,town\nC,\"North\nIsle,bridge 90\"\n"),
+    ("junctions.csv", 3, "junction,note\nA,town\nB,\"North\nC,bridge 90\" high\n"),
+    ("junctions.csv", 4, "junction,note\nA,town\nB,town\n,\"\n\"\nC,town\n"),
+    ("roads.csv", 3, "from,to,minutes,note\nA,B,1,\nA,C,9,\"Old road\nB,C,1,bridge 90\"\n"),
+    ("parking.csv", 3, "junction,note\r\n\r\nA,\"Behind the garage\r\nKey at the desk\"\r\n"),
+    ("fleet.csv", 1, "trucks,\"checked\nby\"\n2,office\n"),
+  )
+
+  problem = "a quote isn't closed on this line, and a cell can't have several lines"
+  with_town(() => {
+    write_shortcut_town()
+    write_file("town/{name}", text)
+    expect run_command("town") == refusal("{name}, line {line}: {problem}")
+  })
+}
+
+test "quoted cells on one line keep their commas and quotes, and hide no rows" with scenarios {
+  with_town(() => {
+    write_shortcut_town()
+    write_file(
+      "town/roads.csv",
+      "from,to,minutes,note\nA,B,1,\nA,C,9,\"\"\"Old\"\" road, slow\"\nB,C,1,\"bridge 90\"\"\"\n",
+    )
+    write_file("town/fleet.csv", "trucks,\"checked\nby\"\n5,office\n")  // This isn't read.
+    expect run_command("town --trucks 2") == CommandResult {
+      stdout: """
+        Best placement for 2 trucks. No other has a lower worst time.
+
+          truck 1 at A
+          truck 2 at A
+
+        Worst time:    2 min
+        To junction:   C
+        Missing truck: truck 1 at A
+        Answered by:   truck 2 at A
+
+        """,
+    }
+  })
+}
+
+test "a junction after a quoted note isn't left out" with scenarios {
+  with_town(() => {
+    write_shortcut_town()
+    write_file(
+      "town/junctions.csv",
+      "junction,note\nA,town\nB,town\nC,\"North, by the river\"\nIsle,\"bridge 90\"\"\"\n",
+    )
+    expect run_command("town") == CommandResult {
+      exit_code: 1,
+      stdout: """
+        NO PLACEMENT of 2 trucks lets two trucks reach every junction.
+
+        More trucks won't help. No parking spot has a route to:
+          Isle
+
+        """,
+    }
+  })
+}
+
 test "a report that can't be written isn't a success" with scenarios {
   with_town(() => {
     process = start_command("town")
