@@ -25,9 +25,10 @@ type Row { file: File, line: Int, cells: List<Text> }
 
 fn Row.mistake(self, message: Str) -> Mistake { Mistake { file: @file, line: @line, message } }
 
-// The rest of a CSV text, as the csv library defines it, without its blank rows.
+// Each line is one row, with the cells that the csv library finds in that line alone. Blank rows
+// are left out.
 spec fn filled_rows(text: [u8]) -> [List<List<u8>>] {
-  csv.table_of(text, ',').filter(row => not is_blank_row(row))
+  text.line_list().map(line => csv.cells_of(line, ',')).filter(row => not is_blank_row(row))
 }
 
 spec fn is_blank_row(row: [List<u8>]) -> Bool {

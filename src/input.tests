@@ -3,6 +3,7 @@ import ./drawn { Sheet, draw_town, sheets_of }
 import ./model { random_town }
 
 const two_junctions = "junction\nA\nB\n"
+const open_quote_problem = "a quote isn't closed on this line, and a cell can't have several lines"
 
 // Returns what's wrong with a town of A and B, after one of its files is replaced.
 fn complaint(file: File, text: Str) -> Text {
@@ -181,7 +182,7 @@ test "a mistake in any row of a drawn file is pointed out, on its own line" (see
 }
 
 // Writes a sheet as someone might type it, with a row on each line and no thought for CSV's quotes.
-// Some of its remarks are ditto marks, or have a mark for inches.
+// Some of its remarks are ditto marks, start with a quote, or have a mark for inches.
 fn typed_by_hand(edit rng: Rng, sheet: Sheet) -> Text {
   var rows = [sheet.header] + sheet.rows
   for number in 0..rng.between(1, 3) {
@@ -193,6 +194,7 @@ fn typed_by_hand(edit rng: Rng, sheet: Sheet) -> Text {
         3 => `" `
         4 => `clearance 90"`
         5 => ""
+        6 => `"North`
         else => "North"
       }
 
@@ -220,4 +222,35 @@ test "a file that's typed by hand is read in full, or else refused" (seed: u64) 
       expect (found.names, found.roads, found.spots) == (town.names, town.roads, town.spots)
     }
   }
+}
+
+test "a quote that's left open is refused on its own line, whatever follows" (seed: u64) {
+  var rng = random.new(seed)
+  sheets = sheets_of(edit rng, draw_town(edit rng, 12), 3)
+  for file in File.all {
+    var texts = sheets.map(sheet => sheet.spell(edit rng).text)
+    var lines = texts[Int(file)].split('\n').map(line => copy line)
+    at = rng.between(0, lines.size)
+    lines.insert(at, open_quote_row(edit rng))
+    texts[Int(file)] = lines.join("\n")
+
+    expected = Mistake { file, line: at + 1, message: open_quote_problem }
+    if file == :fleet {
+      expect parse_fleet(texts[3]) fails mistake and mistake == expected
+    } else {
+      expect parse_town(texts[0], texts[1], texts[2]) fails mistake and mistake == expected
+    }
+  }
+}
+
+// Returns a row with a quote that's still open at a line break, and may be closed after it.
+fn open_quote_row(edit rng: Rng) -> Text {
+  parts: List<List<Text>> = [
+    ["", ",", "A,", `"a, ""b""",,`],
+    [`"`, `" `, `"North`, `""" or, so`],
+    ["\n", "\r\n", "\r"],
+    ["", `"`, `",`, `Isle,bridge 90"`, `90" high`, `",9"`, `","`],
+  ]
+
+  parts.map(choices => copy choices[rng.below(choices.size)]).join("")
 }
