@@ -5,10 +5,6 @@
   `--trucks` stands in for that file, to ask "what if I had one more?".
 - The spec leaves it open whether trucks may share a spot. They may, and no spot has a capacity. If
   some of the real spots only have room for one truck, this has to change.
-- May a cell have several lines? It may, as a spreadsheet's notes do. But a quote that's left open
-  in a note, as in `"North`, and a stray one further down that column, as in `bridge 90"`, then read
-  as one long note, and the rows that it takes in are lost without warning. Refusing every cell of
-  several lines would end that, and would refuse those spreadsheets too.
 - Should a file be allowed to be a link to somewhere outside its folder, so that several plans can
   share one roads.csv? It's refused, with "access is denied". To follow it, the program would need
   leave to read outside the folder that it's given.
@@ -26,6 +22,8 @@
    placement can do that, and where the trouble is.
 6. Trucks only wait where parking is allowed, and the plan uses no more trucks than I have.
 7. A mistake in my files is pointed out, and never skipped or guessed at.
+8. Every line below a header that isn't blank is read as one row of its own, or I'm told of a
+   mistake and get no report. No line is ever swallowed by another.
 
 ## Other rules that a user would notice
 - Junction names have to match exactly, apart from spaces around them. A no-break space counts as
@@ -34,8 +32,9 @@
   listed twice counts once, and of two roads between the same junctions, the quicker is used.
 - Blank rows are skipped, however many cells they have, and above the header too. Any other row has
   to have as many cells as the header, which can't name a column twice.
-- A ditto mark (`"`) is a mistake, in any column. A real note of several lines can be taken for one,
-  and refused, if it starts with a comma or a line break.
+- A quote that opens a cell has to be closed before the next line break, even in a header, a spare
+  column or a row that's otherwise blank. That covers ditto marks (`"`). A CR alone counts as a line
+  break there, but can't end a row.
 - A time with too many decimals is refused, and never rounded.
 - A truck takes no time to reach the junction where it waits.
 - A fleet of 0 or 1, or an empty list of spots, gets NO PLACEMENT, and isn't a mistake in the files.

@@ -31,6 +31,8 @@ report names each junction that can't be reached, or else says how many trucks i
 ## The files
 The folder has four CSV files in UTF-8, as in [example/](example). Each starts with a header row,
 and other columns are ignored.
+- **Each row is one line.** A cell may be in quotes, with commas and doubled quotes inside, but it
+  can't have several lines. A quote that isn't closed on its line is refused, with that line's number.
 
 | File | Columns | Each row is |
 |-|-|-|
@@ -70,7 +72,8 @@ however low the time limit is.
 These hold for every run that gets as far as a report.
 
 **The files**
-- The town has every junction, road and spot in the files, and nothing else. Each road has its own
+- Every line below a header that isn't blank is one row of its own, so no line hides another.
+- The town has every junction, road and spot in those rows, and nothing else. Each road has its own
   row's direction and time. The fleet is that of `--trucks`, or else of fleet.csv's one row.
 
 **A placement**
@@ -97,17 +100,15 @@ that's refused gets 2, and no report.
 - The travel times and the areas come from a library, and are **checked on every call**. So is that
   no road leads out of the junctions that were found to be reachable. The claims on routes, times
   and areas rest on those checks, and the program would stop rather than use a wrong answer.
-- They start from each file's text, and rely on Stet's libraries for what a CSV cell or a decimal
-  number is. So rows that stand between two stray quotes count as one cell, and not as junctions,
-  roads or spots. They don't say which files have to be accepted.
+- They start from each file's text, and rely on Stet's libraries for what a line, a line's CSV cells
+  or a decimal number is. They don't say which files have to be accepted.
 - They end at the heading's first words, and the plan or the lists that the report is written from.
   Turning those into the rest of the report, with its names and numbers, is only tested.
 
 ### Only tested
 - That the right files are opened, that sound ones are accepted, and that a mistake is refused with
   its file and line. Random towns are written as CSV in many spellings, with and without a mistake.
-- That ditto marks (`"`) are refused, so that they hide no rows. A quote that's left open at the
-  start of a note can still hide some, if a stray one closes it further down that column.
+- That a quote that's still open at an LF, a CR LF or a CR is refused, on the line where it opened.
 - The report's words. On such files the whole report and the exit code are compared with a slow
   model that tries every placement, and on large towns the built program's figures are checked.
 - That the search finishes, that it's only cut short by the time limit or Ctrl-C, and that the checks

@@ -3,7 +3,8 @@ import random { Rng }
 import ./model { random_town }
 import ./town { Road, Town }
 
-// Some of these need quotes, differ only in case or spaces, or look like a number or a header.
+// Some of these need quotes, can't be printed, differ only in case or spaces, or look like a number
+// or a header.
 const awkward_names: List<Text> = [
   "Mill Lane",
   "Mill  Lane",
@@ -12,7 +13,7 @@ const awkward_names: List<Text> = [
   "Elm, 5th",
   `The "Bend"`,
   "Café",
-  "Two\nlines",
+  "Rings\u{7}twice",
   "0",
   "1",
   "01",
@@ -104,7 +105,7 @@ fn spell_row(edit rng: Rng, cells: [Text], order: [Int]) -> Text {
   var spelled = List<Text>()
   for column in order {
     cell = " ".repeat(rng.below(2)) + cells[column] + " ".repeat(rng.below(2))
-    is_quoted = cell.has(',') or cell.has('"') or cell.has('\n') or rng.chance(0.2)
+    is_quoted = cell.has(',') or cell.has('"') or rng.chance(0.2)
     spelled.push(if is_quoted { `"` + cell.replace(`"`, `""`) + `"` } else { cell })
   }
 

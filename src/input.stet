@@ -1,4 +1,5 @@
 // Reads the dispatcher's CSV files. Each has a header row, and may have columns that aren't used.
+// The csv library is given one line at a time, so that a stray quote can't hide the lines below it.
 import csv
 import ./town { Minutes, Road, Town }
 
@@ -61,33 +62,51 @@ spec fn cells_at(row: [List<u8>], positions: [Int]) -> List<List<u8>> {
 
 spec fn bytes_of(cells: [Text]) -> List<List<u8>> { cells.map(cell => cell.bytes) }
 
-spec fn is_plain(reader: csv.Reader) -> Bool {
-  reader.separator_byte() == ',' and not reader.is_exact()
+// What's left of a file's text, and the number of the last line that was read.
+type Lines { file: File, rest: Str, number: Int = 0 }
+
+// Returns the cells of the next row that isn't blank.
+fn Lines.next_filled(edit self) -> List<Text>? {
+  claim if succeeds and result is some(row) {
+    filled_rows(old @rest) == [bytes_of(row)] + filled_rows(@rest)
+  }
+
+  claim if succeeds and result is none { filled_rows(old @rest).size == 0 }
+
+  while not @rest.is_empty() {
+    invariant filled_rows(@rest) == filled_rows(old @rest)
+
+    line = @next_line()
+    row = split_cells(line) catch e { fail malformed(@file, @number, e.kind) }
+    if not is_blank(row) { return row }
+  }
+
+  none
 }
 
-// Moves to the next row that isn't blank, and returns false if there's none.
-fn next_filled(file: File, edit reader: csv.Reader) -> Bool {
-  proved require is_plain(reader)
-  claim is_plain(reader)
-  claim if succeeds and result {
-    filled_rows((old reader).remaining())
-      == [bytes_of(reader.row)] + filled_rows(reader.remaining())
+// Returns the line without its LF or CR LF.
+fn Lines.next_line(edit self) -> Str {
+  claim if not (old @rest).is_empty() {
+    (old @rest).bytes.line_list() == [result.bytes] + @rest.bytes.line_list()
   }
 
-  claim if succeeds and not result { filled_rows((old reader).remaining()).size == 0 }
+  @number += 1
+  (line, after) = @rest.cut('\n')
+  @rest = after else ""
+  if after is none { line } else { line.trim_suffix("\r") }
+}
 
-  loop {
-    invariant filled_rows(reader.remaining()) == filled_rows((old reader).remaining())
+// A lone CR can't end a row, but it's a line break, so a quote has to be closed before it.
+fn split_cells(line: Str) -> List<Text> {
+  claim if succeeds { bytes_of(result) == csv.cells_of(line, ',') }
 
-    spec before = reader.remaining()
-    has_row = reader.next() catch e { fail malformed(file, e.line, e.kind) }
-    if not has_row { return false }
-    if hides_rows(reader.row) { fail lone_quote(file, reader.line) }
-    prove csv.table_of(before, ',')[0] == bytes_of(reader.row)
-    prove csv.table_of(before, ',')
-      == [bytes_of(reader.row)] + csv.table_of(reader.remaining(), ',')
-    if not is_blank(reader.row) { return true }
-  }
+  (before_cr, after_cr) = line.cut('\r')
+
+  // Unlike `csv.reader`, this doesn't drop a byte-order mark from the start of the line.
+  var reader = csv.reader_with_blank_lines(before_cr, ',')
+  has_row = reader.next()
+  if after_cr is not none { fail csv.ParseError { line: 1, kind: :bare_cr } }
+  if has_row { reader.row } else { [""] }
 }
 
 fn is_blank(row: [Text]) -> Bool {
@@ -96,21 +115,13 @@ fn is_blank(row: [Text]) -> Bool {
   row.all(cell => cell.is_blank())
 }
 
-// To CSV, a ditto mark opens a quoted cell, which takes in every row up to the next quote. Unlike a
-// real note of several lines, that cell starts with the comma or the line break after the mark. And
-// if the joined rows still have one row's number of cells, their other commas are inside a cell.
-fn hides_rows(row: [Text]) -> Bool {
-  row.any(cell => cell.has('\n') and cell.cut('\n').0.cut(',').0.is_blank())
-    and row.any(cell => cell.has(','))
-}
-
-fn lone_quote(file: File, line: Int) -> Mistake {
-  message = `a lone " joins this row to a later one. If it's a ditto mark, write the cell out`
-  Mistake { file, line, message }
-}
-
 fn malformed(file: File, line: Int, kind: csv.ErrorKind) -> Mistake {
-  Mistake { file, line, message: "{kind.message()}" }
+  message: Text = match kind {
+    :unclosed_quote => "a quote isn't closed on this line, and a cell can't have several lines"
+    else => "{kind.message()}"
+  }
+
+  Mistake { file, line, message }
 }
 
 // Returns where each of the file's columns is in its header row.
@@ -139,22 +150,20 @@ fn find_columns(file: File, header: [Text], line: Int) -> List<Int> {
   positions
 }
 
-// The rows of a file that haven't been read yet. It doesn't use `csv.named_reader`, which refuses a
-// blank row that isn't as wide as the header.
-type Rows { file: File, reader: csv.Reader, width: Size, positions: List<Int> }
-  claim is_plain(@reader)
+// The rows of a file that haven't been read yet.
+type Rows { lines: Lines, width: Size, positions: List<Int> }
 
 spec fn Rows.remaining(self) -> [List<List<u8>>] {
-  filled_rows(@reader.remaining()).map(row => cells_at(row, @positions))
+  filled_rows(@lines.rest).map(row => cells_at(row, @positions))
 }
 
 fn Rows.new(file: File, text: Str) -> Rows {
   claim if succeeds { result.remaining() == records(text, file.columns) }
 
-  var reader = csv.reader(text, ',')
-  header: List<Text> = if next_filled(file, edit reader) { reader.row } else { [] }
-  positions = find_columns(file, header, reader.line)
-  Rows { file, reader, width: header.size, positions }
+  var lines = Lines { file, rest: text.trim_prefix("\u{feff}") }
+  header = lines.next_filled() else []
+  positions = find_columns(file, header, lines.number)
+  Rows { lines, width: header.size, positions }
 }
 
 fn Rows.next(edit self) -> Row? {
@@ -164,12 +173,12 @@ fn Rows.next(edit self) -> Row? {
 
   claim if succeeds and result is none { (old self).remaining().size == 0 }
 
-  if not next_filled(@file, edit @reader) { return none }
-  if @reader.row.size != @width { fail malformed(@file, @reader.line, :wrong_cell_count) }
-  cells = @positions.map(at => copy @reader.row[at].trim())
-  row = Row { file: @file, line: @reader.line, cells }
+  cells = try @lines.next_filled()
+  (file, line) = (@lines.file, @lines.number)
+  if cells.size != @width { fail malformed(file, line, :wrong_cell_count) }
+  row = Row { file, line, cells: @positions.map(at => copy cells[at].trim()) }
   if row.cells.find_where(cell => cell.is_empty()) is some(at) {
-    fail row.mistake("the \"{@file.columns[at]}\" cell is empty")
+    fail row.mistake("the \"{file.columns[at]}\" cell is empty")
   }
 
   row

@@ -69,25 +69,45 @@ test "a blank row is skipped, however many cells it has" {
 
 test "a row that isn't valid CSV is refused, so that the rows after it aren't lost" {
   expect complaint(:roads, "from,to,minutes\nA,B,1\n\"B,A,1\nA,A,1\n")
-    == "roads.csv, line 3: a quote isn't closed"
+    == "roads.csv, line 3: {open_quote_problem}"
   expect complaint(:roads, "from,to,minutes\nA,B,1\nB,A\nA,A,1\n")
     == "roads.csv, line 3: a row has a different number of cells than the header"
 }
 
 test "a ditto mark is refused, so that the rows up to the next one aren't lost" {
-  problem = `a lone " joins this row to a later one. If it's a ditto mark, write the cell out`
   expect complaint(:junctions, "junction,district\nA,North\nB,\"\nIsle,\"\n")
-    == "junctions.csv, line 3: {problem}"
+    == "junctions.csv, line 3: {open_quote_problem}"
   expect complaint(:roads, "street,from,to,minutes\nElm,A,B,1\n\",B,A,1\n\",B,B,2\n")
-    == "roads.csv, line 3: {problem}"
+    == "roads.csv, line 3: {open_quote_problem}"
   expect complaint(:junctions, "a,b,junction,c\n\",\",A,\"\n90\",\",B,\"\n")
-    == "junctions.csv, line 2: {problem}"
+    == "junctions.csv, line 2: {open_quote_problem}"
 }
 
-test "a real note may have commas and several lines" {
-  note = each("12 Elm St\nSpringfield, IL", "12 Elm St,\r\nSpringfield,\r\n", "\nshut", ", or so")
-  town = parse_town("junction,note\nA,\"{note}\"\nB,\n", "from,to,minutes\n", "junction\n")
+test "a note may have commas, but not several lines" {
+  town = parse_town("junction,note\nA,\", or so\"\nB,\n", "from,to,minutes\n", "junction\n")
   expect town.names == ["A", "B"]
+
+  note = each("12 Elm St\nSpringfield, IL", "12 Elm St,\r\nSpringfield,\r\n", "\nshut", "a\rb")
+  expect complaint(:junctions, "junction,note\nA,\"{note}\"\nB,\n")
+    == "junctions.csv, line 2: {open_quote_problem}"
+}
+
+test "a misplaced quote or CR isn't taken for an open quote" {
+  (row, kind) = each(
+    (`B,bridge 90"`, csv.ErrorKind.bare_quote),
+    (`B,"90" high`, csv.ErrorKind.text_after_quote),
+    ("B,x\rC,y", csv.ErrorKind.bare_cr),
+    ("B,x\r\r\n", csv.ErrorKind.bare_cr),
+    ("B,x\r", csv.ErrorKind.bare_cr),
+  )
+
+  expect complaint(:junctions, "junction,note\nA,\n{row}")
+    == "junctions.csv, line 3: {kind.message()}"
+}
+
+test "a byte-order mark is only dropped from the start of a file" {
+  town = parse_town("\u{feff}junction\nA\n\u{feff}A\n", "from,to,minutes\n", "junction\n")
+  expect town.names == ["A", "\u{feff}A"]
 }
 
 test "a header can't name a column twice, since either could be the one that's meant" {

@@ -105,7 +105,7 @@ fn trucks(count: Int) -> Text {
   if count == 1 { "1 truck" } else { "{count} trucks" }
 }
 
-fn shown(town: Town, junction: Int) -> Text { town.names[junction].replace("\n", "\u{fffd}") }
+fn shown(town: Town, junction: Int) -> Text { town.names[junction].replace("\u{7}", "\u{fffd}") }
 
 fn word_after(text: Str, label: Str) -> Str? { (try text.cut_text(label).1).cut(' ').0 }
 
