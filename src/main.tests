@@ -227,6 +227,15 @@ test "a junction after a quoted note isn't left out" with scenarios {
   })
 }
 
+const not_utf8 = "it isn't UTF-8 text. Save the file as UTF-8"
+
+test "a file that isn't UTF-8 is refused with its line" with scenarios {
+  with_town(() => {
+    write_file("town/junctions.csv", concat(["junction\nDepot\nMill\nQuay\nCaf", [0xe9], "\n"]))
+    expect run_command("town") == refusal("junctions.csv, line 5: {not_utf8}")
+  })
+}
+
 test "a report that can't be written isn't a success" with scenarios {
   with_town(() => {
     process = start_command("town")
