@@ -1,7 +1,7 @@
 // These tests run the real main on a simulated machine.
 import random
 import sockets { FakeSignals }
-import server/scenarios { CommandResult, run_command, start_command, write_file }
+import server/scenarios { CommandResult, read_file_bytes, run_command, start_command, write_file }
 import ./drawn { draw_town, sheets_of }
 import ./model { town_of }
 import ./model_report { check_report }
@@ -233,6 +233,32 @@ test "a file that isn't UTF-8 is refused with its line" with scenarios {
   with_town(() => {
     write_file("town/junctions.csv", concat(["junction\nDepot\nMill\nQuay\nCaf", [0xe9], "\n"]))
     expect run_command("town") == refusal("junctions.csv, line 5: {not_utf8}")
+  })
+}
+
+// Latin-1's é, UTF-16's mark, a stray second byte, a character cut short, and a surrogate.
+const bad_bytes: List<List<u8>> = [[0xe9], [0xff, 0xfe], [0x80], [0xe2, 0x82], [0xed, 0xa0, 0x80]]
+
+test "the first bad byte is pointed out, on any line of any file" (seed: u64) with scenarios {
+  var rng = random.new(seed)
+  with_town(() => {
+    sheets = sheets_of(edit rng, draw_town(edit rng, 6), 2)
+    for file in input.File.all {
+      name = file.file_name()
+      sound = read_file_bytes("town/{name}") else panic("the town has every file")
+      text = sheets[Int(file)].spell(edit rng).text
+      var lines = text.split('\n').map(line => copy line.trim_suffix("\r").bytes)
+      first = rng.below(lines.size)
+      for at in [first, rng.between(first, lines.size - 1)] {
+        bad = bad_bytes[rng.below(bad_bytes.size)]
+        lines[at] = if rng.chance(0.5) { bad + lines[at] } else { lines[at] + bad }
+      }
+
+      ending = ["\n", "\r\n", "\r"][rng.below(3)]
+      write_file("town/{name}", lines.join(ending.bytes))
+      expect run_command("town") == refusal("{name}, line {first + 1}: {not_utf8}")
+      write_file("town/{name}", sound)
+    }
   })
 }
 
