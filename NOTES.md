@@ -35,6 +35,8 @@
 - A quote that opens a cell has to be closed before the next line break, even in a header, a spare
   column or a row that's otherwise blank. That covers ditto marks (`"`). A CR alone counts as a line
   break there, but can't end a row.
+- A file that isn't UTF-8 is refused for that, whatever other mistakes it has. In finding the line
+  of the first bad byte, LF, CR LF and a CR alone each count as one line break.
 - A time with too many decimals is refused, and never rounded.
 - A truck takes no time to reach the junction where it waits.
 - A fleet of 0 or 1, or an empty list of spots, gets NO PLACEMENT, and isn't a mistake in the files.

@@ -29,10 +29,11 @@ SHORT. If no placement lets two trucks reach every junction, the heading is NO P
 report names each junction that can't be reached, or else says how many trucks it takes and where.
 
 ## The files
-The folder has four CSV files in UTF-8, as in [example/](example). Each starts with a header row,
+The folder has four CSV files, as in [example/](example). Each starts with a header row,
 and other columns are ignored.
 - **Each row is one line.** A cell may be in quotes, with commas and doubled quotes inside, but it
   can't have several lines. A quote that isn't closed on its line is refused, with that line's number.
+- **Files are in UTF-8.** Any other is refused, with the line of its first bad byte.
 
 | File | Columns | Each row is |
 |-|-|-|
@@ -108,7 +109,8 @@ that's refused gets 2, and no report.
 ### Only tested
 - That the right files are opened, that sound ones are accepted, and that a mistake is refused with
   its file and line. Random towns are written as CSV in many spellings, with and without a mistake.
-- That a quote that's still open at an LF, a CR LF or a CR is refused, on the line where it opened.
+- That a quote that's still open at an LF, a CR LF or a CR is refused, on the line where it opened,
+  and that a file that isn't UTF-8 is refused on the line of its first bad byte.
 - The report's words. On such files the whole report and the exit code are compared with a slow
   model that tries every placement, and on large towns the built program's figures are checked.
 - That the search finishes, that it's only cut short by the time limit or Ctrl-C, and that the checks

@@ -19,6 +19,19 @@ pub fn Mistake.explain(self) -> Text {
   "{@file.file_name()}{place}: {@message}"
 }
 
+pub fn decode(file: File, take bytes: List<u8>) -> Text {
+  claim succeeds == is_utf8(old bytes)
+  claim if succeeds { result == old bytes }
+
+  if bytes.find_invalid_utf8() is some(at) {
+    before = bytes[..at].utf8_lossy()
+    line = 1 + before.count("\n") + before.count("\r") - before.count("\r\n")
+    fail Mistake { file, line, message: "it isn't UTF-8 text. Save the file as UTF-8" }
+  }
+
+  bytes.into_text() else panic("no byte is invalid")
+}
+
 const max_road_minutes: Minutes = 1_000_000
 
 // A row's cells are those of its file's `columns`, in that order. None of them is empty.

@@ -32,7 +32,9 @@ table Ending   | exit_code: u8 {
   output_lost  | 4
 }
 
-fn read_file(folder: Path, file: input.File) -> Text { io.read_text("{folder}/{file.file_name()}") }
+fn read_file(folder: Path, file: input.File) -> Text {
+  input.decode(file, io.read("{folder}/{file.file_name()}"))
+}
 
 fn read_input(options: Options) -> (Town, Int) {
   claim if succeeds {

@@ -249,10 +249,9 @@ test "the first bad byte is pointed out, on any line of any file" (seed: u64) wi
       text = sheets[Int(file)].spell(edit rng).text
       var lines = text.split('\n').map(line => copy line.trim_suffix("\r").bytes)
       first = rng.below(lines.size)
-      for at in [first, rng.between(first, lines.size - 1)] {
-        bad = bad_bytes[rng.below(bad_bytes.size)]
-        lines[at] = if rng.chance(0.5) { bad + lines[at] } else { lines[at] + bad }
-      }
+      bad = bad_bytes[rng.below(bad_bytes.size)]
+      lines[first] = if rng.chance(0.5) { bad + lines[first] } else { lines[first] + bad }
+      if rng.chance(0.5) { lines[rng.between(first, lines.size - 1)].push(0xff) }
 
       ending = ["\n", "\r\n", "\r"][rng.below(3)]
       write_file("town/{name}", lines.join(ending.bytes))
