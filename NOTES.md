@@ -5,9 +5,6 @@
   `--trucks` stands in for that file, to ask "what if I had one more?".
 - The spec leaves it open whether trucks may share a spot. They may, and no spot has a capacity. If
   some of the real spots only have room for one truck, this has to change.
-- Should a file be allowed to be a link to somewhere outside its folder, so that several plans can
-  share one roads.csv? It's refused, with "access is denied". To follow it, the program would need
-  leave to read outside the folder that it's given.
 - The spec gives no sizes. Is any real town mostly one long loop, with thousands of parking spots
   along it, or any real fleet in the hundreds? The first is cut short even for a few trucks, and the
   second overruns the time limit. README.md has the figures.
@@ -24,6 +21,7 @@
 7. A mistake in my files is pointed out, and never skipped or guessed at.
 8. Every line below a header that isn't blank is read as one row of its own, or I'm told of a
    mistake and get no report. No line is ever swallowed by another.
+9. The program reads no file outside the folder that I give it.
 
 ## Other rules that a user would notice
 - Junction names have to match exactly, apart from spaces around them. A no-break space counts as
@@ -37,6 +35,9 @@
   break there, but can't end a row.
 - A file that isn't UTF-8 is refused for that, whatever other mistakes it has. In finding the line
   of the first bad byte, LF, CR LF and a CR alone each count as one line break.
+- A link that leaves the folder at any step is a link out, even if it comes back in or leads to
+  nothing. Its refusal has no advice for programmers, unless the link has an absolute target that
+  passes through a folder named like the one that was given, and goes on to another name there.
 - A time with too many decimals is refused, and never rounded.
 - A truck takes no time to reach the junction where it waits.
 - A fleet of 0 or 1, or an empty list of spots, gets NO PLACEMENT, and isn't a mistake in the files.

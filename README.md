@@ -34,6 +34,8 @@ and other columns are ignored.
 - **Each row is one line.** A cell may be in quotes, with commas and doubled quotes inside, but it
   can't have several lines. A quote that isn't closed on its line is refused, with that line's number.
 - **Files are in UTF-8.** Any other is refused, with the line of its first bad byte.
+- **Files are in the folder.** A link that leads out of it is refused, so copy that file in. A link
+  that stays inside is followed.
 
 | File | Columns | Each row is |
 |-|-|-|
@@ -111,6 +113,8 @@ that's refused gets 2, and no report.
   its file and line. Random towns are written as CSV in many spellings, with and without a mistake.
 - That a quote that's still open at an LF, a CR LF or a CR is refused, on the line where it opened,
   and that a file that isn't UTF-8 is refused on the line of its first bad byte.
+- That a link out of the folder is refused by name, and that one inside it is followed. That nothing
+  outside is read is enforced as the program runs, by its limits in package.stet.
 - The report's words. On such files the whole report and the exit code are compared with a slow
   model that tries every placement, and on large towns the built program's figures are checked.
 - That the search finishes, that it's only cut short by the time limit or Ctrl-C, and that the checks

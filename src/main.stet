@@ -8,6 +8,7 @@ import system
 import tasks
 import ./gaps { Gap, has_placement }
 import ./input
+import ./links
 import ./plan { Plan }
 import ./report
 import ./town { Town }
@@ -33,6 +34,11 @@ table Ending   | exit_code: u8 {
 }
 
 fn read_file(folder: Path, file: input.File) -> Text {
+  if links.leads_out(folder, file.file_name()) {
+    message = "it's a link out of the folder. Remove the link, and copy the file in"
+    fail input.Mistake { file, line: none, message }
+  }
+
   input.decode(file, io.read("{folder}/{file.file_name()}"))
 }
 

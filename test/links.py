@@ -23,14 +23,19 @@ def link_out(name):
     return 2, "", f"standby: {name}: it's a link out of the folder. {advice}\n"
 
 
-def expect(name, target, expected, arguments=("town",)):
+def run_linked(name, target, arguments):
     """Runs the program while a link to `target` stands in for one of the town's files."""
     os.remove(f"town/{name}")
     os.symlink(target, f"town/{name}")
     found = run(*arguments)
-    assert found == expected, (name, target, arguments, found)
     os.remove(f"town/{name}")
     shutil.copy(f"town/sub/{name}", "town")
+    return found
+
+
+def expect(name, target, expected, arguments=("town",)):
+    found = run_linked(name, target, arguments)
+    assert found == expected, (name, target, arguments, found)
 
 
 for folder in "town", "town/sub", "town2":
@@ -61,7 +66,15 @@ os.symlink("sub/deep", "town/deep")
 os.symlink(".", "town/here")
 os.symlink("../town2", "town/away")
 os.symlink("town", "alias")
-expect("roads.csv", os.path.abspath("alias/sub/roads.csv"), report, ("alias",))
+for given in "alias", "alias/", os.path.abspath("alias"):
+    expect("roads.csv", os.path.abspath("alias/sub/roads.csv"), report, (given,))
+
+# Another folder has the same name. Where only the runtime can tell them apart, its advice comes first.
+shutil.copytree("town/sub", "shared/town/sub")
+shutil.copy("town/roads.csv", "shared/town")
+expect("roads.csv", os.path.abspath("shared/town/roads.csv"), link_out("roads.csv"))
+code, out, err = run_linked("roads.csv", os.path.abspath("shared/town/sub/roads.csv"), ["town"])
+assert (code, out, err.splitlines(keepends=True)[-1]) == link_out("roads.csv"), err
 
 # Ways from the town's folder to a folder that has the files, and whether each leaves the town's.
 WAYS = [
