@@ -1,13 +1,7 @@
 # Notes
 
 ## Open questions about the spec
-- The spec lists the fleet size among the things that files give. So it's read from fleet.csv, and
-  `--trucks` stands in for that file, to ask "what if I had one more?".
-- The spec leaves it open whether trucks may share a spot. They may, and no spot has a capacity. If
-  some of the real spots only have room for one truck, this has to change.
-- The spec gives no sizes. Is any real town mostly one long loop, with thousands of parking spots
-  along it, or any real fleet in the hundreds? The first is cut short even for a few trucks, and the
-  second overruns the time limit. README.md has the figures.
+None.
 
 ## Rules that must always hold
 1. The worst time that I'm told is true: whichever truck is busy, another reaches any junction
