@@ -29,10 +29,10 @@ SHORT. If no placement lets two trucks reach every junction, the heading is NO P
 report names each junction that can't be reached, or else says how many trucks it takes and where.
 
 ## The files
-The folder has four CSV files, as in [example/](example). Each starts with a header row,
-and other columns are ignored.
+The folder has four CSV files, as in [example/](example). Each starts with a header row, and other
+columns are ignored.
 - **Each row is one line.** A cell may be in quotes, with commas and doubled quotes inside, but it
-  can't have several lines. A quote that isn't closed on its line is refused, with that line's number.
+  can't have several lines. A quote that isn't closed on its line is refused, with the line's number.
 - **Files are in UTF-8.** Any other is refused, with the line of its first bad byte.
 - **Files are in the folder.** A link that leads out of it is refused, so copy that file in. A link
   that stays inside is followed.
@@ -75,7 +75,8 @@ however low the time limit is.
 These hold for every run that gets as far as a report.
 
 **The files**
-- Every line below a header that isn't blank is one row of its own, so no line hides another.
+- Every line below a header that isn't blank is one row of its own, so no line hides another. A line
+  ends at an LF or a CR LF here, and that a CR alone is refused is only tested.
 - The town has every junction, road and spot in those rows, and nothing else. Each road has its own
   row's direction and time. The fleet is that of `--trucks`, or else of fleet.csv's one row.
 
