@@ -7,7 +7,9 @@ None.
 1. The worst time that I'm told is true: whichever truck is busy, another reaches any junction
    within it, and the junction and the missing truck that are named take exactly that long.
 2. Times run from the truck to the breakdown, and never against a one-way road.
-3. A placement is only called best if no other placement of my fleet has a lower worst time.
+3. A placement is only called best if no other placement of my fleet has a lower worst time. That,
+   a cut-short search's bound and NO PLACEMENT are each true of every placement that keeps to the
+   `capacity` and `fixed` columns.
 4. A search that was cut short says so.
 5. No junction is quietly left out. Either two trucks can reach every one, or I'm told that no
    placement can do that, and where the trouble is.
@@ -16,12 +18,18 @@ None.
 8. Every line below a header that isn't blank is read as one row of its own, or I'm told of a
    mistake and get no report. No line is ever swallowed by another.
 9. The program reads no file outside the folder that I give it.
+10. No plan, even one cut short, has more trucks at a spot than its capacity, or fewer than are
+    fixed there.
 
 ## Other rules that a user would notice
 - Junction names have to match exactly, apart from spaces around them. A no-break space counts as
   part of the name. Headers may be in any case.
-- A junction that's listed twice is a mistake, and so is a town with none. A parking spot that's
-  listed twice counts once, and of two roads between the same junctions, the quicker is used.
+- A junction that's listed twice is a mistake, and so is a town with none. Of two roads between the
+  same junctions, the quicker is used.
+- A parking spot that's listed twice counts once, in its first row's place. If either row fills
+  `capacity` or `fixed`, even with 0, the later row is a mistake.
+- `capacity` and `fixed` are written in digits alone, so `+1` and `1.0` are mistakes. So is `fixed`
+  above `capacity`. More fixed trucks than the fleet has is a mistake in parking.csv with no line.
 - Blank rows are skipped, however many cells they have, and above the header too. Any other row has
   to have as many cells as the header, which can't name a column twice.
 - A quote that opens a cell has to be closed before the next line break, even in a header, a spare
@@ -36,12 +44,21 @@ None.
 - A truck takes no time to reach the junction where it waits.
 - A fleet of 0 or 1, or an empty list of spots, gets NO PLACEMENT, and isn't a mistake in the files.
   That verdict never depends on the time limit.
-- If some junctions can't be reached at all, the report only lists those, even if the fleet is too
-  small as well.
+- NO PLACEMENT lists the junctions that no open spot can reach, and then those that only one can,
+  where its capacity is 1. If there are any, it only lists those, even if the fleet is too small as
+  well.
+- With any truck fixed, a fleet that's too small is told the least that works with those left where
+  they are. Every area is then listed, even if there's just one, or it has its two trucks already.
 - Only the worst time is minimized. Of placements that tie, any may be given, but a finished search
   gives the same one for the same files. Of junctions that tie, the first in the file is named.
-- The whole fleet is placed, up to two trucks at each spot. Any more are reported as free to wait
-  at any spot.
+- Trucks are placed until the fleet is used up, or every spot is full or has at least two. Only
+  fixed trucks take a spot above two. Leftover trucks that fit somewhere are reported as free to wait
+  at any spot, or at any "with room" if any capacity is given. The rest are reported as having no
+  room, which doesn't change the exit code.
+- Trucks are listed in the order of parking.csv, with a spot's fixed ones first. Of equally near
+  trucks, the lower number counts as nearer.
+- If any trucks are fixed, each heading says how many. If all are, and two reach every junction, the
+  heading is "Your own placement" and the exit code is 0, whatever the time limit.
 - The time limit starts once the files are read. Each placement that's tried is timed in full, so
   hundreds of trucks in a large town can overrun it. A second Ctrl-C ends the program at once, with
   no report.
