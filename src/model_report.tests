@@ -45,6 +45,7 @@ fn check_body(town: Town, fleet: Int, body: Str) -> Int {
     expected.add("{line}\n")
   }
 
+  expect placement.is_sorted_by(spot => town.spots.find(spot) else panic("it's a spot"))
   if fleet > placement.size {
     expected.add("  {trucks(fleet - placement.size)} more at any parking spot")
     expected.add(", since a third truck at a spot never helps\n")
@@ -53,8 +54,9 @@ fn check_body(town: Town, fleet: Int, body: Str) -> Int {
   times = all_times(town)
   time = worst_time(times, placement)
   junction = first_slowest(times, placement, time)
-  busy = truck_after(body, "Missing truck: truck ")
-  responder = truck_after(body, "Answered by:   truck ")
+  by_nearness =
+    List.filled_by(placement.size, truck => (times[placement[truck]][junction], truck)).sorted()
+  (busy, responder) = (by_nearness[0].1, by_nearness[1].1)
   expect time != no_route and response_time(times, placement, junction, busy) == time
   expect responder != busy and times[placement[responder]][junction] == time
 
@@ -108,8 +110,3 @@ fn trucks(count: Int) -> Text {
 fn shown(town: Town, junction: Int) -> Text { town.names[junction].replace("\u{7}", "\u{fffd}") }
 
 fn word_after(text: Str, label: Str) -> Str? { (try text.cut_text(label).1).cut(' ').0 }
-
-// Returns the truck's position in the placement.
-fn truck_after(text: Str, label: Str) -> Int {
-  (word_after(text, label)?.to_int() else panic("the report names a truck")) - 1
-}

@@ -104,7 +104,21 @@ pub fn find(town: Town, fleet: Int, should_stop: fn() -> Bool, patience: Int = 2
   }
 
   proof less_time_is_no_better(town, fleet, plan.lower_bound - 1, plan.worst.time - 1)
-  plan
+  plan.in_parking_order(town)
+}
+
+// Numbers the trucks in the order of their spots in the town's list.
+fn Plan.in_parking_order(self, town: Town) -> Plan {
+  claim is_permutation(result.placement, @placement)
+  claim result.worst.time == @worst.time and result.lower_bound == @lower_bound
+  claim if is_worst_case(town, @placement, @worst) {
+    is_worst_case(town, result.placement, result.worst)
+  }
+
+  var positions = Map<Size, Size>(), placement = copy @placement
+  for at, spot in town.spots { positions[spot] = at }
+  placement.sort_by_int(spot => positions.get(spot) else panic("a truck waits at a spot"))
+  Plan { ..self, placement, worst: @worst.renumbered(town, placement) }
 }
 
 // One hard target could use up all the time while better placements are still easy to find. So a

@@ -29,6 +29,14 @@ test "spots that are no time apart still get two trucks each" {
   expect find(town, 5, () => false).placement.sorted() == [0, 0, 1, 1]
 }
 
+test "trucks are numbered in the order of the spots, and the lower number is the nearer" {
+  // Both spots are 5 from j1.
+  town = town_of(3, [(0, 1, 5), (2, 1, 5)], [2, 0])
+  plan = find(town, 4, () => false)
+  expect plan.placement == [2, 2, 0, 0]
+  expect (plan.worst.junction, plan.worst.busy, plan.worst.responder) == (1, 0, 1)
+}
+
 test "no placement beats a finished search" (seed: u64) {
   town = random_town(seed, 9)
   for fleet in 0..=5 {

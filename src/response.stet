@@ -125,3 +125,24 @@ pub fn Coverage.worst_case(self) -> WorstCase? {
   if pair.backup_time == no_route { return none }
   WorstCase { time: pair.backup_time, junction, busy: pair.first, responder: pair.backup }
 }
+
+// Returns the same worst case for the same trucks, once they're numbered as in `placement`.
+pub fn WorstCase.renumbered(self, town: Town, placement: [Size]) -> WorstCase {
+  claim result.time == @time
+  claim every before: List<Size> {
+    if is_permutation(placement, before) and is_worst_case(town, before, self) {
+      is_worst_case(town, placement, result)
+    }
+  }
+
+  times = town.checked_times_to(@junction)
+  var pair = Nearest {}
+  for truck, spot in placement {
+    invariant is_nearest(town, placement[..truck], @junction, pair)
+
+    pair = pair.with_truck(truck, times[spot])
+  }
+
+  if pair.backup_time != @time or @time == no_route { panic("the trucks are the same") }
+  WorstCase { ..self, busy: pair.first, responder: pair.backup }
+}

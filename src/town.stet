@@ -143,7 +143,7 @@ pub fn Town.times_from(self, start: Size) -> List<Int> {
   }
 
   proof nothing_beats_from(self, times, start)
-  @check_routes_exist(start, times)
+  @check_routes_exist(:forward, start, times)
   times
 }
 
@@ -161,34 +161,61 @@ pub fn Town.times_to(self, goal: Size) -> List<Int> {
   times
 }
 
-// Drives from `start` along the roads that keep to `times`, and panics unless that gets to every
-// junction that has a time.
-fn Town.check_routes_exist(self, start: Size, times: [Int]) {
-  require times.size == @names.size, start < times.size, times[start] == 0
-  claim every goal, time in times { time == no_route or @can_drive(start, goal, time) }
+// The same, with a check that each time can be driven. The search's bounds can do without that.
+pub fn Town.checked_times_to(self, goal: Size) -> List<Int> {
+  claim result.size == @names.size
+  claim every start, time in result { not @can_drive(start, goal, time - 1) }
+  claim every start, time in result { time == no_route or @can_drive(start, goal, time) }
 
-  var is_driven = List.filled(times.size, false), pending: List<Size> = [start]
-  is_driven[start] = true
-  proof staying_put(self, start)
+  times = @times_to(goal)
+  @check_routes_exist(:backward, goal, times)
+  times
+}
+
+spec fn Town.links_within(
+  self,
+  direction: Direction,
+  source: Int,
+  junction: Int,
+  limit: Int,
+) -> Bool {
+  if direction == :forward {
+    @can_drive(source, junction, limit)
+  } else {
+    @can_drive(junction, source, limit)
+  }
+}
+
+// Follows the roads that keep to `times` from `source`, and panics unless that gets to every
+// junction that has a time.
+fn Town.check_routes_exist(self, direction: Direction, source: Size, times: [Int]) {
+  require times.size == @names.size, source < times.size, times[source] == 0
+  claim every junction, time in times {
+    time == no_route or @links_within(direction, source, junction, time)
+  }
+
+  network = if direction == :forward { @forward } else { @backward }
+  var is_driven = List.filled(times.size, false), pending: List<Size> = [source]
+  is_driven[source] = true
+  proof staying_put(self, source)
   while pending.pop() is some(here) {
-    invariant every goal, time in times {
-      if is_driven[goal] { @can_drive(start, goal, time) }
+    invariant every junction, time in times {
+      if is_driven[junction] { @links_within(direction, source, junction, time) }
     }
 
-    for number in @forward.out_edges(here) {
+    for number in network.out_edges(here) {
       road = @roads[number]
-      if is_driven[road.from]
-          and not is_driven[road.to]
-          and times[road.from] + road.time == times[road.to] {
-        proof one_more_road(self, start, road, times[road.from])
-        is_driven[road.to] = true
-        pending.push(road.to)
+      (near, far) = (road.near_end(direction), road.far_end(direction))
+      if is_driven[near] and not is_driven[far] and times[near] + road.time == times[far] {
+        proof road_adds_time(self, direction, source, road, times[near])
+        is_driven[far] = true
+        pending.push(far)
       }
     }
   }
 
-  for goal, time in times {
-    if time != no_route and not is_driven[goal] { panic("some route takes each fastest time") }
+  for junction, time in times {
+    if time != no_route and not is_driven[junction] { panic("some route takes each fastest time") }
   }
 }
 

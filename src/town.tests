@@ -17,6 +17,7 @@ test "travel times and routes match the model's" (seed: u64) {
   for junction in 0..town.names.size {
     expect town.times_from(junction) == expected[junction]
     expect town.times_to(junction) == expected.map(times => times[junction])
+    expect town.checked_times_to(junction) == expected.map(times => times[junction])
     expect town.reached(:forward, [junction]) == expected[junction].map(time => time != no_route)
     expect town.reached(:backward, [junction]) == expected.map(times => times[junction] != no_route)
   }

@@ -30,6 +30,37 @@ proof fn one_more_road(town: Town, start: Int, road: Road, limit: Int) {
   }
 }
 
+proof fn road_comes_first(town: Town, road: Road, rest: [Road], goal: Int) {
+  require town.roads.has(road), town.leads(rest, road.to, goal)
+  claim town.can_drive(road.from, goal, duration(rest) + road.time)
+
+  if rest.last() is some(last) {
+    road_comes_first(town, road, rest[..rest.size - 1], last.from)
+    one_more_road(town, road.from, last, duration(rest[..rest.size - 1]) + road.time)
+  } else {
+    staying_put(town, road.from)
+    one_more_road(town, road.from, road, 0)
+  }
+}
+
+proof fn road_adds_time(town: Town, direction: Direction, source: Int, road: Road, limit: Int) {
+  require town.roads.has(road)
+  require town.links_within(direction, source, road.near_end(direction), limit)
+  claim town.links_within(direction, source, road.far_end(direction), limit + road.time)
+
+  if direction == :forward {
+    one_more_road(town, source, road, limit)
+  } else {
+    prove every rest: Route {
+      if town.leads(rest.roads, road.to, source) and duration(rest.roads) <= limit {
+        town.can_drive(road.from, source, limit + road.time)
+      }
+    } by {
+      road_comes_first(town, road, rest.roads, source)
+    }
+  }
+}
+
 // If no road gains more than its own time, nor does a route.
 proof fn gain_is_limited(town: Town, marks: [Int], route: [Road], start: Int, goal: Int) {
   require marks.size == town.names.size, 0 <= start < marks.size, 0 <= goal < marks.size
