@@ -1,12 +1,13 @@
 // The exhaustive search for trucks that meet every junction's need.
 import ./candidates as terms {
-  Candidate, has_answer, has_spot, heavy_enough, needs_after, undominated,
+  Candidate, are_distinct, has_answer, has_room, heavy_enough, needs_after, undominated,
 }
 import ./relaxation
 
 pub type Outcome = found(List<Size>) | impossible | stopped
 
-// Looks for at most `trucks` spots that meet the needs. A spot may be used more than once.
+// Looks for at most `trucks` spots that meet the needs. A spot may be used as many times as it
+// has room for.
 pub fn search(
   candidates: [Candidate],
   needs: [Size],
@@ -14,8 +15,10 @@ pub fn search(
   should_stop: fn() -> Bool,
 ) -> Outcome {
   require trucks >= 0
+  proved require are_distinct(candidates)
   claim if result is :found(spots) {
-    spots.size <= trucks and every spot in spots { has_spot(candidates, spot) }
+    spots.size <= trucks
+      and every spot in spots { has_room(candidates, spot, spots.count_of(spot)) }
   }
 
   claim if result is :impossible { not has_answer(candidates, needs, trucks) }
@@ -24,10 +27,10 @@ pub fn search(
   if needs.any(need => need > trucks) { return :impossible }
 
   // Each pass settles one candidate: either some answer has a truck there, or it's ruled out.
-  var open = undominated(candidates, needs)
-  proof terms.better_ones_do(candidates, open, needs, trucks)
+  var open = undominated(candidates, needs, trucks)
   loop {
-    invariant every candidate in open { has_spot(candidates, candidate.spot) }
+    invariant are_distinct(open)
+    invariant every each in open { each.room > 0 and has_room(candidates, each.spot, each.room) }
     invariant if has_answer(candidates, needs, trucks) { has_answer(open, needs, trucks) }
 
     if should_stop() { return :stopped }
@@ -42,6 +45,7 @@ pub fn search(
     open = heavy_enough(open, needs, trucks, advice.weights)
     pick = open.find_where(candidate => candidate.spot == spot) else continue
     proof terms.used_or_not(open, needs, trucks, pick)
+    open[pick].room -= 1
     match search(open, needs_after(needs, open[pick]), trucks - 1, should_stop) {
       :found(others) => return :found(others + [open[pick].spot])
       :stopped => return :stopped

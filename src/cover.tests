@@ -2,8 +2,8 @@ import bitset { BitSet }
 import random
 
 // The candidates' spots are 0, 1 and so on.
-fn candidates_of(reaches: [List<Size>]) -> List<Candidate> {
-  List.filled_by(reaches.size, spot => Candidate { spot, reach: BitSet.of(reaches[spot]) })
+fn candidates_of(reaches: [List<Size>], room: Int = Int.max_value()) -> List<Candidate> {
+  List.filled_by(reaches.size, spot => Candidate { spot, reach: BitSet.of(reaches[spot]), room })
 }
 
 fn meets(all: [Candidate], needs: [Size], spots: [Size]) -> Bool {
@@ -11,7 +11,7 @@ fn meets(all: [Candidate], needs: [Size], spots: [Size]) -> Bool {
     if spots.count(spot => all[spot].reach.has(junction)) < need { return false }
   }
 
-  true
+  all.all(candidate => spots.count(spot => spot == candidate.spot) <= candidate.room)
 }
 
 // Tries every way to add up to `trucks` more spots, numbered `from` or higher.
@@ -36,6 +36,18 @@ test "a spot may be used twice" {
   expect search(candidates_of([[0], [1]]), [2, 0], 2, () => false) == :found([0, 0])
 }
 
+test "a spot with room for one truck doesn't push out the narrower one that backs it up" {
+  lay_bys = candidates_of([[0, 1], [0], [1]], room: 1)
+  expect search(lay_bys, [2, 2], 3, () => false) is :found(spots) and spots.sorted() == [0, 1, 2]
+  expect search(lay_bys, [2, 2], 2, () => false) == :impossible
+  expect search(candidates_of([[0]], room: 0), [1], 2, () => false) == :impossible
+}
+
+test "two spots with room for one truck outdo a narrower one" {
+  lay_bys = candidates_of([[0], [0, 1], [0, 2]], room: 1)
+  expect undominated(lay_bys, [2, 2, 2], 3).map(candidate => candidate.spot) == [1, 2]
+}
+
 test "a search that's stopped doesn't say that there's no answer" {
   expect search(candidates_of([[0]]), [2], 2, () => true) == :stopped
 }
@@ -52,7 +64,13 @@ test "the search agrees with trying every choice" (seed: u64) {
     reaches.push(reach)
   }
 
-  all = candidates_of(reaches)
+  var all = candidates_of(reaches)
+  expect_exhaustive(all, needs)
+  for edit candidate in all { candidate.room = [0, 1, 1, 1, 2, 9][rng.below(6)] }
+  expect_exhaustive(all, needs)
+}
+
+fn expect_exhaustive(all: [Candidate], needs: [Size]) {
   for trucks in 0..=5 {
     outcome = search(all, needs, trucks, () => false)
     if can_meet(all, needs, [], 0, trucks) {
@@ -79,7 +97,7 @@ test "the search goes on where only fractions of trucks would do" {
 }
 
 test "no weights rule out a candidate that an answer uses" (weights: [u32; 3]) {
-  all = candidates_of([[0, 1], [1, 2], [0, 2], [0]])
+  all = candidates_of([[0, 1], [1, 2], [0, 2], [0]], room: each(1, 2, 9))
   kept = heavy_enough(all, [2, 2, 2], 3, weights).map(candidate => candidate.spot)
   expect kept.first_items(3) == [0, 1, 2]
 }

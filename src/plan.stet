@@ -151,6 +151,7 @@ fn candidates_within(town: Town, watched: [Watched], target: Int) -> List<Candid
   List.filled_by(town.spots.size, at => Candidate {
     spot: town.spots[at],
     reach: reach_within(watched, at, target),
+    room: Int.max_value(),
   })
 }
 

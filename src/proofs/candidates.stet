@@ -7,18 +7,140 @@ spec fn load(needs: [Size], weights: [Weight], count: Int) -> Int {
   load(needs, weights, count - 1) + needs[count - 1] * weights[count - 1]
 }
 
-// The weight of those of the first `count` junctions that the candidate reaches.
-spec fn lift(candidate: Candidate, weights: [Weight], count: Int) -> Int {
+// The weight of those of the first `count` junctions that are in `reach`.
+spec fn lift(reach: BitSet, weights: [Weight], count: Int) -> Int {
   claim result >= 0
 
   if count <= 0 or count > weights.size { return 0 }
-  lift(candidate, weights, count - 1)
-    + if candidate.reach.has(count - 1) { Int(weights[count - 1]) } else { 0 }
+  lift(reach, weights, count - 1) + if reach.has(count - 1) { Int(weights[count - 1]) } else { 0 }
 }
 
-pub proof fn better_ones_do(open: [Candidate], better: [Candidate], needs: [Size], trucks: Int) {
-  require every candidate in open { offers(better, candidate, needs) }
-  claim if has_answer(open, needs, trucks) { has_answer(better, needs, trucks) }
+spec fn above_par(reach: BitSet, weights: [Weight], par: Int) -> Int {
+  max(lift(reach, weights, weights.size) - par, 0)
+}
+
+// The weight above `par` that trucks would reach, if they filled every candidate.
+spec fn surplus(open: [Candidate], weights: [Weight], par: Int) -> Int {
+  open.sum(candidate => above_par(candidate.reach, weights, par) * candidate.room)
+}
+
+proof fn same_ones_do(open: [Candidate], same: [Candidate], needs: [Size], trucks: Int) {
+  require every each in open { offers(same, each, each.room, needs) }
+  claim if has_answer(open, needs, trucks) { has_answer(same, needs, trucks) }
+}
+
+spec fn needs_at_most(candidate: Candidate, needs: [Size], most: Int) -> Bool {
+  every junction, need in needs {
+    if candidate.reach.has(junction) { need <= most }
+  }
+}
+
+// Whether these two, which may be one and the same, can do all that the candidate can.
+spec fn stand_in(one: Candidate, other: Candidate, candidate: Candidate, needs: [Size]) -> Bool {
+  dominates(one, candidate, needs)
+    and dominates(other, candidate, needs)
+    and needs_at_most(
+      candidate,
+      needs,
+      one.room + if one.spot == other.spot { 0 } else { other.room },
+    )
+}
+
+spec fn is_outdone(kept: [Candidate], candidate: Candidate, needs: [Size]) -> Bool {
+  any one in kept {
+    any other in kept { stand_in(one, other, candidate, needs) }
+  }
+}
+
+spec fn is_kept_or_spare(kept: [Candidate], candidate: Candidate, needs: [Size]) -> Bool {
+  kept.has(candidate) or candidate.room == 0 or is_outdone(kept, candidate, needs)
+}
+
+// How many of the team's trucks aren't at one of `kept`.
+spec fn strays(team: [Candidate], kept: [Candidate]) -> Int {
+  team.count(member => not has_room(kept, member.spot, 0))
+}
+
+proof fn truck_can_move(
+  team: [Candidate],
+  open: [Candidate],
+  needs: [Size],
+  trucks: Int,
+  at: Int,
+  wider: Candidate,
+) {
+  require are_distinct(open), is_answer(team, open, needs, trucks), 0 <= at < team.size
+  require open.has(wider), dominates(wider, team[at], needs)
+  require trucks_at(team, wider.spot) < wider.room
+  claim is_answer(team.with_item_at(at, wider), open, needs, trucks)
+}
+
+proof fn truck_can_go(
+  team: [Candidate],
+  open: [Candidate],
+  needs: [Size],
+  trucks: Int,
+  at: Int,
+  one: Candidate,
+  other: Candidate,
+) {
+  require are_distinct(open), is_answer(team, open, needs, trucks), 0 <= at < team.size
+  require open.has(one), open.has(other), team[at].spot != one.spot, team[at].spot != other.spot
+  require dominates(one, team[at], needs), dominates(other, team[at], needs)
+  require every junction, need in needs {
+    if team[at].reach.has(junction) {
+      need <= team.count(member => member.spot == one.spot or member.spot == other.spot)
+    }
+  }
+
+  claim is_answer(team.without(at), open, needs, trucks)
+}
+
+proof fn strays_can_leave(
+  team: [Candidate],
+  open: [Candidate],
+  kept: [Candidate],
+  needs: [Size],
+  trucks: Int,
+) {
+  require are_distinct(open), every each in kept { open.has(each) }
+  require every each in open { is_kept_or_spare(kept, each, needs) }
+  require is_answer(team, open, needs, trucks)
+  claim has_answer(kept, needs, trucks)
+  decreases strays(team, kept)
+
+  if team.find_where(member => not has_room(kept, member.spot, 0)) is some(at) {
+    prove offers(open, team[at], 1, needs)
+    if open.first_where(each => is_same_spot(each, team[at], needs) and each.room > 0) is some(own)
+        and kept.first_where(one => kept.any(other => stand_in(one, other, own, needs)))
+          is some(one)
+        and kept.first_where(other => stand_in(one, other, own, needs)) is some(other) {
+      if trucks_at(team, one.spot) < one.room {
+        truck_can_move(team, open, needs, trucks, at, one)
+        strays_can_leave(team.with_item_at(at, one), open, kept, needs, trucks)
+      } else if trucks_at(team, other.spot) < other.room {
+        truck_can_move(team, open, needs, trucks, at, other)
+        strays_can_leave(team.with_item_at(at, other), open, kept, needs, trucks)
+      } else {
+        truck_can_go(team, open, needs, trucks, at, one, other)
+        strays_can_leave(team.without(at), open, kept, needs, trucks)
+      }
+    }
+  } else {
+    prove is_answer(team, kept, needs, trucks)
+  }
+}
+
+proof fn outdone_ones_are_unused(open: [Candidate], kept: [Candidate], needs: [Size], trucks: Int) {
+  require are_distinct(open), every each in kept { open.has(each) }
+  require every each in open { is_kept_or_spare(kept, each, needs) }
+  claim if has_answer(open, needs, trucks) { has_answer(kept, needs, trucks) }
+
+  prove every team: List<Candidate> {
+    if is_answer(team, open, needs, trucks) { has_answer(kept, needs, trucks) }
+  } by {
+    strays_can_leave(team, open, kept, needs, trucks)
+  }
 }
 
 pub proof fn need_is_reached(open: [Candidate], needs: [Size], trucks: Int, junction: Size) {
@@ -28,6 +150,11 @@ pub proof fn need_is_reached(open: [Candidate], needs: [Size], trucks: Int, junc
   }
 }
 
+// Whether the member is at the candidate, which has room for all of the team's trucks there.
+spec fn holds(candidate: Candidate, member: Candidate, team: [Candidate], needs: [Size]) -> Bool {
+  is_same_spot(candidate, member, needs) and trucks_at(team, member.spot) <= candidate.room
+}
+
 // Once one member's truck is placed at `pick`, the other members meet the needs that remain.
 proof fn others_finish(
   team: [Candidate],
@@ -35,29 +162,34 @@ proof fn others_finish(
   needs: [Size],
   trucks: Int,
   at: Int,
-  pick: Candidate,
+  pick: Int,
 ) {
-  require is_answer(team, open, needs, trucks),
-    0 <= at < team.size,
-    dominates(pick, team[at], needs)
-  claim is_answer(team.without(at), open, remaining(needs, pick), trucks - 1)
+  require is_answer(team, open, needs, trucks), 0 <= at < team.size, 0 <= pick < open.size
+  require holds(open[pick], team[at], team, needs)
+  claim open[pick].room > 0
+  claim is_answer(
+    team.without(at),
+    after_truck(open, pick),
+    remaining(needs, open[pick]),
+    trucks - 1,
+  )
 }
 
 pub proof fn used_or_not(open: [Candidate], needs: [Size], trucks: Int, pick: Int) {
   require 0 <= pick < open.size
   claim if has_answer(open, needs, trucks) {
-    has_answer(open, remaining(needs, open[pick]), trucks - 1)
+    has_answer(after_truck(open, pick), remaining(needs, open[pick]), trucks - 1)
       or has_answer(open.without(pick), needs, trucks)
   }
 
   prove every team: List<Candidate> {
     if is_answer(team, open, needs, trucks) {
-      has_answer(open, remaining(needs, open[pick]), trucks - 1)
+      has_answer(after_truck(open, pick), remaining(needs, open[pick]), trucks - 1)
         or has_answer(open.without(pick), needs, trucks)
     }
   } by {
-    if team.find_where(member => dominates(open[pick], member, needs)) is some(at) {
-      others_finish(team, open, needs, trucks, at, open[pick])
+    if team.find_where(member => holds(open[pick], member, team, needs)) is some(at) {
+      others_finish(team, open, needs, trucks, at, pick)
     }
   }
 }
@@ -65,9 +197,15 @@ pub proof fn used_or_not(open: [Candidate], needs: [Size], trucks: Int, pick: In
 proof fn one_truck_lifts(needs: [Size], weights: [Weight], pick: Candidate, count: Int) {
   require weights.size == needs.size, 0 <= count <= needs.size
   claim load(needs, weights, count)
-    <= load(remaining(needs, pick), weights, count) + lift(pick, weights, count)
+    <= load(remaining(needs, pick), weights, count) + lift(pick.reach, weights, count)
 
   if count > 0 { one_truck_lifts(needs, weights, pick, count - 1) }
+}
+
+proof fn truck_uses_surplus(open: [Candidate], weights: [Weight], par: Int, pick: Int) {
+  require 0 <= pick < open.size, open[pick].room > 0
+  claim surplus(after_truck(open, pick), weights, par)
+    == surplus(open, weights, par) - above_par(open[pick].reach, weights, par)
 }
 
 proof fn team_lifts(
@@ -76,19 +214,34 @@ proof fn team_lifts(
   needs: [Size],
   trucks: Int,
   weights: [Weight],
-  heaviest: Int,
+  par: Int,
 ) {
-  require weights.size == needs.size, is_answer(team, open, needs, trucks), heaviest >= 0
-  require every candidate in open { lift(candidate, weights, weights.size) <= heaviest }
-  claim load(needs, weights, needs.size) <= heaviest * trucks
+  require weights.size == needs.size, is_answer(team, open, needs, trucks), par >= 0
+  claim load(needs, weights, needs.size) <= par * trucks + surplus(open, weights, par)
   decreases team.size
 
-  if team.size == 0 {} else if open.first_where(candidate => dominates(candidate, team[0], needs))
+  if team.size == 0 {} else if open.find_where(each => holds(each, team[0], team, needs))
       is some(pick) {
     others_finish(team, open, needs, trucks, 0, pick)
-    team_lifts(team.without(0), open, remaining(needs, pick), trucks - 1, weights, heaviest)
-    one_truck_lifts(needs, weights, pick, needs.size)
+    rest = remaining(needs, open[pick])
+    team_lifts(team.without(0), after_truck(open, pick), rest, trucks - 1, weights, par)
+    one_truck_lifts(needs, weights, open[pick], needs.size)
+    truck_uses_surplus(open, weights, par, pick)
   }
+}
+
+spec fn is_heavy(
+  candidate: Candidate,
+  open: [Candidate],
+  needs: [Size],
+  trucks: Int,
+  weights: [Weight],
+  par: Int,
+) -> Bool {
+  min(lift(candidate.reach, weights, weights.size), par)
+      + par * (trucks - 1)
+      + surplus(open, weights, par)
+    >= load(needs, weights, needs.size)
 }
 
 proof fn light_ones_are_unused(
@@ -97,15 +250,11 @@ proof fn light_ones_are_unused(
   needs: [Size],
   trucks: Int,
   weights: [Weight],
-  heaviest: Int,
+  par: Int,
 ) {
-  require weights.size == needs.size, heaviest >= 0
-  require every candidate in open { lift(candidate, weights, weights.size) <= heaviest }
+  require weights.size == needs.size, par >= 0
   require every candidate in open {
-    if lift(candidate, weights, weights.size) + heaviest * (trucks - 1)
-        >= load(needs, weights, needs.size) {
-      kept.has(candidate)
-    }
+    if is_heavy(candidate, open, needs, trucks, weights, par) { kept.has(candidate) }
   }
 
   claim if has_answer(open, needs, trucks) { has_answer(kept, needs, trucks) }
@@ -113,11 +262,13 @@ proof fn light_ones_are_unused(
   prove every team: List<Candidate> {
     if is_answer(team, open, needs, trucks) { is_answer(team, kept, needs, trucks) }
   } by {
-    prove every at in 0..team.size { offers(kept, team[at], needs) } by {
-      prove offers(open, team[at], needs)
-      if open.first_where(candidate => dominates(candidate, team[at], needs)) is some(pick) {
-        member_is_heavy(team, open, needs, trucks, weights, heaviest, at, pick)
-        prove kept.has(pick)
+    prove every at in 0..team.size {
+      offers(kept, team[at], trucks_at(team, team[at].spot), needs)
+    } by {
+      prove offers(open, team[at], trucks_at(team, team[at].spot), needs)
+      if open.find_where(each => holds(each, team[at], team, needs)) is some(pick) {
+        member_is_heavy(team, open, needs, trucks, weights, par, at, pick)
+        prove kept.has(open[pick])
       }
     }
   }
@@ -129,17 +280,17 @@ proof fn member_is_heavy(
   needs: [Size],
   trucks: Int,
   weights: [Weight],
-  heaviest: Int,
+  par: Int,
   at: Int,
-  pick: Candidate,
+  pick: Int,
 ) {
-  require weights.size == needs.size, is_answer(team, open, needs, trucks), heaviest >= 0
-  require every candidate in open { lift(candidate, weights, weights.size) <= heaviest }
-  require 0 <= at < team.size, dominates(pick, team[at], needs)
-  claim lift(pick, weights, weights.size) + heaviest * (trucks - 1)
-    >= load(needs, weights, needs.size)
+  require weights.size == needs.size, is_answer(team, open, needs, trucks), par >= 0
+  require 0 <= at < team.size, 0 <= pick < open.size, holds(open[pick], team[at], team, needs)
+  claim is_heavy(open[pick], open, needs, trucks, weights, par)
 
   others_finish(team, open, needs, trucks, at, pick)
-  team_lifts(team.without(at), open, remaining(needs, pick), trucks - 1, weights, heaviest)
-  one_truck_lifts(needs, weights, pick, needs.size)
+  rest = remaining(needs, open[pick])
+  team_lifts(team.without(at), after_truck(open, pick), rest, trucks - 1, weights, par)
+  one_truck_lifts(needs, weights, open[pick], needs.size)
+  truck_uses_surplus(open, weights, par, pick)
 }

@@ -61,5 +61,5 @@ proof fn rivals_are_answers(
 
 spec fn candidate_at(town: Town, open: [Candidate], spot: Size) -> Candidate {
   at = town.spots.find_where(each => each == spot) else open.size
-  if at < open.size { open[at] } else { Candidate { spot, reach: BitSet.new() } }
+  if at < open.size { open[at] } else { Candidate { spot, reach: BitSet.new(), room: 0 } }
 }
