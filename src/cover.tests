@@ -89,6 +89,17 @@ test "the advice shows at once that a ring of 99 needs more than 98 trucks" {
   expect search(ring, needs, 99, () => false) is :found(spots) and meets(ring, needs, spots)
 }
 
+test "the advice shows at once that lay-bys can't take the pairs that would do" {
+  // Each of 30 districts has a spot that reaches both its junctions, and one for each alone.
+  var reaches = List<List<Size>>()
+  for first in 0..60 by 2 { reaches.extend([[first, first + 1], [first], [first + 1]]) }
+  lay_bys = candidates_of(reaches, room: 1)
+  needs = List.filled(60, Size(2))
+  advice = relaxation.advise(lay_bys, needs, 89, () => false)
+  expect heavy_enough(lay_bys, needs, 89, advice.weights).is_empty()
+  expect search(lay_bys, needs, 90, () => false) is :found(spots) and meets(lay_bys, needs, spots)
+}
+
 test "the search goes on where only fractions of trucks would do" {
   two_triangles = candidates_of([[0, 1], [1, 2], [0, 2], [3, 4], [4, 5], [3, 5]])
   needs = List.filled(6, Size(1))

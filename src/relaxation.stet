@@ -4,7 +4,8 @@
 //
 // It uses the simplex method on the dual: give the junctions weights, so that the needs weigh as
 // much as they can while no candidate reaches a weight of more than 1. That total is the number of
-// fractional trucks that it takes.
+// fractional trucks that it takes. A candidate with room for just one truck may reach more, and its
+// excess comes off the total. No junction needs a third truck, so more room is as good as no limit.
 import ./candidates { Candidate, Weight }
 
 // Each junction's weight, and the fraction of a truck that each candidate would get.
@@ -13,8 +14,9 @@ pub data Advice { weights: List<Weight>, shares: List<F64> }
 const tolerance = 1e-7
 const weight_scale = 1_000_000_000
 
-// What a row or a column of the tableau stands for: a junction's weight or a candidate's slack.
-type Variable = junction(Size) | candidate(Size)
+// What a row or a column of the tableau stands for: a junction's weight, or a candidate's slack or
+// excess. Each of those is the other negated, so the tableau only holds one of them at a time.
+type Variable = junction(Size) | slack(Size) | excess(Size)
 
 // Each row has a cell for each column, and then its variable's value. `goal` is laid out the same
 // way, with each column's gain, and then the total, negated.
@@ -34,21 +36,34 @@ pub fn advise(open: [Candidate], needs: [Size], trucks: Int, should_stop: fn() -
   // Rounding could make the pivots go in a circle, so there's a limit on them.
   for _ in 0..20 * needs.size {
     if tableau.total() > F64(trucks) + 0.01 or should_stop() { break }
+    tableau.turn_columns(open)
     column = tableau.steepest_column() else break
     row = tableau.tightest_row(column) else break
     tableau.pivot(row, column)
   }
 
   var weights = List.filled(needs.size, Weight(0)), shares = List.filled(open.size, 0.0)
+  var ceiling = 1.0  // No weight is above this.
+  for row, variable in tableau.basis {
+    if variable is :excess(at) {
+      shares[at] = 1.0
+      ceiling = max(ceiling, 1.0 + tableau.value(row))
+    }
+  }
+
   for row, variable in tableau.basis {
     if variable is :junction(junction) {
-      weights[junction] =
-        Weight((tableau.value(row) * F64(weight_scale)).to_int_clamped(0, weight_scale))
+      scaled = tableau.value(row) / ceiling * F64(weight_scale)
+      weights[junction] = Weight(scaled.to_int_clamped(0, weight_scale))
     }
   }
 
   for column, variable in tableau.columns {
-    if variable is :candidate(at) { shares[at] = -tableau.goal[column] }
+    match variable {
+      :slack(at) => shares[at] = -tableau.goal[column]
+      :excess(at) => shares[at] = 1.0 + tableau.goal[column]
+      :junction(_) => {}
+    }
   }
 
   Advice { weights, shares }
@@ -69,7 +84,7 @@ fn Tableau.new(open: [Candidate], needs: [Size]) -> Tableau {
   Tableau {
     rows,
     goal: needy.map(junction => F64(needs[junction])) + [0.0],
-    basis: List.filled_by(open.size, at => Variable.candidate(at)),
+    basis: List.filled_by(open.size, at => Variable.slack(at)),
     columns: needy.map(junction => Variable.junction(junction)),
   }
 }
@@ -77,6 +92,22 @@ fn Tableau.new(open: [Candidate], needs: [Size]) -> Tableau {
 fn Tableau.value(self, row: Size) -> F64 { @rows[row][@columns.size] }
 
 fn Tableau.total(self) -> F64 { -@goal[@columns.size] }
+
+// Swaps a column's slack for its excess, or back, wherever the other one gains.
+fn Tableau.turn_columns(edit self, open: [Candidate]) {
+  for column in 0..@columns.size {
+    gain = -@goal[column] - 1.0
+    if gain <= tolerance { continue }
+    @columns[column] = match @columns[column] {
+      :slack(at) if open[at].room == 1 => :excess(at)
+      :excess(at) => :slack(at)
+      :slack(_) | :junction(_) => continue
+    }
+
+    @goal[column] = gain
+    for edit row in @rows { row[column] = -row[column] }
+  }
+}
 
 // Returns the column that gains the most for the distance moved, or none if none gains.
 fn Tableau.steepest_column(self) -> Size? {
