@@ -30,6 +30,7 @@ pub fn draw_town(edit rng: Rng, max_junctions: Size) -> Town {
     rng.sample(awkward_names, plain.names.size),
     plain.roads.map(road => Road { ..road, time: road.time * scale }),
     plain.spots,
+    Map(),
   )
 }
 

@@ -6,15 +6,18 @@
 // can be reached from some area, so two trucks in each are also enough.
 part proofs/gaps
 
+import ./placement { Tally, is_allowed, keeps_limits }
+import ./supply { Supply, has_one_truck, is_cut_off }
 import ./town { Road, Route, Town, routes_join }
 
 pub type Gap =
-  | unreachable(List<Size>)           // No parking spot has a route to these junctions.
+  | too_little_room(Shortages)
   | too_few_trucks(List<List<Size>>)  // Each of these areas needs two trucks.
 
-// Whether the fleet has enough trucks for a placement, and they all wait where parking is allowed.
-pub spec fn is_allowed(town: Town, fleet: Int, placement: [Size]) -> Bool {
-  placement.size <= fleet and every spot in placement { town.spots.has(spot) }
+// The junctions that no fleet could reach twice.
+pub data Shortages {
+  unreachable: List<Size>,  // No open spot has a route to these.
+  one_truck: List<Size>,    // Only one truck can wait with a route to these.
 }
 
 spec fn trucks_reaching(town: Town, placement: [Size], junction: Int) -> Int {
@@ -35,8 +38,8 @@ pub spec fn has_placement(town: Town, fleet: Int) -> Bool {
 // Whether all that the report says of a gap is so, and there's no more to list.
 pub spec fn Gap.is_true_of(self, town: Town, fleet: Int) -> Bool {
   match self {
-    :unreachable(junctions) => junctions.size > 0
-      and lists_unreachable(town, junctions)
+    :too_little_room(lists) => lists.unreachable.size + lists.one_truck.size > 0
+      and lists_shortages(town, lists)
       and every larger: Int { not has_placement(town, larger) }
     :too_few_trucks(areas) => lists_areas(town, areas)
       and fleet < 2 * areas.size
@@ -45,20 +48,19 @@ pub spec fn Gap.is_true_of(self, town: Town, fleet: Int) -> Bool {
   }
 }
 
-spec fn is_cut_off(town: Town, junction: Int) -> Bool {
-  every spot in town.spots { not town.has_route(spot, junction) }
-}
-
 // Whether these are junctions of the town, each once and in the order of their file.
 spec fn is_in_order(town: Town, junctions: [Size]) -> Bool {
   (every junction in junctions { junction < town.names.size })
     and every at in 1..junctions.size { junctions[at - 1] < junctions[at] }
 }
 
-spec fn lists_unreachable(town: Town, junctions: [Size]) -> Bool {
-  is_in_order(town, junctions) and every junction in 0..town.names.size {
-    junctions.has(junction) == is_cut_off(town, junction)
-  }
+spec fn lists_shortages(town: Town, lists: Shortages) -> Bool {
+  is_in_order(town, lists.unreachable)
+    and is_in_order(town, lists.one_truck)
+    and every junction in 0..town.names.size {
+      lists.unreachable.has(junction) == is_cut_off(town, junction)
+        and lists.one_truck.has(junction) == has_one_truck(town, junction)
+    }
 }
 
 spec fn is_area(town: Town, area: [Size]) -> Bool {
@@ -100,10 +102,10 @@ pub fn smallest_placement(town: Town, fleet: Int) -> List<Size> {
 
   claim if fails gap { gap.is_true_of(town, fleet) }
 
-  unreachable = unreachable_junctions(town)
-  if not unreachable.is_empty() {
-    proof no_fleet_reaches(town, unreachable[0])
-    fail Gap.unreachable(unreachable)
+  lists = shortages(town)
+  if (lists.unreachable.first() else lists.one_truck.first()) is some(junction) {
+    proof no_fleet_reaches(town, junction)
+    fail Gap.too_little_room(lists)
   }
 
   all_areas = areas(town)
@@ -114,20 +116,30 @@ pub fn smallest_placement(town: Town, fleet: Int) -> List<Size> {
   placement
 }
 
-fn unreachable_junctions(town: Town) -> List<Size> {
-  claim lists_unreachable(town, result)
+fn shortages(town: Town) -> Shortages {
+  claim lists_shortages(town, result)
 
-  var unreachable = List<Size>()
+  found = supply.of_junctions(town)
+  Shortages {
+    unreachable: junctions_where(town, found, each => each is :nobody),
+    one_truck: junctions_where(town, found, each => each is :one(_)),
+  }
+}
 
-  // allow(slow-guard): it passes over the spots once in a run.
-  for junction, is_reached in town.reached(:forward, town.spots) {
-    invariant is_in_order(town, unreachable) and every each in unreachable { each < junction }
-    invariant every each in 0..junction { unreachable.has(each) == is_cut_off(town, each) }
+fn junctions_where(town: Town, found: [Supply], is_wanted: fn(Supply) -> Bool) -> List<Size> {
+  require found.size == town.names.size
+  claim is_in_order(town, result)
+  claim every junction, each in found { result.has(junction) == is_wanted(each) }
 
-    if not is_reached { unreachable.push(junction) }
+  var junctions = List<Size>()
+  for junction, each in found {
+    invariant is_in_order(town, junctions) and every listed in junctions { listed < junction }
+    invariant every earlier in 0..junction { junctions.has(earlier) == is_wanted(found[earlier]) }
+
+    if is_wanted(each) { junctions.push(junction) }
   }
 
-  unreachable
+  junctions
 }
 
 // Returns the junctions of each area. Both are in the order of the junctions' file.
@@ -210,24 +222,22 @@ fn homes_of(town: Town, areas: [List<Size>]) -> List<Size?>? {
 
 fn two_in_each(town: Town, areas: [List<Size>]) -> List<Size> {
   proved require lists_areas(town, areas)
-  claim result.size == 2 * areas.size and every spot in result { town.spots.has(spot) }
+  claim result.size == 2 * areas.size and keeps_limits(town, result)
   claim reaches_all_twice(town, result)
 
   spots = Set.of(town.spots)
-  var placement = List<Size>()
+  var tally = Tally.of([])
   for number, area in areas {
-    invariant placement.size == 2 * number and every spot in placement { town.spots.has(spot) }
+    invariant tally.placement.size == 2 * number and keeps_limits(town, tally.placement)
+    invariant every at in 0..number { trucks_inside(areas[at], tally.placement) >= 2 }
 
-    // Each area so far has its pair of trucks.
-    invariant every at in 0..number {
-      areas[at].has(placement[2 * at]) and areas[at].has(placement[2 * at + 1])
+    for _ in 0..2 {
+      spot = area.first_where(each => spots.has(each) and tally.at(each) < town.capacity(each))
+        else panic("the spots that reach an area are in it, and have room for two")
+      tally.add(spot)
     }
-
-    spot = area.first_where(junction => spots.has(junction))
-      else panic("an area that a spot reaches has that spot in it")
-    placement.extend([spot, spot])
   }
 
-  proof two_each_are_enough(town, areas, placement)
-  placement
+  proof two_each_are_enough(town, areas, tally.placement)
+  tally.placement
 }

@@ -337,7 +337,7 @@ pub fn parse_town(junctions_text: Str, roads_text: Str, parking_text: Str) -> To
   numbers = parse_junctions(junctions_text)
   roads = parse_roads(roads_text, numbers)
   spots = parse_spots(parking_text, numbers)
-  Town.new(numbers.keys(), roads, spots)
+  Town.new(numbers.keys(), roads, spots, Map())
 }
 
 pub type Fleet = Int where it >= 0, "can't be negative"

@@ -1,6 +1,6 @@
 // Towns for the tests, and a slow, obvious reading of the spec to compare the program with.
 import random
-import ./town { Road, Town, no_route }
+import ./town { Limits, Road, Town, no_limit, no_route }
 
 // Builds a town whose junctions are called j0, j1 and so on. A road is (from, to, time).
 pub fn town_of(junction_count: Size, roads: [(Int, Int, Int)], spots: [Int]) -> Town {
@@ -8,7 +8,48 @@ pub fn town_of(junction_count: Size, roads: [(Int, Int, Int)], spots: [Int]) -> 
     List.filled_by(junction_count, junction => "j{junction}"),
     roads.map(((from, to, time)) => Road { from, to, time: u32(time) }),
     spots.map(spot => Size(spot)),
+    Map(),
   )
+}
+
+// Returns the town with these limits, one for each of its spots.
+pub fn limited(town: Town, limits: [Limits]) -> Town {
+  given = List.filled_by(town.spots.size, at => (town.spots[at], limits[at]))
+  Town.new(
+    town.names,
+    town.roads,
+    town.spots,
+    Map.of_pairs(given.filter(((_, each)) => each != Limits {})),
+  )
+}
+
+// Returns the town with limits drawn for its spots. In some towns, every spot has a capacity.
+pub fn with_random_limits(town: Town, seed: u64) -> Town {
+  var rng = random.new(~seed)
+  capacities = [0, 1, 1, 1, 1, 2, 3, if rng.chance(0.5) { no_limit } else { 1 }]
+  limited(town, town.spots.map(_ => Limits { capacity: capacities[rng.below(capacities.size)] }))
+}
+
+// Returns a random town twice: as it is, and with limits on its spots.
+pub fn random_towns(seed: u64, max_junctions: Size) -> List<Town> {
+  town = random_town(seed, max_junctions)
+  [town, with_random_limits(town, seed)]
+}
+
+pub fn limits_of(town: Town, spot: Size) -> Limits { town.limits.get(spot) else Limits {} }
+
+pub fn has_room(town: Town, placement: [Size], spot: Size) -> Bool {
+  placement.count(other => other == spot) < limits_of(town, spot).capacity
+}
+
+// Checks that a placement keeps to the limits, and has as many of the fleet as a plan should.
+pub fn expect_placed(town: Town, fleet: Int, placement: [Size]) {
+  expect placement.size <= fleet and placement.all(spot => town.spots.has(spot))
+  for spot in town.spots {
+    count = placement.count(other => other == spot)
+    expect count <= limits_of(town, spot).capacity and count <= 2
+    expect placement.size == fleet or count >= 2 or not has_room(town, placement, spot)
+  }
 }
 
 // Returns a town of one-way roads, which may have ties, loops, twin roads, roads that take no time
@@ -73,26 +114,33 @@ pub fn worst_time(times: [List<Int>], placement: [Size]) -> Int {
   worst
 }
 
-// Returns the lowest worst time of all the placements of exactly `fleet` trucks, by trying each.
-// It's `no_route` if every one of them leaves a junction out.
+// Returns the lowest worst time of all the placements of `fleet` trucks, or of as many as fit, by
+// trying each. It's `no_route` if every one of them leaves a junction out.
 pub fn best_time(town: Town, fleet: Int) -> Int {
-  best_with(all_times(town), town.spots, [], fleet)
+  best_with(town, all_times(town), town.spots, [], fleet)
 }
 
-fn best_with(times: [List<Int>], spots: [Size], placed: [Size], left: Int) -> Int {
-  if left == 0 { return worst_time(times, placed) }
+fn best_with(town: Town, times: [List<Int>], spots: [Size], placed: [Size], left: Int) -> Int {
+  if left == 0 or not spots.any(spot => has_room(town, placed, spot)) {
+    return worst_time(times, placed)
+  }
+
   var best = no_route
   for at, spot in spots {
-    best = min(best, best_with(times, spots[at..], placed + [spot], left - 1))
+    if not has_room(town, placed, spot) { continue }
+    best = min(best, best_with(town, times, spots[at..], placed + [spot], left - 1))
   }
 
   best
 }
 
-// Returns the junctions that no parking spot has a route to.
-pub fn cut_off_junctions(town: Town) -> List<Size> {
+// Returns the junctions for which the spots with a route have room for just `trucks`, in all.
+pub fn junctions_with_room_for(town: Town, trucks: Int) -> List<Size> {
   times = all_times(town)
-  junctions(town).filter(junction => town.spots.all(spot => times[spot][junction] == no_route))
+  junctions(town).filter(junction => {
+    upstream = town.spots.filter(spot => times[spot][junction] != no_route)
+    upstream.sum(spot => i128(limits_of(town, spot).capacity)) == trucks
+  })
 }
 
 // Returns each group of junctions that can reach each other, and that no other junction can reach.
@@ -107,7 +155,7 @@ pub fn closed_areas(town: Town) -> List<List<Size>> {
   areas
 }
 
-// Returns the smallest fleet that has a placement, by trying each. No junction may be cut off.
+// Returns the smallest fleet that has a placement, by trying each. There has to be one.
 pub fn fewest_trucks(town: Town) -> Int {
   var fleet = 0
   while best_time(town, fleet) == no_route { fleet += 1 }

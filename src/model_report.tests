@@ -2,9 +2,10 @@
 // as which of several best placements is given, are read from the report and then checked.
 import ./drawn { short_minutes }
 import ./model {
-  all_times, best_time, closed_areas, cut_off_junctions, fewest_trucks, response_time, worst_time,
+  all_times, best_time, closed_areas, expect_placed, fewest_trucks, has_room,
+  junctions_with_room_for, limits_of, response_time, worst_time,
 }
-import ./town { Town, no_route }
+import ./town { Town, no_limit, no_route }
 
 // Returns the exit code that has to go with the report.
 pub fn check_report(town: Town, fleet: Int, report: Str) -> Int {
@@ -37,8 +38,8 @@ pub fn check_report(town: Town, fleet: Int, report: Str) -> Int {
 // Returns the worst time of the placement that's listed.
 fn check_body(town: Town, fleet: Int, body: Str) -> Int {
   var expected = "", placement = List<Size>()
-  for truck in 1..=min(fleet, 2 * town.spots.size) {
-    line = body.lines()[truck - 1]
+  for line in body.lines().filter(line => line.starts_with("  truck ")) {
+    truck = placement.size + 1
     spot = town.spots.first_where(spot => line == "  truck {truck} at {shown(town, spot)}")
       else panic("a truck waits at a parking spot")
     placement.push(spot)
@@ -46,10 +47,8 @@ fn check_body(town: Town, fleet: Int, body: Str) -> Int {
   }
 
   expect placement.is_sorted_by(spot => town.spots.find(spot) else panic("it's a spot"))
-  if fleet > placement.size {
-    expected.add("  {trucks(fleet - placement.size)} more at any parking spot")
-    expected.add(", since a third truck at a spot never helps\n")
-  }
+  expect_placed(town, fleet, placement)
+  expected.add(leftover_lines(town, fleet, placement))
 
   times = all_times(town)
   time = worst_time(times, placement)
@@ -68,6 +67,27 @@ fn check_body(town: Town, fleet: Int, body: Str) -> Int {
   time
 }
 
+// Parks the leftover trucks one by one, to see how many fit.
+fn leftover_lines(town: Town, fleet: Int, placement: [Size]) -> Text {
+  var parked = copy placement, text = ""
+  while parked.size < fleet {
+    parked.push(town.spots.first_where(spot => has_room(town, parked, spot)) else break)
+  }
+
+  if parked.size > placement.size {
+    has_capacities = town.spots.any(spot => limits_of(town, spot).capacity != no_limit)
+    text.add("  {trucks(parked.size - placement.size)} more at ")
+    text.add(if has_capacities { "any parking spot with room" } else { "any parking spot" })
+    text.add(", since a third truck at a spot never helps\n")
+  }
+
+  if fleet > parked.size {
+    text.add("  {trucks(fleet - parked.size)} more with no room at any parking spot\n")
+  }
+
+  text
+}
+
 fn first_slowest(times: [List<Int>], placement: [Size], time: Int) -> Int {
   for junction in 0..times.size {
     for busy in 0..placement.size {
@@ -80,10 +100,17 @@ fn first_slowest(times: [List<Int>], placement: [Size], time: Int) -> Int {
 
 fn no_placement(town: Town, fleet: Int) -> Text {
   var text = "NO PLACEMENT of {trucks(fleet)} lets two trucks reach every junction.\n\n"
-  cut_off = cut_off_junctions(town)
+  (cut_off, one_truck) = (junctions_with_room_for(town, 0), junctions_with_room_for(town, 1))
   if not cut_off.is_empty() {
     text.add("More trucks won't help. No parking spot has a route to:\n")
     for junction in cut_off { text.add("  {shown(town, junction)}\n") }
+    if one_truck.is_empty() { return text }
+    text.add("\n")
+  }
+
+  if not one_truck.is_empty() {
+    text.add("More trucks won't help. Only one truck can wait with a route to:\n")
+    for junction in one_truck { text.add("  {shown(town, junction)}\n") }
     return text
   }
 

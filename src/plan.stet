@@ -8,7 +8,8 @@ part proofs/plan
 import bitset { BitSet }
 import ./candidates { Candidate, has_answer, is_answer, offers }
 import ./cover
-import ./gaps { has_placement, is_allowed }
+import ./gaps { has_placement }
+import ./placement { Tally, is_allowed }
 import ./response { Coverage, Nearest, WorstCase, is_worst_case, serves }
 import ./town { Town }
 
@@ -17,9 +18,10 @@ pub data Plan { placement: List<Size>, worst: WorstCase, lower_bound: Int }
 
 pub fn Plan.is_best(self) -> Bool { @worst.time <= @lower_bound }
 
-// Whether trucks are only left over once there are two for each spot.
+// Whether trucks are only left over once every spot is full or has at least two.
 spec fn uses_fleet(town: Town, fleet: Int, placement: [Size]) -> Bool {
-  placement.size >= min(fleet, 2 * town.spots.size)
+  placement.size >= fleet
+    or every spot in town.spots { placement.count_of(spot) >= min(town.capacity(spot), 2) }
 }
 
 // Whether no allowed placement reaches every junction within `limit`, whichever truck is busy.
@@ -145,13 +147,15 @@ fn watch(town: Town, junction: Size) -> Watched {
 fn candidates_within(town: Town, watched: [Watched], target: Int) -> List<Candidate> {
   claim result.size == town.spots.size
   claim every at, candidate in result {
-    candidate.spot == town.spots[at] and has_all_within(candidate.reach, watched, at, target)
+    candidate.spot == town.spots[at]
+      and candidate.room == town.capacity(candidate.spot)
+      and has_all_within(candidate.reach, watched, at, target)
   }
 
   List.filled_by(town.spots.size, at => Candidate {
     spot: town.spots[at],
     reach: reach_within(watched, at, target),
-    room: Int.max_value(),
+    room: town.capacity(town.spots[at]),
   })
 }
 
@@ -168,22 +172,21 @@ fn reach_within(watched: [Watched], at: Size, target: Int) -> BitSet {
 }
 
 // Adds the rest of the fleet to a placement, each truck at the spot that's served worst so far. It
-// stops at two trucks for each spot, since a third never helps.
+// stops once each spot is full or has two trucks, since a third never helps.
 fn with_spare_trucks(town: Town, spots: [Size], fleet: Int) -> Coverage {
   proved require is_allowed(town, fleet, spots)
   claim result.is_true_of(town) and is_allowed(town, fleet, result.placement)
   claim uses_fleet(town, fleet, result.placement)
 
-  var coverage = Coverage.new(town, spots), counts = Map<Size, Int>()
-  for spot in spots { counts.increment(spot) }
-  while coverage.placement.size < min(fleet, 2 * town.spots.size) {
-    // Where roads take no time, an empty spot can be served as well as one that has two trucks.
-    nearest = coverage.nearest
-    spot = town.spots.max_by(spot => {
-      ((counts.get(spot) else 0) < 2, nearest[spot].first_time, nearest[spot].backup_time)
-    }) else panic("there are only trucks if there's a spot")
+  var coverage = Coverage.new(town, spots), tally = Tally.of(spots)
+  while coverage.placement.size < fleet {
+    invariant tally.placement == coverage.placement and coverage.is_true_of(town)
+    invariant is_allowed(town, fleet, coverage.placement)
 
-    counts.increment(spot)
+    wanting = town.spots.filter(spot => tally.at(spot) < min(town.capacity(spot), 2))
+    nearest = coverage.nearest
+    spot = wanting.max_by(spot => (nearest[spot].first_time, nearest[spot].backup_time)) else break
+    tally.add(spot)
     coverage.add_truck(town, spot)
   }
 

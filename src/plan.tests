@@ -1,12 +1,12 @@
-import ./model { all_times, best_time, random_town, response_time, town_of, worst_time }
-import ./town { no_route }
+import ./model {
+  all_times, best_time, expect_placed, limited, random_towns, response_time, town_of, worst_time,
+}
+import ./town { Limits, no_route }
 
 // Checks all that a plan says, apart from its lower bound.
 fn expect_sound(town: Town, fleet: Size, plan: Plan) {
   times = all_times(town)
-  expect plan.placement.size == min(fleet, 2 * town.spots.size)
-  expect plan.placement.all(spot => town.spots.has(spot))
-  expect plan.placement.all(spot => plan.placement.count(other => other == spot) <= 2)
+  expect_placed(town, fleet, plan.placement)
   expect plan.worst.time == worst_time(times, plan.placement) and plan.worst.time != no_route
   expect plan.worst.time
     == response_time(times, plan.placement, plan.worst.junction, plan.worst.busy)
@@ -29,6 +29,14 @@ test "spots that are no time apart still get two trucks each" {
   expect find(town, 5, () => false).placement.sorted() == [0, 0, 1, 1]
 }
 
+test "a pair is split where the best spot only takes one" {
+  town = town_of(3, [(0, 1, 1), (1, 0, 1), (1, 2, 2), (2, 1, 2)], [0, 1, 2])
+  expect find(town, 2, () => false).placement == [1, 1]
+  lay_by = limited(town, [Limits { capacity: 1 }, Limits { capacity: 1 }, Limits { capacity: 0 }])
+  plan = find(lay_by, each(2, 3, Int.max_value()), () => false)
+  expect plan.placement == [0, 1] and plan.worst.time == 3 and plan.is_best()
+}
+
 test "trucks are numbered in the order of the spots, and the lower number is the nearer" {
   // Both spots are 5 from j1.
   town = town_of(3, [(0, 1, 5), (2, 1, 5)], [2, 0])
@@ -38,7 +46,7 @@ test "trucks are numbered in the order of the spots, and the lower number is the
 }
 
 test "no placement beats a finished search" (seed: u64) {
-  town = random_town(seed, 9)
+  town = random_towns(seed, 9)[each(0, 1)]
   for fleet in 0..=5 {
     best = best_time(town, fleet)
     plan = find(town, fleet, () => false) catch _ {
@@ -52,7 +60,7 @@ test "no placement beats a finished search" (seed: u64) {
 }
 
 test "a target that's put off is come back to" (seed: u64) {
-  town = random_town(seed, 9)
+  town = random_towns(seed, 9)[each(0, 1)]
   best = best_time(town, 4)
   if best == no_route { return }
   plan = find(town, 4, () => false, patience: 1)
@@ -61,7 +69,7 @@ test "a target that's put off is come back to" (seed: u64) {
 }
 
 test "wherever a search is cut short, what it says is true" (seed: u64) {
-  town = random_town(seed, 9)
+  town = random_towns(seed, 9)[each(0, 1)]
   best = best_time(town, 4)
   if best == no_route { return }
   for allowed in 0..20 {
@@ -85,7 +93,7 @@ fn find_within(town: Town, fleet: Int, allowed: Int) -> (Plan, Bool) {
 }
 
 test "a best placement is the same, however near the time limit came" (seed: u64) {
-  town = random_town(seed, 9)
+  town = random_towns(seed, 9)[each(0, 1)]
   for fleet in 2..=5 {
     unhurried = find(town, fleet, () => false) catch _ { continue }
     var allowed = 0

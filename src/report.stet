@@ -1,8 +1,8 @@
 // Words the answer for the dispatcher. Trucks are numbered from 1 here.
 import printf
-import ./gaps { Gap }
+import ./gaps { Gap, Shortages }
 import ./plan { Plan }
-import ./town { Minutes, Town }
+import ./town { Minutes, Town, no_limit }
 
 fn minutes(time: Int) -> Text { "{Minutes.units(time).text().without_trailing_zeros()} min" }
 
@@ -36,15 +36,28 @@ pub fn of_plan(town: Town, fleet: Int, plan: Plan) -> Text {
 
   var text = "{verdict(fleet, plan)}\n\n"
   for truck in 0..plan.placement.size { text.add("  {truck_at(town, plan, truck)}\n") }
-  if fleet > plan.placement.size {
-    spare = trucks(fleet - plan.placement.size)
-    text.add("  {spare} more at any parking spot, since a third truck at a spot never helps\n")
-  }
-
+  text.add(leftovers(town, fleet, plan.placement.size))
   text.add("\nWorst time:    {minutes(plan.worst.time)}\n")
   text.add("To junction:   {name(town, plan.worst.junction)}\n")
   text.add("Missing truck: {truck_at(town, plan, plan.worst.busy)}\n")
   text.add("Answered by:   {truck_at(town, plan, plan.worst.responder)}\n")
+  text
+}
+
+fn leftovers(town: Town, fleet: Int, placed: Size) -> Text {
+  fitting = Int(min(town.spots.sum(spot => i128(town.capacity(spot))), fleet))
+  var text = ""
+  if fitting > placed {
+    has_capacities = town.spots.any(spot => town.capacity(spot) != no_limit)
+    text.add("  {trucks(fitting - placed)} more at any parking spot")
+    if has_capacities { text.add(" with room") }
+    text.add(", since a third truck at a spot never helps\n")
+  }
+
+  if fleet > fitting {
+    text.add("  {trucks(fleet - fitting)} more with no room at any parking spot\n")
+  }
+
   text
 }
 
@@ -53,16 +66,29 @@ pub fn of_gap(town: Town, fleet: Int, gap: Gap) -> Text {
 
   var text = "NO PLACEMENT of {trucks(fleet)} lets two trucks reach every junction.\n\n"
   match gap {
-    :unreachable(junctions) => {
-      text.add("More trucks won't help. No parking spot has a route to:\n")
-      for junction in junctions { text.add("  {name(town, junction)}\n") }
-    }
+    :too_little_room(lists) => text.add(shortage_lists(town, lists))
     :too_few_trucks(areas) => {
       text.add("It takes at least {trucks(2 * areas.size)}")
       text.add(if areas.size == 1 { ", as one may be busy.\n" } else { area_list(town, areas) })
     }
   }
 
+  text
+}
+
+fn shortage_lists(town: Town, lists: Shortages) -> Text {
+  sections = [
+    junction_list(town, "No parking spot has a route to", lists.unreachable),
+    junction_list(town, "Only one truck can wait with a route to", lists.one_truck),
+  ]
+
+  sections.filter(section => not section.is_empty()).join("\n")
+}
+
+fn junction_list(town: Town, problem: Str, junctions: [Size]) -> Text {
+  if junctions.is_empty() { return "" }
+  var text = "More trucks won't help. {problem}:\n"
+  for junction in junctions { text.add("  {name(town, junction)}\n") }
   text
 }
 

@@ -1,12 +1,12 @@
 import random
 import ./drawn { draw_town }
-import ./model { town_of }
+import ./model { town_of, with_random_limits }
 import ./model_report { check_report }
 import ./response { WorstCase }
 
 test "a plan that's a thousandth of a minute from its bound isn't called best" {
   worst = WorstCase { time: 10_000, junction: 0, busy: 1, responder: 0 }
-  expect of_plan(town_of(3, [], []), 2, Plan { placement: [2, 1], worst, lower_bound: 9_999 })
+  expect of_plan(town_of(3, [], [2, 1]), 2, Plan { placement: [2, 1], worst, lower_bound: 9_999 })
     == """
       SEARCH CUT SHORT. A placement of 2 trucks may exist that beats this one,
       but none has a worst time below 9.999 min.
@@ -25,7 +25,8 @@ test "a plan that's a thousandth of a minute from its bound isn't called best" {
 
 test "wherever a search is cut short, its report is the model's" (seed: u64) {
   var rng = random.new(seed)
-  town = draw_town(edit rng, 8)
+  plain = draw_town(edit rng, 8)
+  town = each(plain, with_random_limits(plain, seed))
   for allowed in 0..12 {
     var asked = 0
     found = plan.find(town, 3, () => {
@@ -37,6 +38,18 @@ test "wherever a search is cut short, its report is the model's" (seed: u64) {
 
     expect check_report(town, 3, of_plan(town, 3, found)) == if found.is_best() { 0 } else { 3 }
   }
+}
+
+test "a town with limits gets the model's report, for any fleet" (seed: u64) {
+  var rng = random.new(seed)
+  town = with_random_limits(draw_town(edit rng, 6), seed)
+  for fleet in 0..=9 {
+    expect check_report(town, fleet, finished_report(town, fleet)) != 3
+  }
+}
+
+fn finished_report(town: Town, fleet: Int) -> Text {
+  of_plan(town, fleet, plan.find(town, fleet, () => false)) catch gap { of_gap(town, fleet, gap) }
 }
 
 // Few of the random towns have several areas, so this tries every town of three junctions.
@@ -51,11 +64,7 @@ test "each town of three junctions gets the model's report" {
 
       town = town_of(3, roads, [0, 1, 2].filter(spot => (spot_bits >> spot) % 2 == 1))
       for fleet in 0..=7 {
-        text = of_plan(town, fleet, plan.find(town, fleet, () => false)) catch gap {
-          of_gap(town, fleet, gap)
-        }
-
-        expect check_report(town, fleet, text) != 3
+        expect check_report(town, fleet, finished_report(town, fleet)) != 3
       }
     }
   }

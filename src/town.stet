@@ -12,10 +12,19 @@ pub data Road { from: Size, to: Size, time: u32 }
 // The time of a journey that can't be made. It's longer than any that can.
 pub const no_route = Int.max_value()
 
+pub type Capacity = Int where it >= 0
+
+// The capacity of a spot that has none given. No fleet is larger.
+pub const no_limit = Int.max_value()
+
+// How many trucks may wait at a spot.
+pub data Limits { capacity: Capacity = no_limit }
+
 pub type Town {
   pub readonly names: List<Text>,
   pub readonly roads: List<Road>,
-  pub readonly spots: List<Size>,  // The junctions where parking is allowed.
+  pub readonly spots: List<Size>,          // The junctions where parking is allowed.
+  pub readonly limits: Map<Size, Limits>,  // For the spots that have any given.
   pub readonly forward: graph.Network,
   backward: graph.Network,
   road_times: List<u32>,
@@ -24,19 +33,29 @@ pub type Town {
   claim @forward.graph.node_count == @backward.graph.node_count == @names.size
   claim every road in @roads { road.from < @names.size and road.to < @names.size }
   claim every spot in @spots { spot < @names.size }
+  claim @spots.all_distinct(spot => spot) and every spot, _ in @limits { @spots.has(spot) }
 
 // There has to be a junction, and the roads and the spots may only name those that exist.
-pub fn Town.new(take names: List<Text>, take roads: List<Road>, take spots: List<Size>) -> Town {
+pub fn Town.new(
+  take names: List<Text>,
+  take roads: List<Road>,
+  take spots: List<Size>,
+  take limits: Map<Size, Limits>,
+) -> Town {
   require names.size > 0, spots.all(spot => spot < names.size)
   require roads.all(road => road.from < names.size and road.to < names.size)
+  proved require spots.all_distinct(spot => spot), every spot, _ in limits { spots.has(spot) }
   claim result.names == old names and result.roads == old roads and result.spots == old spots
+  claim identical(result.limits, old limits)
 
   forward = graph.Network.from_edges(names.size, roads.map(road => (Int(road.from), Int(road.to))))
     else panic("there are under a billion junctions and roads")
   backward = forward.reversed()
   road_times = roads.map(road => road.time)
-  Town { names, roads, spots, forward, backward, road_times }
+  Town { names, roads, spots, limits, forward, backward, road_times }
 }
+
+pub fn Town.capacity(self, spot: Size) -> Capacity { @limits.get(spot)?.capacity else no_limit }
 
 pub spec data Route { roads: List<Road> }
 

@@ -16,7 +16,8 @@ spec fn has_homes(homes: [Size?], areas: [List<Size>], count: Int) -> Bool {
 }
 
 proof fn no_fleet_reaches(town: Town, junction: Int) {
-  require 0 <= junction < town.names.size, is_cut_off(town, junction)
+  require 0 <= junction < town.names.size,
+    is_cut_off(town, junction) or has_one_truck(town, junction)
   claim every fleet: Int { not has_placement(town, fleet) }
 }
 
@@ -110,20 +111,25 @@ proof fn areas_need_two_each(town: Town, areas: [List<Size>]) {
   }
 }
 
-proof fn two_each_are_enough(town: Town, areas: [List<Size>], placement: [Size]) {
-  require lists_areas(town, areas), placement.size == 2 * areas.size
-  require every at, area in areas {
-    area.has(placement[2 * at]) and area.has(placement[2 * at + 1])
-  }
+spec fn trucks_inside(area: [Size], placement: [Size]) -> Int {
+  placement.count(spot => area.has(spot))
+}
 
+proof fn two_each_are_enough(town: Town, areas: [List<Size>], placement: [Size]) {
+  require lists_areas(town, areas), every area in areas { trucks_inside(area, placement) >= 2 }
   claim reaches_all_twice(town, placement)
 
   prove every junction in 0..town.names.size {
     trucks_reaching(town, placement, junction) >= 2
   } by {
-    if areas.find_where(area => town.has_route(area[0], junction)) is some(at) {
-      routes_join(town, placement[2 * at], areas[at][0], junction)
-      routes_join(town, placement[2 * at + 1], areas[at][0], junction)
+    if areas.first_where(area => town.has_route(area[0], junction)) is some(area) {
+      prove every spot in placement {
+        if area.has(spot) { town.has_route(spot, junction) }
+      } by {
+        routes_join(town, spot, area[0], junction)
+      }
+
+      prove trucks_inside(area, placement) <= trucks_reaching(town, placement, junction)
     }
   }
 }
