@@ -1,7 +1,7 @@
 // Draws towns, and writes their files in the many ways that a person or a spreadsheet might.
 import random { Rng }
-import ./model { random_town }
-import ./town { Road, Town }
+import ./model { limits_of, random_town }
+import ./town { Road, Town, no_limit }
 
 // Some of these need quotes, can't be printed, differ only in case or spaces, or look like a number
 // or a header.
@@ -37,25 +37,43 @@ pub fn draw_town(edit rng: Rng, max_junctions: Size) -> Town {
 // What a file says, before it's spelled out as CSV.
 pub data Sheet { header: List<Text>, rows: List<List<Text>> }
 
-// Returns the junctions, the roads and the parking, in which a spot may be repeated, and the fleet.
+// Returns the junctions, the roads and the parking, and the fleet.
 pub fn sheets_of(edit rng: Rng, town: Town, fleet: Int) -> List<Sheet> {
-  var roads = List<List<Text>>(), parking = List<List<Text>>()
+  var roads = List<List<Text>>()
   for road in town.roads {
     minutes = if rng.chance(0.5) { short_minutes(road.time) } else { long_minutes(road.time) }
     roads.push([town.names[road.from], town.names[road.to], minutes])
   }
 
-  for at, spot in town.spots {
-    parking.push([town.names[spot]])
-    if rng.chance(0.2) { parking.push([town.names[town.spots[rng.below(at + 1)]]]) }
-  }
-
   [
     Sheet { header: ["junction"], rows: town.names.map(name => List.filled(1, name)) },
     Sheet { header: ["from", "to", "minutes"], rows: roads },
-    Sheet { header: ["junction"], rows: parking },
+    parking_sheet(edit rng, town),
     Sheet { header: ["trucks"], rows: [["{fleet}"]] },
   ]
+}
+
+// A spot with no limits may be repeated, and a column that's empty may be left out.
+fn parking_sheet(edit rng: Rng, town: Town) -> Sheet {
+  var sheet = Sheet { header: ["junction", "capacity"], rows: [] }
+  for at, spot in town.spots {
+    limits = limits_of(town, spot)
+    capacity: Text = if limits.capacity == no_limit { "" } else { "{limits.capacity}" }
+    sheet.rows.push([town.names[spot], capacity])
+
+    earlier = town.spots[rng.below(at + 1)]
+    if rng.chance(0.2) and not town.limits.has(earlier) {
+      sheet.rows.push([town.names[earlier], ""])
+    }
+  }
+
+  for column in reverse 1..sheet.header.size {
+    if sheet.rows.any(row => not row[column].is_empty()) or rng.chance(0.2) { continue }
+    _ = sheet.header.remove(column)
+    for edit row in sheet.rows { _ = row.remove(column) }
+  }
+
+  sheet
 }
 
 fn long_minutes(time: Int) -> Text { "{time / 1000}.{(time % 1000).zero_pad(3)}" }

@@ -1,13 +1,14 @@
 // Reads the dispatcher's CSV files. Each has a header row, and may have columns that aren't used.
 // The csv library is given one line at a time, so that a stray quote can't hide the lines below it.
 import csv
-import ./town { Minutes, Road, Town }
+import ./town { Limits, Minutes, Road, Town, no_limit }
 
-pub table File | columns: [Str] {
-  junctions    | ["junction"]
-  roads        | ["from", "to", "minutes"]
-  parking      | ["junction"]
-  fleet        | ["trucks"]
+// The first `required` columns have to be there and be filled in. The rest are optional.
+pub table File | columns: [Str]            | required: Size {
+  junctions    | ["junction"]              | 1
+  roads        | ["from", "to", "minutes"] | 3
+  parking      | ["junction", "capacity"]  | 1
+  fleet        | ["trucks"]                | 1
 }
 
 pub fn File.file_name(self) -> Text { "{@name}.csv" }
@@ -33,8 +34,9 @@ pub fn decode(file: File, take bytes: List<u8>) -> Text {
 }
 
 const max_road_minutes: Minutes = 1_000_000
+const max_trucks_in_cell = 1000
 
-// A row's cells are those of its file's `columns`, in that order. None of them is empty.
+// A row's cells are those of its file's `columns`, in that order. Only optional ones may be empty.
 type Row { file: File, line: Int, cells: List<Text> }
 
 fn Row.mistake(self, message: Str) -> Mistake { Mistake { file: @file, line: @line, message } }
@@ -137,7 +139,8 @@ fn malformed(file: File, line: Int, kind: csv.ErrorKind) -> Mistake {
   Mistake { file, line, message }
 }
 
-// Returns where each of the file's columns is in its header row.
+// Returns where each of the file's columns is in its header row. One that's left out is past its
+// end.
 fn find_columns(file: File, header: [Text], line: Int) -> List<Int> {
   claim if succeeds { header.size > 0 }
   claim if succeeds {
@@ -154,8 +157,11 @@ fn find_columns(file: File, header: [Text], line: Int) -> List<Int> {
   for done, column in file.columns {
     invariant done == 0 or header.size > 0
 
-    at = names.find_where(name => name == column)
-      else fail Mistake { file, line: none, message: `the header row has no "` + column + `"` }
+    at = names.find_where(name => name == column) else header.size
+    if at == header.size and done < file.required {
+      fail Mistake { file, line: none, message: `the header row has no "` + column + `"` }
+    }
+
     prove every i, name in bytes_of(header) { name.trim().lower_ascii() == names[i] }
     positions.push(at)
   }
@@ -189,19 +195,23 @@ fn Rows.next(edit self) -> Row? {
   cells = try @lines.next_filled()
   (file, line) = (@lines.file, @lines.number)
   if cells.size != @width { fail malformed(file, line, :wrong_cell_count) }
-  row = Row { file, line, cells: @positions.map(at => copy cells[at].trim()) }
-  if row.cells.find_where(cell => cell.is_empty()) is some(at) {
+  row = Row { file, line, cells: @positions.map(at => cell_at(cells, at)) }
+  if row.cells.find_where(cell => cell.is_empty()) is some(at) and at < file.required {
     fail row.mistake("the \"{file.columns[at]}\" cell is empty")
   }
 
   row
 }
 
-// Whether the town has every junction, road and spot that's in the files, and nothing else.
+fn cell_at(cells: [Text], at: Int) -> Text {
+  if at < cells.size { copy cells[at].trim() } else { "" }
+}
+
+// Whether the town has every junction, road, spot and limit that's in the files, and nothing else.
 pub spec fn is_town_of(town: Town, junctions: [u8], roads: [u8], parking: [u8]) -> Bool {
   are_junctions(town.names, records(junctions, ["junction"]))
     and are_roads(town.roads, town.names, records(roads, ["from", "to", "minutes"]))
-    and are_spots(town.spots, town.names, records(parking, ["junction"]))
+    and are_spots(town.spots, town.limits, town.names, records(parking, ["junction", "capacity"]))
 }
 
 spec fn are_junctions(names: [Text], rows: [List<List<u8>>]) -> Bool {
@@ -221,14 +231,32 @@ spec fn is_road(road: Road, names: [Text], row: [List<u8>]) -> Bool {
     and is_time(road.time, minutes)
 }
 
-spec fn are_spots(spots: [Size], names: [Text], rows: [List<List<u8>>]) -> Bool {
+spec fn are_spots(
+  spots: [Size],
+  limits: Map<Size, Limits>,
+  names: [Text],
+  rows: [List<List<u8>>],
+) -> Bool {
   spots.all_distinct(spot => spot)
+    and (every spot, _ in limits { spots.has(spot) })
     and (every row in rows {
-      any spot in spots { row is [name] and is_named(spot, names, name) }
+      any spot in spots { is_spot(spot, limits.get(spot) else Limits {}, names, row) }
     })
     and every spot in spots {
-      any row in rows { row is [name] and is_named(spot, names, name) }
+      any row in rows { is_spot(spot, limits.get(spot) else Limits {}, names, row) }
     }
+}
+
+spec fn is_spot(spot: Size, limits: Limits, names: [Text], row: [List<u8>]) -> Bool {
+  row is [name, ..] and is_named(spot, names, name) and are_limits(limits, row)
+}
+
+spec fn are_limits(limits: Limits, row: [List<u8>]) -> Bool {
+  row is [_, capacity] and is_count(limits.capacity, capacity, no_limit)
+}
+
+spec fn is_count(count: Int, cell: [u8], if_empty: Int) -> Bool {
+  if cell.size == 0 { count == if_empty } else { cell.parse_digits(10) == count }
 }
 
 spec fn is_named(junction: Size, names: [Text], name: [u8]) -> Bool {
@@ -265,6 +293,27 @@ fn Row.road_time(self, column: Size) -> u32 {
   fail @mistake(
     "\"{@cells[column]}\" isn't a number of minutes from 0 to 1000000, with at most 3 decimals"
   )
+}
+
+// Returns none for an empty cell.
+fn Row.truck_count(self, column: Size) -> Size? {
+  claim if succeeds {
+    column < @cells.size and (result is none) == @cells[column].is_empty()
+  }
+
+  claim if succeeds and result is some(count) { @cells[column].bytes.parse_digits(10) == count }
+
+  cell = @cells[column]
+  if cell.is_empty() { return none }
+  if cell.parse_digits(10) is some(count) and count <= max_trucks_in_cell { return Size(count) }
+  fail @mistake("\"{cell}\" in \"{@file.columns[column]}\" isn't a whole number from 0 to 1000")
+}
+
+// Returns none if the row of parking.csv gives none.
+fn Row.limits(self) -> Limits? {
+  claim if succeeds { are_limits(result else Limits {}, bytes_of(@cells)) }
+
+  Limits { capacity: try @truck_count(1) }
 }
 
 // Returns each junction's number, by its name.
@@ -311,24 +360,33 @@ fn parse_roads(text: Str, numbers: Map<Text, Size>) -> List<Road> {
   roads
 }
 
-fn parse_spots(text: Str, numbers: Map<Text, Size>) -> List<Size> {
+fn parse_spots(text: Str, numbers: Map<Text, Size>) -> (List<Size>, Map<Size, Limits>) {
   proved require is_numbered(numbers)
   claim if succeeds {
-    are_spots(result, numbers.keys(), records(text, ["junction"]))
+    are_spots(result.0, result.1, numbers.keys(), records(text, ["junction", "capacity"]))
   }
 
-  var spots = Set<Size>(), rows = Rows.new(:parking, text)
-  spec all = records(text, ["junction"])
+  var spots = Set<Size>(), limits = Map<Size, Limits>(), rows = Rows.new(:parking, text)
+  spec all = records(text, ["junction", "capacity"])
   spec var done = 0
   while rows.next() is some(row) {
     invariant 0 <= done <= all.size and rows.remaining() == all[done..]
-    invariant are_spots(spots.keys(), numbers.keys(), all[..done])
+    invariant are_spots(spots.keys(), limits, numbers.keys(), all[..done])
 
-    spots.add(row.junction(0, numbers))
+    spot = row.junction(0, numbers)
+    given = row.limits()
+    if spots.has(spot) and (given is not none or limits.has(spot)) {
+      fail row.mistake(
+        "\"{row.cells[0]}\" is listed twice. A spot with limits can only have one row"
+      )
+    }
+
+    spots.add(spot)
+    if given is some(own) { limits[spot] = own }
     spec done += 1
   }
 
-  spots.keys()
+  (spots.keys(), limits)
 }
 
 pub fn parse_town(junctions_text: Str, roads_text: Str, parking_text: Str) -> Town {
@@ -336,8 +394,8 @@ pub fn parse_town(junctions_text: Str, roads_text: Str, parking_text: Str) -> To
 
   numbers = parse_junctions(junctions_text)
   roads = parse_roads(roads_text, numbers)
-  spots = parse_spots(parking_text, numbers)
-  Town.new(numbers.keys(), roads, spots, Map())
+  (spots, limits) = parse_spots(parking_text, numbers)
+  Town.new(numbers.keys(), roads, spots, limits)
 }
 
 pub type Fleet = Int where it >= 0, "can't be negative"

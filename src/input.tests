@@ -1,9 +1,10 @@
 import random { Rng }
 import ./drawn { Sheet, draw_town, sheets_of }
-import ./model { random_town }
+import ./model { random_town, with_random_limits }
 
 const two_junctions = "junction\nA\nB\n"
 const open_quote_problem = "a quote isn't closed on this line, and a cell can't have several lines"
+const repeat_problem = "is listed twice. A spot with limits can only have one row"
 
 // Returns what's wrong with a town of A and B, after one of its files is replaced.
 fn complaint(file: File, text: Str) -> Text {
@@ -122,6 +123,23 @@ test "a travel time is never rounded or guessed" {
     == "roads.csv, line 2: \"{minutes}\" isn't a number of minutes from 0 to 1000000, with at most 3 decimals"
 }
 
+test "a limit is empty, or a whole number from 0 to 1000" {
+  column = "capacity"
+  expect complaint(:parking, "junction,{column}\nA,{each("", " ", "0", "007", "1000")}")
+    == "nothing"
+  value = each("-1", "+1", "1.0", "1001", "1e2", "none", "1 000", "\u{a0}", "99999999999999999999")
+  expect complaint(:parking, "junction,{column}\nB,\nA,{value}")
+    == "parking.csv, line 3: \"{value}\" in \"{column}\" isn't a whole number from 0 to 1000"
+}
+
+test "a spot can only be repeated if neither row fills a limit" {
+  column = "capacity"
+  expect complaint(:parking, "junction,{column}\nA,\nB,1\nA,") == "nothing"
+  (first, second) = each(("1", "1"), ("", "0"), ("0", ""))
+  expect complaint(:parking, "junction,{column}\nA,{first}\nB,\nA,{second}")
+    == "parking.csv, line 4: \"A\" {repeat_problem}"
+}
+
 test "a damaged file is read or refused, without a panic" (file: File, position: u8, byte: u8?) {
   var bytes = copy "junction,from,to,minutes,trucks\n\"A\",A,B,1.5,2\r\nB,B,A,2,\n".bytes
   at = Int(position) % bytes.size
@@ -132,14 +150,15 @@ test "a damaged file is read or refused, without a panic" (file: File, position:
 
 test "a town holds all that its files say, and nothing else" (seed: u64) {
   var rng = random.new(seed)
-  town = draw_town(edit rng, 12)
+  plain = draw_town(edit rng, 12)
+  town = each(plain, with_random_limits(plain, seed))
   fleet = rng.below(1000)
   texts = sheets_of(edit rng, town, fleet).map(sheet => sheet.spell(edit rng).text)
 
   found = parse_town(texts[0], texts[1], texts[2])
   expect found.names == town.names
   expect found.roads == town.roads
-  expect found.spots == town.spots
+  expect found.spots == town.spots and found.limits == town.limits
   expect parse_fleet(texts[3]) == fleet
 }
 
@@ -153,6 +172,8 @@ fn spoil(edit rng: Rng, file: File, edit sheet: Sheet, slip: Slip) -> (Int, Text
   column = rng.below(sheet.header.size)
   match slip {
     :empty_cell => {
+      if sheet.header[column] == "capacity" { return none }
+
       // A note keeps the row from being blank.
       sheet.header.push("remark")
       for edit row in sheet.rows { row.push("checked") }
@@ -163,12 +184,14 @@ fn spoil(edit rng: Rng, file: File, edit sheet: Sheet, slip: Slip) -> (Int, Text
       (value, problem) = match sheet.header[column] {
         "minutes" => ("2.0005", "a number of minutes from 0 to 1000000, with at most 3 decimals")
         "trucks" => ("2.5", "a number of trucks")
+        "capacity" => ("1001", "a whole number from 0 to 1000")
         else => ("MILL", "in junctions.csv")
       }
 
       if file == :junctions { return none }
       sheet.rows[at][column] = value
-      (at, "\"{value}\" isn't {problem}")
+      place: Text = if value == "1001" { " in \"{sheet.header[column]}\"" } else { "" }
+      (at, "\"{value}\"{place} isn't {problem}")
     }
     :repeated_row => {
       later = rng.between(at + 1, sheet.rows.size)
@@ -176,6 +199,9 @@ fn spoil(edit rng: Rng, file: File, edit sheet: Sheet, slip: Slip) -> (Int, Text
       match file {
         :junctions => (later, "\"{sheet.rows[at][0]}\" is listed twice")
         :fleet => (later, "there can only be one fleet size")
+        :parking if sheet.rows[at][1..].any(cell => not cell.is_empty()) => {
+          (later, "\"{sheet.rows[at][0]}\" {repeat_problem}")
+        }
         :roads | :parking => none
       }
     }
@@ -184,7 +210,8 @@ fn spoil(edit rng: Rng, file: File, edit sheet: Sheet, slip: Slip) -> (Int, Text
 
 test "a mistake in any row of a drawn file is pointed out, on its own line" (seed: u64) {
   var rng = random.new(seed)
-  sound = sheets_of(edit rng, draw_town(edit rng, 12), 3)
+  town = draw_town(edit rng, 12)
+  sound = sheets_of(edit rng, each(town, with_random_limits(town, seed)), 3)
   for file in File.all {
     for slip in Slip.all {
       var sheets = copy sound

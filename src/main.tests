@@ -3,7 +3,7 @@ import random
 import sockets { FakeSignals }
 import server/scenarios { CommandResult, read_file_bytes, run_command, start_command, write_file }
 import ./drawn { draw_town, sheets_of }
-import ./model { town_of }
+import ./model { town_of, with_random_limits }
 import ./model_report { check_report }
 
 // A one-way ring of three junctions, with a two-way lane out to the Farm.
@@ -272,7 +272,8 @@ test "a report that can't be written isn't a success" with scenarios {
 test "drawn files get the model's report and exit code" (seed: u64) with scenarios {
   var rng = random.new(seed)
   with_town(() => {
-    town = draw_town(edit rng, 6)
+    plain = draw_town(edit rng, 6)
+    town = each(plain, with_random_limits(plain, seed))
     for fleet in 0..=6 {
       for at, sheet in sheets_of(edit rng, town, fleet) {
         name = ["junctions", "roads", "parking", "fleet"][at]
@@ -296,4 +297,59 @@ test "Ctrl-C doesn't take the exit code from NO PLACEMENT" with Signals = FakeSi
   Signals.scheduled.push(:int)
   (ending, _) = answer(town_of(1, [], [0]), 1, 1m)
   expect ending == :no_placement and Signals.exit_signal is none
+}
+
+// One street from West to East, whose two directions take different times.
+fn write_street(more_junctions: Str = "", more_roads: Str = "") {
+  write_file("town/junctions.csv", "junction\nWest\nMill\nCenter\nPark\nEast\n" + more_junctions)
+  write_file(
+    "town/roads.csv",
+    "from,to,minutes\nWest,Mill,2\nMill,West,3\nMill,Center,4\nCenter,Mill,5\n"
+      + "Center,Park,1\nPark,Center,1.5\nPark,East,6.5\nEast,Park,7\n"
+      + more_roads,
+  )
+}
+
+test "two lay-bys stand in for a pair" with scenarios {
+  with_town(() => {
+    write_street("Shed\n", "Shed,Center,0.5\nCenter,Shed,0.5\n")
+    write_file("town/parking.csv", "junction,capacity\nWest,\nShed,1\nPark,0\nCenter,1\nEast,2\n")
+    expect run_command("town") == CommandResult {
+      stdout: """
+        Best placement for 2 trucks. No other has a lower worst time.
+
+          truck 1 at Shed
+          truck 2 at Center
+
+        Worst time:    8.5 min
+        To junction:   West
+        Missing truck: truck 2 at Center
+        Answered by:   truck 1 at Shed
+
+        """,
+    }
+  })
+}
+
+test "junctions that no truck or only one can wait for are listed apart" with scenarios {
+  with_town(() => {
+    write_file("town/junctions.csv", "junction\nFarm\nIsle\nHill\nTown\n")
+    write_file("town/roads.csv", "from,to,minutes\nHill,Farm,4\nHill,Town,5\n")
+    write_file("town/parking.csv", "junction,capacity\nIsle,0\nHill,1\nTown,1\n")
+    write_file("town/fleet.csv", "trucks\n4\n")
+    expect run_command("town") == CommandResult {
+      exit_code: 1,
+      stdout: """
+        NO PLACEMENT of 4 trucks lets two trucks reach every junction.
+
+        More trucks won't help. No parking spot has a route to:
+          Isle
+
+        More trucks won't help. Only one truck can wait with a route to:
+          Farm
+          Hill
+
+        """,
+    }
+  })
 }
