@@ -22,6 +22,7 @@ pub fn search(
   }
 
   claim if result is :impossible { not has_answer(candidates, needs, trucks) }
+  claim if trucks == 0 { result is not :stopped }
 
   if needs.all(need => need == 0) { return :found([]) }
   if needs.any(need => need > trucks) { return :impossible }

@@ -3,16 +3,20 @@
 //
 // An *area* is a set of junctions that can all reach each other, and that no road enters. Only the
 // trucks that wait inside an area can reach it, so it needs two of its own. Every other junction
-// can be reached from some area, so two trucks in each are also enough.
+// can be reached from some area, so two trucks in each are also enough. Fixed trucks count toward
+// those two if they're inside, and otherwise come on top.
 part proofs/gaps
 
-import ./placement { Tally, is_allowed, keeps_limits }
+import ./placement {
+  Tally, are_fixed, counts_add_up, fixed_are_included, fixed_trucks, is_allowed, keeps_limits,
+  others, trucks_inside,
+}
 import ./supply { Supply, has_one_truck, is_cut_off }
 import ./town { Road, Route, Town, routes_join }
 
 pub type Gap =
   | too_little_room(Shortages)
-  | too_few_trucks(List<List<Size>>)  // Each of these areas needs two trucks.
+  | too_few_trucks(fewest: Int, areas: List<List<Size>>)  // Each area needs two trucks.
 
 // The junctions that no fleet could reach twice.
 pub data Shortages {
@@ -41,12 +45,20 @@ pub spec fn Gap.is_true_of(self, town: Town, fleet: Int) -> Bool {
     :too_little_room(lists) => lists.unreachable.size + lists.one_truck.size > 0
       and lists_shortages(town, lists)
       and every larger: Int { not has_placement(town, larger) }
-    :too_few_trucks(areas) => lists_areas(town, areas)
-      and fleet < 2 * areas.size
-      and not has_placement(town, 2 * areas.size - 1)
-      and has_placement(town, 2 * areas.size)
+    :too_few_trucks(fewest, areas) => lists_areas(town, areas)
+      and fewest == town.fixed_count() + shortfall(town, areas)
+      and fleet < fewest
+      and not has_placement(town, fewest - 1)
+      and has_placement(town, fewest)
   }
 }
+
+// How many trucks the area needs besides its fixed ones.
+spec fn lacking(town: Town, area: [Size]) -> Int {
+  max(2 - area.sum(junction => Int(town.fixed_at(junction))), 0)
+}
+
+spec fn shortfall(town: Town, areas: [List<Size>]) -> Int { areas.sum(area => lacking(town, area)) }
 
 // Whether these are junctions of the town, each once and in the order of their file.
 spec fn is_in_order(town: Town, junctions: [Size]) -> Bool {
@@ -110,10 +122,11 @@ pub fn smallest_placement(town: Town, fleet: Int) -> List<Size> {
 
   all_areas = areas(town)
   check_areas(town, all_areas)
-  placement = two_in_each(town, all_areas)
-  proof areas_need_two_each(town, all_areas)
-  if fleet < placement.size { fail Gap.too_few_trucks(all_areas) }
-  placement
+  fixed = fixed_trucks(town)
+  smallest = two_in_each(town, all_areas, fixed)
+  proof areas_need_two_each(town, all_areas, fixed)
+  if fleet < smallest.size { fail Gap.too_few_trucks(smallest.size, all_areas) }
+  smallest
 }
 
 fn shortages(town: Town) -> Shortages {
@@ -220,24 +233,42 @@ fn homes_of(town: Town, areas: [List<Size>]) -> List<Size?>? {
   homes
 }
 
-fn two_in_each(town: Town, areas: [List<Size>]) -> List<Size> {
-  proved require lists_areas(town, areas)
-  claim result.size == 2 * areas.size and keeps_limits(town, result)
+// Returns the fixed trucks, and as many more as it takes to have two in each area.
+fn two_in_each(town: Town, areas: [List<Size>], fixed: [Size]) -> List<Size> {
+  proved require lists_areas(town, areas), are_fixed(town, fixed)
+  claim result.size == fixed.size + shortfall(town, areas) and keeps_limits(town, result)
   claim reaches_all_twice(town, result)
 
   spots = Set.of(town.spots)
-  var tally = Tally.of([])
+  var tally = Tally.of(fixed)
   for number, area in areas {
-    invariant tally.placement.size == 2 * number and keeps_limits(town, tally.placement)
+    invariant tally.placement.size == fixed.size + shortfall(town, areas[..number])
+    invariant keeps_limits(town, tally.placement)
     invariant every at in 0..number { trucks_inside(areas[at], tally.placement) >= 2 }
 
-    for _ in 0..2 {
-      spot = area.first_where(each => spots.has(each) and tally.at(each) < town.capacity(each))
-        else panic("the spots that reach an area are in it, and have room for two")
-      tally.add(spot)
-    }
+    top_up(edit tally, town, spots, area)
   }
 
   proof two_each_are_enough(town, areas, tally.placement)
   tally.placement
+}
+
+fn top_up(edit tally: Tally, town: Town, spots: Set<Size>, area: [Size]) {
+  proved require is_in_order(town, area), keeps_limits(town, tally.placement)
+  proved require every spot in spots { town.spots.has(spot) }
+  claim keeps_limits(town, tally.placement) and trucks_inside(area, tally.placement) >= 2
+  claim tally.placement.size == (old tally.placement).size + lacking(town, area)
+  claim (old tally.placement).is_prefix_of(tally.placement)
+
+  proof fixed_are_inside(town, area, tally.placement)
+  held = area.sum(junction => Int(town.fixed_at(junction)))
+  for count in min(held, 2)..2 {
+    invariant keeps_limits(town, tally.placement) and trucks_inside(area, tally.placement) >= count
+    invariant tally.placement.size == (old tally.placement).size + count - min(held, 2)
+    invariant (old tally.placement).is_prefix_of(tally.placement)
+
+    spot = area.first_where(each => spots.has(each) and tally.at(each) < town.capacity(each))
+      else panic("the spots that reach an area are in it, and have room for two")
+    tally.add(spot)
+  }
 }

@@ -1,6 +1,6 @@
 import ./model {
   all_times, best_time, closed_areas, fewest_trucks, junctions_with_room_for, limited, random_town,
-  random_towns, town_of, worst_time,
+  of_kind, town_of, worst_time,
 }
 import ./town { Limits, no_route }
 
@@ -29,12 +29,19 @@ test "a lay-by's truck counts once, however many routes it has" {
 
 test "each area that no road enters needs two trucks" {
   town = town_of(4, [(0, 1, 1), (1, 0, 1), (1, 2, 1), (3, 2, 1)], [2, 1, 3])
-  expect smallest_placement(town, each(0..4)) fails Gap.too_few_trucks([[0, 1], [3]])
+  expect smallest_placement(town, each(0..4)) fails Gap.too_few_trucks(4, [[0, 1], [3]])
   expect smallest_placement(town, 4) == [1, 1, 3, 3]
 }
 
+test "a fixed truck only helps the area that it's in, and only as one of its two" {
+  town = town_of(4, [(0, 1, 1), (1, 0, 1), (1, 2, 1), (3, 2, 1)], [2, 1, 3])
+  fixed = limited(town, [Limits { fixed: 1 }, Limits { fixed: 3 }, Limits { fixed: 1 }])
+  expect smallest_placement(fixed, 5) fails Gap.too_few_trucks(6, [[0, 1], [3]])
+  expect smallest_placement(fixed, 6) == [2, 1, 1, 1, 3, 3]
+}
+
 test "there's a gap exactly when every placement leaves a junction out" (seed: u64) {
-  town = random_towns(seed, 6)[each(0, 1)]
+  town = of_kind(random_town(seed, 6), each(0..4), seed)
   times = all_times(town)
   for fleet in 0..=6 {
     placement = smallest_placement(town, fleet) catch gap {
@@ -58,7 +65,8 @@ test "the areas are the model's, and two trucks for each is the smallest fleet" 
   town =
     Town.new(drawn.names, drawn.roads, List.filled_by(drawn.names.size, spot => Size(spot)), Map())
   fewest = fewest_trucks(town)
-  expect smallest_placement(town, fewest - 1) fails Gap.too_few_trucks(listed)
+  expect smallest_placement(town, fewest - 1) fails Gap.too_few_trucks(least, listed)
+    and least == fewest
     and listed == closed_areas(town)
     and 2 * listed.size == fewest
   expect smallest_placement(town, fewest).size == fewest

@@ -1,6 +1,6 @@
 import random { Rng }
 import ./drawn { Sheet, draw_town, sheets_of }
-import ./model { random_town, with_random_limits }
+import ./model { random_town, with_random_capacities }
 
 const two_junctions = "junction\nA\nB\n"
 const open_quote_problem = "a quote isn't closed on this line, and a cell can't have several lines"
@@ -151,7 +151,7 @@ test "a damaged file is read or refused, without a panic" (file: File, position:
 test "a town holds all that its files say, and nothing else" (seed: u64) {
   var rng = random.new(seed)
   plain = draw_town(edit rng, 12)
-  town = each(plain, with_random_limits(plain, seed))
+  town = each(plain, with_random_capacities(plain, seed))
   fleet = rng.below(1000)
   texts = sheets_of(edit rng, town, fleet).map(sheet => sheet.spell(edit rng).text)
 
@@ -211,7 +211,7 @@ fn spoil(edit rng: Rng, file: File, edit sheet: Sheet, slip: Slip) -> (Int, Text
 test "a mistake in any row of a drawn file is pointed out, on its own line" (seed: u64) {
   var rng = random.new(seed)
   town = draw_town(edit rng, 12)
-  sound = sheets_of(edit rng, each(town, with_random_limits(town, seed)), 3)
+  sound = sheets_of(edit rng, each(town, with_random_capacities(town, seed)), 3)
   for file in File.all {
     for slip in Slip.all {
       var sheets = copy sound

@@ -80,6 +80,7 @@ fn search(town: Town, fleet: Int, time_limit: Duration) -> Plan {
   claim if fails gap { gap.is_true_of(town, fleet) }
   claim if succeeds { result.is_true_of(town, fleet) }
   claim if succeeds and result.is_best() { result.is_unbeaten(town, fleet) }
+  claim if succeeds and fleet == town.fixed_count() { result.is_best() }
 
   start = Clock.monotonic()
   plan.find(town, fleet, () => Clock.monotonic() - start >= time_limit or not tasks.yield_now())
@@ -98,9 +99,15 @@ spec fn is_right_answer(town: Town, fleet: Int, exit_code: Int, text: Text) -> B
     found.is_true_of(town, fleet)
       and text == report.of_plan(town, fleet, found)
       and if found.is_best() {
-        exit_code == 0 and text.starts_with("Best placement") and found.is_unbeaten(town, fleet)
+        exit_code == 0
+          and found.is_unbeaten(town, fleet)
+          and if fleet == town.fixed_count() {
+            text.starts_with("Your own placement")
+          } else {
+            text.starts_with("Best placement")
+          }
       } else {
-        exit_code == 3 and text.starts_with("SEARCH CUT SHORT")
+        exit_code == 3 and text.starts_with("SEARCH CUT SHORT") and fleet != town.fixed_count()
       }
   }
 }

@@ -3,7 +3,7 @@ import random
 import sockets { FakeSignals }
 import server/scenarios { CommandResult, read_file_bytes, run_command, start_command, write_file }
 import ./drawn { draw_town, sheets_of }
-import ./model { town_of, with_random_limits }
+import ./model { town_of, with_random_capacities }
 import ./model_report { check_report }
 
 // A one-way ring of three junctions, with a two-way lane out to the Farm.
@@ -273,7 +273,7 @@ test "drawn files get the model's report and exit code" (seed: u64) with scenari
   var rng = random.new(seed)
   with_town(() => {
     plain = draw_town(edit rng, 6)
-    town = each(plain, with_random_limits(plain, seed))
+    town = each(plain, with_random_capacities(plain, seed))
     for fleet in 0..=6 {
       for at, sheet in sheets_of(edit rng, town, fleet) {
         name = ["junctions", "roads", "parking", "fleet"][at]

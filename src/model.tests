@@ -23,17 +23,32 @@ pub fn limited(town: Town, limits: [Limits]) -> Town {
   )
 }
 
-// Returns the town with limits drawn for its spots. In some towns, every spot has a capacity.
-pub fn with_random_limits(town: Town, seed: u64) -> Town {
+// Returns the town with capacities drawn for its spots. In some towns, every spot has one.
+pub fn with_random_capacities(town: Town, seed: u64) -> Town {
   var rng = random.new(~seed)
   capacities = [0, 1, 1, 1, 1, 2, 3, if rng.chance(0.5) { no_limit } else { 1 }]
   limited(town, town.spots.map(_ => Limits { capacity: capacities[rng.below(capacities.size)] }))
 }
 
-// Returns a random town twice: as it is, and with limits on its spots.
-pub fn random_towns(seed: u64, max_junctions: Size) -> List<Town> {
-  town = random_town(seed, max_junctions)
-  [town, with_random_limits(town, seed)]
+// Returns the town with a few trucks fixed, where its capacities allow.
+pub fn with_random_fixed(town: Town, seed: u64) -> Town {
+  var rng = random.new(seed ^ 1), limits = town.spots.map(spot => limits_of(town, spot))
+  for _ in 0..min(rng.between(1, 3), limits.size) {
+    edit each = limits[rng.below(limits.size)]
+    each.fixed = min(each.fixed + [1, 1, 1, 2, 3][rng.below(5)], each.capacity)
+  }
+
+  limited(town, limits)
+}
+
+// Returns the town as it is, with capacities, with fixed trucks, or with both, for kinds 0 to 3.
+pub fn of_kind(town: Town, kind: Int, seed: u64) -> Town {
+  capped = if kind % 2 == 1 { with_random_capacities(town, seed) } else { copy town }
+  if kind >= 2 { with_random_fixed(capped, seed) } else { capped }
+}
+
+pub fn fixed_of(town: Town) -> List<Size> {
+  town.spots.flat_map(spot => List.filled(limits_of(town, spot).fixed, spot))
 }
 
 pub fn limits_of(town: Town, spot: Size) -> Limits { town.limits.get(spot) else Limits {} }
@@ -47,7 +62,8 @@ pub fn expect_placed(town: Town, fleet: Int, placement: [Size]) {
   expect placement.size <= fleet and placement.all(spot => town.spots.has(spot))
   for spot in town.spots {
     count = placement.count(other => other == spot)
-    expect count <= limits_of(town, spot).capacity and count <= 2
+    limits = limits_of(town, spot)
+    expect limits.fixed <= count <= limits.capacity and count <= max(limits.fixed, 2)
     expect placement.size == fleet or count >= 2 or not has_room(town, placement, spot)
   }
 }
@@ -117,7 +133,9 @@ pub fn worst_time(times: [List<Int>], placement: [Size]) -> Int {
 // Returns the lowest worst time of all the placements of `fleet` trucks, or of as many as fit, by
 // trying each. It's `no_route` if every one of them leaves a junction out.
 pub fn best_time(town: Town, fleet: Int) -> Int {
-  best_with(town, all_times(town), town.spots, [], fleet)
+  fixed = fixed_of(town)
+  if fleet < fixed.size { return no_route }
+  best_with(town, all_times(town), town.spots, fixed, fleet - fixed.size)
 }
 
 fn best_with(town: Town, times: [List<Int>], spots: [Size], placed: [Size], left: Int) -> Int {

@@ -2,7 +2,7 @@
 // as which of several best placements is given, are read from the report and then checked.
 import ./drawn { short_minutes }
 import ./model {
-  all_times, best_time, closed_areas, expect_placed, fewest_trucks, has_room,
+  all_times, best_time, closed_areas, expect_placed, fewest_trucks, fixed_of, has_room,
   junctions_with_room_for, limits_of, response_time, worst_time,
 }
 import ./town { Town, no_limit, no_route }
@@ -17,13 +17,19 @@ pub fn check_report(town: Town, fleet: Int, report: Str) -> Int {
 
   (heading, some(body)) = report.cut_text("\n\n") else panic("the report has a heading")
   time = check_body(town, fleet, body)
+  if fleet == fixed_of(town).size {
+    expect heading == "Your own placement of {fleet} trucks. No other was tried."
+    return 0
+  }
+
   if heading.starts_with("Best") {
-    expect heading == "Best placement for {fleet} trucks. No other has a lower worst time."
+    expect heading == "Best placement for {fleet_of(town, fleet)}. No other has a lower worst time."
     expect time == best
     return 0
   }
 
-  var expected = "SEARCH CUT SHORT. A placement of {fleet} trucks may exist that beats this one"
+  var expected =
+    "SEARCH CUT SHORT. A placement of {fleet_of(town, fleet)} may exist that beats this one"
   if word_after(heading, "below ") is some(word) {
     bound = (word.to_float() else panic("the bound is a number")) * 1000.0
     rounded = bound.round().to_int() else panic("the bound is finite")
@@ -39,8 +45,7 @@ pub fn check_report(town: Town, fleet: Int, report: Str) -> Int {
 fn check_body(town: Town, fleet: Int, body: Str) -> Int {
   var expected = "", placement = List<Size>()
   for line in body.lines().filter(line => line.starts_with("  truck ")) {
-    truck = placement.size + 1
-    spot = town.spots.first_where(spot => line == "  truck {truck} at {shown(town, spot)}")
+    spot = town.spots.first_where(spot => line == truck_line(town, placement, spot))
       else panic("a truck waits at a parking spot")
     placement.push(spot)
     expected.add("{line}\n")
@@ -65,6 +70,12 @@ fn check_body(town: Town, fleet: Int, body: Str) -> Int {
   expected.add("Answered by:   truck {responder + 1} at {shown(town, placement[responder])}\n")
   expect body == expected
   time
+}
+
+fn truck_line(town: Town, earlier: [Size], spot: Size) -> Text {
+  line = "  truck {earlier.size + 1} at {shown(town, spot)}"
+  is_fixed = earlier.count(other => other == spot) < limits_of(town, spot).fixed
+  if is_fixed { line + " (fixed)" } else { line }
 }
 
 // Parks the leftover trucks one by one, to see how many fit.
@@ -99,7 +110,7 @@ fn first_slowest(times: [List<Int>], placement: [Size], time: Int) -> Int {
 }
 
 fn no_placement(town: Town, fleet: Int) -> Text {
-  var text = "NO PLACEMENT of {trucks(fleet)} lets two trucks reach every junction.\n\n"
+  var text = "NO PLACEMENT of {fleet_of(town, fleet)} lets two trucks reach every junction.\n\n"
   (cut_off, one_truck) = (junctions_with_room_for(town, 0), junctions_with_room_for(town, 1))
   if not cut_off.is_empty() {
     text.add("More trucks won't help. No parking spot has a route to:\n")
@@ -114,9 +125,9 @@ fn no_placement(town: Town, fleet: Int) -> Text {
     return text
   }
 
-  text.add("It takes at least {fewest_trucks(town)} trucks")
+  text.add("It takes at least {fleet_of(town, fewest_trucks(town))}")
   areas = closed_areas(town)
-  if areas.size == 1 { return text + ", as one may be busy.\n" }
+  if areas.size == 1 and fixed_of(town).is_empty() { return text + ", as one may be busy.\n" }
   text.add(". No road leads into these areas, so each needs two of its own:\n")
   for area in areas {
     text.add("  {shown(town, area[0])}")
@@ -132,6 +143,11 @@ fn no_placement(town: Town, fleet: Int) -> Text {
 
 fn trucks(count: Int) -> Text {
   if count == 1 { "1 truck" } else { "{count} trucks" }
+}
+
+fn fleet_of(town: Town, count: Int) -> Text {
+  fixed = fixed_of(town).size
+  trucks(count) + if fixed > 0 { " ({fixed} fixed)" } else { "" }
 }
 
 fn shown(town: Town, junction: Int) -> Text { town.names[junction].replace("\u{7}", "\u{fffd}") }

@@ -1,14 +1,39 @@
 // Which placements are allowed. A placement is a list with the junction at which each truck waits.
+part proofs/placement
+
 import ./town { Town }
 
-// Whether the trucks all wait where parking is allowed, and no spot has more than its capacity.
+// Whether the trucks all wait where parking is allowed, and no spot has more than its capacity, or
+// fewer than are fixed there.
 pub spec fn keeps_limits(town: Town, placement: [Size]) -> Bool {
-  (every spot in placement { town.spots.has(spot) })
-    and every spot in town.spots { placement.count_of(spot) <= town.capacity(spot) }
+  (every spot in placement { town.spots.has(spot) }) and every spot in town.spots {
+    town.fixed_at(spot) <= placement.count_of(spot) <= town.capacity(spot)
+  }
 }
 
 pub spec fn is_allowed(town: Town, fleet: Int, placement: [Size]) -> Bool {
   placement.size <= fleet and keeps_limits(town, placement)
+}
+
+// Whether these are the fixed trucks, and no others.
+pub spec fn are_fixed(town: Town, trucks: [Size]) -> Bool {
+  (every spot in trucks { town.spots.has(spot) })
+    and every spot in town.spots { trucks.count_of(spot) == town.fixed_at(spot) }
+}
+
+pub fn fixed_trucks(town: Town) -> List<Size> {
+  claim are_fixed(town, result) and result.size == town.fixed_count()
+
+  var trucks = List<Size>()
+  for done, spot in town.spots {
+    invariant every each in trucks { town.spots[..done].has(each) }
+    invariant every each in town.spots[..done] { trucks.count_of(each) == town.fixed_at(each) }
+    invariant trucks.size == town.spots[..done].sum(each => Int(town.fixed_at(each)))
+
+    trucks.grow_by(town.fixed_at(spot), spot)
+  }
+
+  trucks
 }
 
 // A placement, and how many of its trucks are at each spot.

@@ -2,14 +2,15 @@
 //
 // Few junctions decide the answer, so the search only *watches* some. If no placement serves those
 // within a target time, none serves the whole town. If one does, it's tried on the whole town, and
-// the junctions that it's late for are watched from then on.
+// the junctions that it's late for are watched from then on. Fixed trucks stay out of the search,
+// and only lower what the junctions need.
 part proofs/plan
 
 import bitset { BitSet }
 import ./candidates { Candidate, has_answer, is_answer, offers }
 import ./cover
 import ./gaps { has_placement }
-import ./placement { Tally, is_allowed }
+import ./placement { Tally, are_fixed, fixed_are_included, fixed_trucks, is_allowed, others }
 import ./response { Coverage, Nearest, WorstCase, is_worst_case, serves }
 import ./town { Town }
 
@@ -44,13 +45,20 @@ pub spec fn Plan.is_unbeaten(self, town: Town, fleet: Int) -> Bool {
   @is_true_of(town, fleet) and is_out_of_reach(town, fleet, @worst.time - 1)
 }
 
-// A junction, and the time to it from each parking spot.
-type Watched { junction: Size, times: List<Int> }
+// A junction, and the time to it from each parking spot and each fixed truck.
+type Watched { junction: Size, times: List<Int>, fixed_times: List<Int> }
 
-spec fn Watched.is_true_of(self, town: Town) -> Bool {
+spec fn Watched.is_true_of(self, town: Town, fixed: [Size]) -> Bool {
   @junction < town.names.size
     and @times.size == town.spots.size
-    and every at, time in @times { not town.can_drive(town.spots[at], @junction, time - 1) }
+    and @fixed_times.size == fixed.size
+    and (every at, time in @times { not town.can_drive(town.spots[at], @junction, time - 1) })
+    and every at, time in @fixed_times { not town.can_drive(fixed[at], @junction, time - 1) }
+}
+
+// Returns how many trucks the junction needs within the target, besides the fixed ones.
+fn Watched.need(self, target: Int) -> Size {
+  max(2 - @fixed_times.count(time => time <= target), 0)
 }
 
 // Returns the best plan, or the best so far once `should_stop` returns true, as it then has to keep
@@ -66,25 +74,27 @@ pub fn find(town: Town, fleet: Int, should_stop: fn() -> Bool, patience: Int = 2
   claim if succeeds { is_worst_case(town, result.placement, result.worst) }
   claim if succeeds { is_out_of_reach(town, fleet, result.lower_bound - 1) }
   claim if succeeds and result.is_best() { is_out_of_reach(town, fleet, result.worst.time - 1) }
+  claim if succeeds and fleet == town.fixed_count() { result.is_best() }
 
   start = with_spare_trucks(town, gaps.smallest_placement(town, fleet), fleet)
   worst = start.worst_case() else panic("two trucks in each area reach everything")
   var plan = Plan { placement: start.placement, worst, lower_bound: 0 }
-  var watched: List<Watched> = [watch(town, worst.junction)]
+  fixed = fixed_trucks(town)
+  var watched: List<Watched> = [watch(town, fixed, worst.junction)]
 
   var aim = Aim { floor: 0, patience }
   while not plan.is_best() {
     // The plan is true after every round, which is why the search can stop at any of them.
     invariant is_worst_case(town, plan.placement, plan.worst)
     invariant is_out_of_reach(town, fleet, plan.lower_bound - 1)
-    invariant every each in watched { each.is_true_of(town) }
+    invariant every each in watched { each.is_true_of(town, fixed) }
 
     target = aim.next_target(plan)
-    needs = List.filled(watched.size, Size(2))
+    needs = watched.map(each => each.need(target))
     open = candidates_within(town, watched, target)
-    proof rivals_are_answers(town, fleet, watched, open, needs, target)
+    proof rivals_are_answers(town, fleet, fixed, watched, open, needs, target)
     var steps = 0
-    outcome = cover.search(open, needs, fleet, () => {
+    outcome = cover.search(open, needs, fleet - fixed.size, () => {
       steps += 1
       steps > aim.patience or should_stop()
     })
@@ -93,13 +103,13 @@ pub fn find(town: Town, fleet: Int, should_stop: fn() -> Bool, patience: Int = 2
       :stopped => if should_stop() { break } else { aim.floor = target + 1 }
       :impossible => plan.lower_bound = target + 1
       :found(spots) => {
-        tried = with_spare_trucks(town, spots, fleet)
+        tried = with_spare_trucks(town, (copy fixed) + spots, fleet)
         if tried.worst_case() is some(case) and case.time < plan.worst.time {
           plan = Plan { ..plan, placement: tried.placement, worst: case }
         }
 
         for junction in late_junctions(tried.nearest, target) {
-          watched.push(watch(town, junction))
+          watched.push(watch(town, fixed, junction))
         }
       }
     }
@@ -136,26 +146,25 @@ fn Aim.next_target(edit self, plan: Plan) -> Int {
   (max(@floor, plan.lower_bound) + plan.worst.time - 1) / 2
 }
 
-fn watch(town: Town, junction: Size) -> Watched {
+fn watch(town: Town, fixed: [Size], junction: Size) -> Watched {
   require junction < town.names.size
-  claim result.is_true_of(town)
+  claim result.is_true_of(town, fixed)
 
   times = town.times_to(junction)
-  Watched { junction, times: town.spots.map(spot => times[spot]) }
+  Watched {
+    junction,
+    times: town.spots.map(spot => times[spot]),
+    fixed_times: fixed.map(spot => times[spot]),
+  }
 }
 
 fn candidates_within(town: Town, watched: [Watched], target: Int) -> List<Candidate> {
-  claim result.size == town.spots.size
-  claim every at, candidate in result {
-    candidate.spot == town.spots[at]
-      and candidate.room == town.capacity(candidate.spot)
-      and has_all_within(candidate.reach, watched, at, target)
-  }
+  claim are_candidates(town, result, watched, target)
 
   List.filled_by(town.spots.size, at => Candidate {
     spot: town.spots[at],
     reach: reach_within(watched, at, target),
-    room: town.capacity(town.spots[at]),
+    room: town.capacity(town.spots[at]) - town.fixed_at(town.spots[at]),
   })
 }
 

@@ -1,5 +1,6 @@
 import ./model {
-  all_times, best_time, expect_placed, limited, random_towns, response_time, town_of, worst_time,
+  all_times, best_time, expect_placed, limited, of_kind, random_town, response_time, town_of,
+  worst_time,
 }
 import ./town { Limits, no_route }
 
@@ -46,7 +47,7 @@ test "trucks are numbered in the order of the spots, and the lower number is the
 }
 
 test "no placement beats a finished search" (seed: u64) {
-  town = random_towns(seed, 9)[each(0, 1)]
+  town = of_kind(random_town(seed, 9), each(0..4), seed)
   for fleet in 0..=5 {
     best = best_time(town, fleet)
     plan = find(town, fleet, () => false) catch _ {
@@ -60,7 +61,7 @@ test "no placement beats a finished search" (seed: u64) {
 }
 
 test "a target that's put off is come back to" (seed: u64) {
-  town = random_towns(seed, 9)[each(0, 1)]
+  town = of_kind(random_town(seed, 9), each(0..4), seed)
   best = best_time(town, 4)
   if best == no_route { return }
   plan = find(town, 4, () => false, patience: 1)
@@ -69,7 +70,7 @@ test "a target that's put off is come back to" (seed: u64) {
 }
 
 test "wherever a search is cut short, what it says is true" (seed: u64) {
-  town = random_towns(seed, 9)[each(0, 1)]
+  town = of_kind(random_town(seed, 9), each(0..4), seed)
   best = best_time(town, 4)
   if best == no_route { return }
   for allowed in 0..20 {
@@ -93,7 +94,7 @@ fn find_within(town: Town, fleet: Int, allowed: Int) -> (Plan, Bool) {
 }
 
 test "a best placement is the same, however near the time limit came" (seed: u64) {
-  town = random_towns(seed, 9)[each(0, 1)]
+  town = of_kind(random_town(seed, 9), each(0..4), seed)
   for fleet in 2..=5 {
     unhurried = find(town, fleet, () => false) catch _ { continue }
     var allowed = 0

@@ -1,6 +1,7 @@
 // Words the answer for the dispatcher. Trucks are numbered from 1 here.
 import printf
 import ./gaps { Gap, Shortages }
+import ./placement { Tally }
 import ./plan { Plan }
 import ./town { Minutes, Town, no_limit }
 
@@ -8,18 +9,28 @@ fn minutes(time: Int) -> Text { "{Minutes.units(time).text().without_trailing_ze
 
 fn trucks(count: Int) -> Text { count.with_noun("truck", "trucks") }
 
+fn fleet_of(town: Town, count: Int) -> Text {
+  fixed = town.fixed_count()
+  if fixed == 0 { trucks(count) } else { "{trucks(count)} ({fixed.with_commas()} fixed)" }
+}
+
 fn name(town: Town, junction: Size) -> Text { printf.replace_control_chars(town.names[junction]) }
 
 fn truck_at(town: Town, plan: Plan, truck: Size) -> Text {
   "truck {truck + 1} at {name(town, plan.placement[truck])}"
 }
 
-fn verdict(fleet: Int, plan: Plan) -> Text {
+fn verdict(town: Town, fleet: Int, plan: Plan) -> Text {
   if plan.is_best() {
-    return "Best placement for {trucks(fleet)}. No other has a lower worst time."
+    if fleet == town.fixed_count() {
+      return "Your own placement of {trucks(fleet)}. No other was tried."
+    }
+
+    return "Best placement for {fleet_of(town, fleet)}. No other has a lower worst time."
   }
 
-  var text = "SEARCH CUT SHORT. A placement of {trucks(fleet)} may exist that beats this one"
+  var text =
+    "SEARCH CUT SHORT. A placement of {fleet_of(town, fleet)} may exist that beats this one"
   if plan.lower_bound > 0 {
     text.add(",\nbut none has a worst time below {minutes(plan.lower_bound)}")
   }
@@ -29,18 +40,33 @@ fn verdict(fleet: Int, plan: Plan) -> Text {
 
 pub fn of_plan(town: Town, fleet: Int, plan: Plan) -> Text {
   claim if plan.is_best() {
-    result.starts_with("Best placement")
+    if fleet == town.fixed_count() {
+      result.starts_with("Your own placement")
+    } else {
+      result.starts_with("Best placement")
+    }
   } else {
     result.starts_with("SEARCH CUT SHORT")
   }
 
-  var text = "{verdict(fleet, plan)}\n\n"
-  for truck in 0..plan.placement.size { text.add("  {truck_at(town, plan, truck)}\n") }
+  var text = "{verdict(town, fleet, plan)}\n\n"
+  text.add(truck_list(town, plan))
   text.add(leftovers(town, fleet, plan.placement.size))
   text.add("\nWorst time:    {minutes(plan.worst.time)}\n")
   text.add("To junction:   {name(town, plan.worst.junction)}\n")
   text.add("Missing truck: {truck_at(town, plan, plan.worst.busy)}\n")
   text.add("Answered by:   {truck_at(town, plan, plan.worst.responder)}\n")
+  text
+}
+
+fn truck_list(town: Town, plan: Plan) -> Text {
+  var text = "", listed = Tally.of([])
+  for truck, spot in plan.placement {
+    text.add("  {truck_at(town, plan, truck)}")
+    text.add(if listed.at(spot) < town.fixed_at(spot) { " (fixed)\n" } else { "\n" })
+    listed.add(spot)
+  }
+
   text
 }
 
@@ -64,12 +90,13 @@ fn leftovers(town: Town, fleet: Int, placed: Size) -> Text {
 pub fn of_gap(town: Town, fleet: Int, gap: Gap) -> Text {
   claim result.starts_with("NO PLACEMENT")
 
-  var text = "NO PLACEMENT of {trucks(fleet)} lets two trucks reach every junction.\n\n"
+  var text = "NO PLACEMENT of {fleet_of(town, fleet)} lets two trucks reach every junction.\n\n"
   match gap {
     :too_little_room(lists) => text.add(shortage_lists(town, lists))
-    :too_few_trucks(areas) => {
-      text.add("It takes at least {trucks(2 * areas.size)}")
-      text.add(if areas.size == 1 { ", as one may be busy.\n" } else { area_list(town, areas) })
+    :too_few_trucks(fewest, areas) => {
+      text.add("It takes at least {fleet_of(town, fewest)}")
+      is_one_pair = areas.size == 1 and town.fixed_count() == 0
+      text.add(if is_one_pair { ", as one may be busy.\n" } else { area_list(town, areas) })
     }
   }
 

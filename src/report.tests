@@ -1,6 +1,6 @@
 import random
 import ./drawn { draw_town }
-import ./model { town_of, with_random_limits }
+import ./model { fixed_of, of_kind, town_of }
 import ./model_report { check_report }
 import ./response { WorstCase }
 
@@ -25,8 +25,7 @@ test "a plan that's a thousandth of a minute from its bound isn't called best" {
 
 test "wherever a search is cut short, its report is the model's" (seed: u64) {
   var rng = random.new(seed)
-  plain = draw_town(edit rng, 8)
-  town = each(plain, with_random_limits(plain, seed))
+  town = of_kind(draw_town(edit rng, 8), each(0..4), seed)
   for allowed in 0..12 {
     var asked = 0
     found = plan.find(town, 3, () => {
@@ -42,8 +41,8 @@ test "wherever a search is cut short, its report is the model's" (seed: u64) {
 
 test "a town with limits gets the model's report, for any fleet" (seed: u64) {
   var rng = random.new(seed)
-  town = with_random_limits(draw_town(edit rng, 6), seed)
-  for fleet in 0..=9 {
+  town = of_kind(draw_town(edit rng, 6), each(1..4), seed)
+  for fleet in fixed_of(town).size..=9 {
     expect check_report(town, fleet, finished_report(town, fleet)) != 3
   }
 }

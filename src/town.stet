@@ -17,8 +17,8 @@ pub type Capacity = Int where it >= 0
 // The capacity of a spot that has none given. No fleet is larger.
 pub const no_limit = Int.max_value()
 
-// How many trucks may wait at a spot.
-pub data Limits { capacity: Capacity = no_limit }
+// How many trucks may wait at a spot, and how many have to.
+pub data Limits { capacity: Capacity = no_limit, fixed: Size = 0 } where fixed <= capacity
 
 pub type Town {
   pub readonly names: List<Text>,
@@ -56,6 +56,10 @@ pub fn Town.new(
 }
 
 pub fn Town.capacity(self, spot: Size) -> Capacity { @limits.get(spot)?.capacity else no_limit }
+
+pub fn Town.fixed_at(self, spot: Size) -> Size { @limits.get(spot)?.fixed else 0 }
+
+pub fn Town.fixed_count(self) -> Int { @spots.sum(spot => Int(@fixed_at(spot))) }
 
 pub spec data Route { roads: List<Road> }
 

@@ -77,42 +77,66 @@ spec fn is_in_first(areas: [List<Size>], count: Int, spot: Size) -> Bool {
   any at in 0..min(count, areas.size) { areas[at].has(spot) }
 }
 
-proof fn first_areas_need_two_each(town: Town, areas: [List<Size>], placement: [Size], count: Int) {
-  require lists_areas(town, areas), reaches_all_twice(town, placement), 0 <= count <= areas.size
-  claim placement.count(spot => is_in_first(areas, count, spot)) >= 2 * count
+proof fn fixed_are_inside(town: Town, area: [Size], placement: [Size]) {
+  require is_in_order(town, area), keeps_limits(town, placement)
+  claim trucks_inside(area, placement) >= area.sum(junction => Int(town.fixed_at(junction)))
+  claim if are_fixed(town, placement) {
+    trucks_inside(area, placement) == area.sum(junction => Int(town.fixed_at(junction)))
+  }
+
+  counts_add_up(area, placement)
+}
+
+proof fn area_needs_two(town: Town, area: [Size], placement: [Size]) {
+  require is_area(town, area), reaches_all_twice(town, placement)
+  claim trucks_inside(area, placement) >= 2
+
+  prove every spot in placement {
+    if town.has_route(spot, area[0]) { area.has(spot) }
+  } by {
+    no_route_enters(town, area, spot, area[0])
+  }
+
+  prove area[0] < town.names.size
+  prove trucks_reaching(town, placement, area[0]) >= 2
+}
+
+proof fn first_areas_add_up(town: Town, areas: [List<Size>], free: [Size], count: Int) {
+  require are_apart(areas), 0 <= count <= areas.size
+  require every area in areas { trucks_inside(area, free) >= lacking(town, area) }
+  claim free.count(spot => is_in_first(areas, count, spot)) >= shortfall(town, areas[..count])
 
   if count > 0 {
-    area = areas[count - 1]
-    first_areas_need_two_each(town, areas, placement, count - 1)
-    prove every spot in placement {
-      if town.has_route(spot, area[0]) { area.has(spot) }
-    } by {
-      no_route_enters(town, area, spot, area[0])
+    first_areas_add_up(town, areas, free, count - 1)
+    prove free.count(spot => is_in_first(areas, count, spot))
+      >= free.count(spot => is_in_first(areas, count - 1, spot))
+        + trucks_inside(areas[count - 1], free)
+  }
+}
+
+proof fn areas_need_two_each(town: Town, areas: [List<Size>], fixed: [Size]) {
+  require lists_areas(town, areas), are_fixed(town, fixed)
+  claim every rival: List<Size> {
+    if keeps_limits(town, rival) and reaches_all_twice(town, rival) {
+      rival.size >= fixed.size + shortfall(town, areas)
+    }
+  }
+
+  prove every rival: List<Size> {
+    if keeps_limits(town, rival) and reaches_all_twice(town, rival) {
+      rival.size >= fixed.size + shortfall(town, areas)
+    }
+  } by {
+    free = others(rival, fixed)
+    fixed_are_included(town, fixed, rival)
+    prove every area in areas { trucks_inside(area, free) >= lacking(town, area) } by {
+      area_needs_two(town, area, rival)
+      fixed_are_inside(town, area, fixed)
+      prove trucks_inside(area, rival) == trucks_inside(area, fixed) + trucks_inside(area, free)
     }
 
-    prove area[0] < town.names.size
-    prove trucks_reaching(town, placement, area[0]) >= 2
-    prove placement.count(spot => is_in_first(areas, count, spot))
-      >= placement.count(spot => is_in_first(areas, count - 1, spot))
-        + trucks_reaching(town, placement, area[0])
+    first_areas_add_up(town, areas, free, areas.size)
   }
-}
-
-proof fn areas_need_two_each(town: Town, areas: [List<Size>]) {
-  require lists_areas(town, areas)
-  claim every placement: List<Size> {
-    if reaches_all_twice(town, placement) { placement.size >= 2 * areas.size }
-  }
-
-  prove every placement: List<Size> {
-    if reaches_all_twice(town, placement) { placement.size >= 2 * areas.size }
-  } by {
-    first_areas_need_two_each(town, areas, placement, areas.size)
-  }
-}
-
-spec fn trucks_inside(area: [Size], placement: [Size]) -> Int {
-  placement.count(spot => area.has(spot))
 }
 
 proof fn two_each_are_enough(town: Town, areas: [List<Size>], placement: [Size]) {

@@ -13,49 +13,65 @@ proof fn less_time_is_no_better(town: Town, fleet: Int, limit: Int, shorter: Int
 }
 
 // Whichever truck answers a junction may be the busy one, so another can answer it too.
-proof fn two_reach(
-  town: Town,
-  rival: [Size],
-  team: [Candidate],
-  junction: Int,
-  number: Int,
-  target: Int,
-) {
-  require serves(town, rival, target), 0 <= junction < town.names.size, team.size == rival.size
-  require every truck, spot in rival {
-    if town.can_drive(spot, junction, target) { team[truck].reach.has(number) }
-  }
-
-  claim team.count(member => member.reach.has(number)) >= 2
+proof fn two_reach(town: Town, rival: [Size], junction: Int, target: Int) {
+  require serves(town, rival, target), 0 <= junction < town.names.size
+  claim rival.count(spot => town.can_drive(spot, junction, target)) >= 2
 
   prove response.has_responder(town, rival, junction, 0, target)
+}
+
+proof fn free_trucks_meet_need(
+  town: Town,
+  rival: [Size],
+  fixed: [Size],
+  free: [Size],
+  each: Watched,
+  target: Int,
+) {
+  require serves(town, rival, target), is_permutation(rival, fixed + free)
+  require each.is_true_of(town, fixed)
+  claim free.count(spot => town.can_drive(spot, each.junction, target)) >= each.need(target)
+
+  two_reach(town, rival, each.junction, target)
+  prove fixed.count(spot => town.can_drive(spot, each.junction, target))
+    <= each.fixed_times.count(time => time <= target)
 }
 
 proof fn rivals_are_answers(
   town: Town,
   fleet: Int,
+  fixed: [Size],
   watched: [Watched],
   open: [Candidate],
   needs: [Size],
   target: Int,
 ) {
-  require needs.size == watched.size, every need in needs { need == 2 }
-  require every each in watched { each.is_true_of(town) }
-  require open.size == town.spots.size
-  require every at, candidate in open { has_all_within(candidate.reach, watched, at, target) }
-  claim has_answer(open, needs, fleet) or is_out_of_reach(town, fleet, target)
+  require are_fixed(town, fixed), needs == watched.map(each => each.need(target))
+  require every each in watched { each.is_true_of(town, fixed) }
+  require are_candidates(town, open, watched, target)
+  claim has_answer(open, needs, fleet - fixed.size) or is_out_of_reach(town, fleet, target)
 
   prove every rival: List<Size> {
     if is_allowed(town, fleet, rival) and serves(town, rival, target) {
-      has_answer(open, needs, fleet)
+      has_answer(open, needs, fleet - fixed.size)
     }
   } by {
-    team = rival.map(spot => candidate_at(town, open, spot))
+    free = others(rival, fixed)
+    fixed_are_included(town, fixed, rival)
+    team = free.map(spot => candidate_at(town, open, spot))
     prove every number in 0..needs.size {
       team.count(member => member.reach.has(number)) >= needs[number]
     } by {
-      two_reach(town, rival, team, watched[number].junction, number, target)
+      free_trucks_meet_need(town, rival, fixed, free, watched[number], target)
     }
+  }
+}
+
+spec fn are_candidates(town: Town, open: [Candidate], watched: [Watched], target: Int) -> Bool {
+  open.size == town.spots.size and every at, candidate in open {
+    candidate.spot == town.spots[at]
+      and candidate.room == town.capacity(candidate.spot) - town.fixed_at(candidate.spot)
+      and has_all_within(candidate.reach, watched, at, target)
   }
 }
 
