@@ -55,15 +55,21 @@ pub fn sheets_of(edit rng: Rng, town: Town, fleet: Int) -> List<Sheet> {
 
 // A spot with no limits may be repeated, and a column that's empty may be left out.
 fn parking_sheet(edit rng: Rng, town: Town) -> Sheet {
-  var sheet = Sheet { header: ["junction", "capacity"], rows: [] }
+  var sheet = Sheet { header: ["junction", "capacity", "fixed"], rows: [] }
   for at, spot in town.spots {
     limits = limits_of(town, spot)
     capacity: Text = if limits.capacity == no_limit { "" } else { "{limits.capacity}" }
-    sheet.rows.push([town.names[spot], capacity])
+    fixed: Text = if town.limits.has(spot) and (limits.fixed > 0 or rng.chance(0.3)) {
+      "{limits.fixed}"
+    } else {
+      ""
+    }
+
+    sheet.rows.push([town.names[spot], capacity, fixed])
 
     earlier = town.spots[rng.below(at + 1)]
     if rng.chance(0.2) and not town.limits.has(earlier) {
-      sheet.rows.push([town.names[earlier], ""])
+      sheet.rows.push([town.names[earlier], "", ""])
     }
   }
 

@@ -4,11 +4,11 @@ import csv
 import ./town { Limits, Minutes, Road, Town, no_limit }
 
 // The first `required` columns have to be there and be filled in. The rest are optional.
-pub table File | columns: [Str]            | required: Size {
-  junctions    | ["junction"]              | 1
-  roads        | ["from", "to", "minutes"] | 3
-  parking      | ["junction", "capacity"]  | 1
-  fleet        | ["trucks"]                | 1
+pub table File | columns: [Str]                    | required: Size {
+  junctions    | ["junction"]                      | 1
+  roads        | ["from", "to", "minutes"]         | 3
+  parking      | ["junction", "capacity", "fixed"] | 1
+  fleet        | ["trucks"]                        | 1
 }
 
 pub fn File.file_name(self) -> Text { "{@name}.csv" }
@@ -211,7 +211,9 @@ fn cell_at(cells: [Text], at: Int) -> Text {
 pub spec fn is_town_of(town: Town, junctions: [u8], roads: [u8], parking: [u8]) -> Bool {
   are_junctions(town.names, records(junctions, ["junction"]))
     and are_roads(town.roads, town.names, records(roads, ["from", "to", "minutes"]))
-    and are_spots(town.spots, town.limits, town.names, records(parking, ["junction", "capacity"]))
+    and are_spots(town.spots, town.limits, town.names, records(parking, [
+      "junction", "capacity", "fixed",
+    ]))
 }
 
 spec fn are_junctions(names: [Text], rows: [List<List<u8>>]) -> Bool {
@@ -252,7 +254,9 @@ spec fn is_spot(spot: Size, limits: Limits, names: [Text], row: [List<u8>]) -> B
 }
 
 spec fn are_limits(limits: Limits, row: [List<u8>]) -> Bool {
-  row is [_, capacity] and is_count(limits.capacity, capacity, no_limit)
+  row is [_, capacity, fixed]
+    and is_count(limits.capacity, capacity, no_limit)
+    and is_count(limits.fixed, fixed, 0)
 }
 
 spec fn is_count(count: Int, cell: [u8], if_empty: Int) -> Bool {
@@ -313,7 +317,15 @@ fn Row.truck_count(self, column: Size) -> Size? {
 fn Row.limits(self) -> Limits? {
   claim if succeeds { are_limits(result else Limits {}, bytes_of(@cells)) }
 
-  Limits { capacity: try @truck_count(1) }
+  (given_capacity, given_fixed) = (@truck_count(1), @truck_count(2))
+  if given_capacity is none and given_fixed is none { return none }
+  capacity: Int = given_capacity else no_limit
+  fixed = given_fixed else 0
+  if fixed > capacity {
+    fail @mistake("\"fixed\" is {fixed}, but \"capacity\" is only {capacity}")
+  }
+
+  Limits { capacity, fixed }
 }
 
 // Returns each junction's number, by its name.
@@ -363,11 +375,11 @@ fn parse_roads(text: Str, numbers: Map<Text, Size>) -> List<Road> {
 fn parse_spots(text: Str, numbers: Map<Text, Size>) -> (List<Size>, Map<Size, Limits>) {
   proved require is_numbered(numbers)
   claim if succeeds {
-    are_spots(result.0, result.1, numbers.keys(), records(text, ["junction", "capacity"]))
+    are_spots(result.0, result.1, numbers.keys(), records(text, ["junction", "capacity", "fixed"]))
   }
 
   var spots = Set<Size>(), limits = Map<Size, Limits>(), rows = Rows.new(:parking, text)
-  spec all = records(text, ["junction", "capacity"])
+  spec all = records(text, ["junction", "capacity", "fixed"])
   spec var done = 0
   while rows.next() is some(row) {
     invariant 0 <= done <= all.size and rows.remaining() == all[done..]
@@ -410,6 +422,16 @@ pub fn parse_fleet(text: Str) -> Fleet {
     else fail row.mistake("\"{row.cells[0]}\" isn't a number of trucks")
   if rows.next() is some(extra) { fail extra.mistake("there can only be one fleet size") }
   fleet
+}
+
+pub fn check_fleet(town: Town, fleet: Int) {
+  claim succeeds == (town.fixed_count() <= fleet)
+
+  fixed = town.fixed_count()
+  if fixed > fleet {
+    message = "the \"fixed\" column adds up to {fixed}, but the fleet size is only {fleet}"
+    fail Mistake { file: :parking, line: none, message }
+  }
 }
 
 pub spec fn gives_fleet(text: [u8], fleet: Int) -> Bool {

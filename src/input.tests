@@ -1,6 +1,6 @@
 import random { Rng }
 import ./drawn { Sheet, draw_town, sheets_of }
-import ./model { random_town, with_random_capacities }
+import ./model { of_kind, random_town }
 
 const two_junctions = "junction\nA\nB\n"
 const open_quote_problem = "a quote isn't closed on this line, and a cell can't have several lines"
@@ -124,7 +124,7 @@ test "a travel time is never rounded or guessed" {
 }
 
 test "a limit is empty, or a whole number from 0 to 1000" {
-  column = "capacity"
+  column = each("capacity", "fixed")
   expect complaint(:parking, "junction,{column}\nA,{each("", " ", "0", "007", "1000")}")
     == "nothing"
   value = each("-1", "+1", "1.0", "1001", "1e2", "none", "1 000", "\u{a0}", "99999999999999999999")
@@ -133,11 +133,17 @@ test "a limit is empty, or a whole number from 0 to 1000" {
 }
 
 test "a spot can only be repeated if neither row fills a limit" {
-  column = "capacity"
+  column = each("capacity", "fixed")
   expect complaint(:parking, "junction,{column}\nA,\nB,1\nA,") == "nothing"
   (first, second) = each(("1", "1"), ("", "0"), ("0", ""))
   expect complaint(:parking, "junction,{column}\nA,{first}\nB,\nA,{second}")
     == "parking.csv, line 4: \"A\" {repeat_problem}"
+}
+
+test "a spot can't have more fixed trucks than its capacity" {
+  expect complaint(:parking, "junction,capacity,fixed\nA,2,2\nB,0,0") == "nothing"
+  expect complaint(:parking, "junction,capacity,fixed\nA,,1000\nB,0,1")
+    == `parking.csv, line 3: "fixed" is 1, but "capacity" is only 0`
 }
 
 test "a damaged file is read or refused, without a panic" (file: File, position: u8, byte: u8?) {
@@ -150,8 +156,7 @@ test "a damaged file is read or refused, without a panic" (file: File, position:
 
 test "a town holds all that its files say, and nothing else" (seed: u64) {
   var rng = random.new(seed)
-  plain = draw_town(edit rng, 12)
-  town = each(plain, with_random_capacities(plain, seed))
+  town = of_kind(draw_town(edit rng, 12), each(0..4), seed)
   fleet = rng.below(1000)
   texts = sheets_of(edit rng, town, fleet).map(sheet => sheet.spell(edit rng).text)
 
@@ -172,7 +177,7 @@ fn spoil(edit rng: Rng, file: File, edit sheet: Sheet, slip: Slip) -> (Int, Text
   column = rng.below(sheet.header.size)
   match slip {
     :empty_cell => {
-      if sheet.header[column] == "capacity" { return none }
+      if sheet.header[column] is "capacity" | "fixed" { return none }
 
       // A note keeps the row from being blank.
       sheet.header.push("remark")
@@ -184,7 +189,7 @@ fn spoil(edit rng: Rng, file: File, edit sheet: Sheet, slip: Slip) -> (Int, Text
       (value, problem) = match sheet.header[column] {
         "minutes" => ("2.0005", "a number of minutes from 0 to 1000000, with at most 3 decimals")
         "trucks" => ("2.5", "a number of trucks")
-        "capacity" => ("1001", "a whole number from 0 to 1000")
+        "capacity" | "fixed" => ("1001", "a whole number from 0 to 1000")
         else => ("MILL", "in junctions.csv")
       }
 
@@ -210,8 +215,7 @@ fn spoil(edit rng: Rng, file: File, edit sheet: Sheet, slip: Slip) -> (Int, Text
 
 test "a mistake in any row of a drawn file is pointed out, on its own line" (seed: u64) {
   var rng = random.new(seed)
-  town = draw_town(edit rng, 12)
-  sound = sheets_of(edit rng, each(town, with_random_capacities(town, seed)), 3)
+  sound = sheets_of(edit rng, of_kind(draw_town(edit rng, 12), each(0..4), seed), 3)
   for file in File.all {
     for slip in Slip.all {
       var sheets = copy sound

@@ -64,6 +64,8 @@ fn read_input(options: Options) -> (Town, Int) {
     }
   }
 
+  claim if succeeds { result.0.fixed_count() <= result.1 }
+
   folder = options.folder.path()
   town = input.parse_town(
     read_file(folder, :junctions),
@@ -71,7 +73,9 @@ fn read_input(options: Options) -> (Town, Int) {
     read_file(folder, :parking),
   )
 
-  (town, options.trucks else input.parse_fleet(read_file(folder, :fleet)))
+  fleet = options.trucks else input.parse_fleet(read_file(folder, :fleet))
+  input.check_fleet(town, fleet)
+  (town, fleet)
 }
 
 // Stops at the time limit, or once its task is canceled.

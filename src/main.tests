@@ -3,7 +3,7 @@ import random
 import sockets { FakeSignals }
 import server/scenarios { CommandResult, read_file_bytes, run_command, start_command, write_file }
 import ./drawn { draw_town, sheets_of }
-import ./model { town_of, with_random_capacities }
+import ./model { fixed_of, of_kind, town_of }
 import ./model_report { check_report }
 
 // A one-way ring of three junctions, with a two-way lane out to the Farm.
@@ -269,11 +269,16 @@ test "a report that can't be written isn't a success" with scenarios {
   })
 }
 
+fn too_many_fixed(fixed: Int, fleet: Int) -> CommandResult {
+  refusal(
+    "parking.csv: the \"fixed\" column adds up to {fixed}, but the fleet size is only {fleet}"
+  )
+}
+
 test "drawn files get the model's report and exit code" (seed: u64) with scenarios {
   var rng = random.new(seed)
   with_town(() => {
-    plain = draw_town(edit rng, 6)
-    town = each(plain, with_random_capacities(plain, seed))
+    town = of_kind(draw_town(edit rng, 6), each(0..4), seed)
     for fleet in 0..=6 {
       for at, sheet in sheets_of(edit rng, town, fleet) {
         name = ["junctions", "roads", "parking", "fleet"][at]
@@ -281,6 +286,11 @@ test "drawn files get the model's report and exit code" (seed: u64) with scenari
       }
 
       finished = run_command("town")
+      if fleet < fixed_of(town).size {
+        expect finished == too_many_fixed(fixed_of(town).size, fleet)
+        continue
+      }
+
       expect finished.exit_code == check_report(town, fleet, finished.stdout)
       expect finished.exit_code != 3 and finished.stderr == ""
 
@@ -351,5 +361,119 @@ test "junctions that no truck or only one can wait for are listed apart" with sc
 
         """,
     }
+  })
+}
+
+test "other trucks may join a fixed one" with scenarios {
+  with_town(() => {
+    write_street()
+    write_file(
+      "town/parking.csv",
+      "Junction,Fixed,note,Capacity\nEast,1,contract,\nCenter,,,1\nMill,0,,1\nWest,,,1\n",
+    )
+    write_file("town/fleet.csv", "trucks\n4\n")
+    expect run_command("town") == CommandResult {
+      stdout: """
+        Best placement for 4 trucks (1 fixed). No other has a lower worst time.
+
+          truck 1 at East (fixed)
+          truck 2 at East
+          truck 3 at Mill
+          truck 4 at West
+
+        Worst time:    7 min
+        To junction:   Park
+        Missing truck: truck 3 at Mill
+        Answered by:   truck 1 at East
+
+        """,
+    }
+  })
+}
+
+test "my own placement is scored, whatever the time limit" with scenarios {
+  with_town(() => {
+    write_street()
+    write_file("town/parking.csv", "junction,fixed\nEast,1\nCenter,\nWest,2\n")
+    write_file("town/fleet.csv", "trucks\n5\n")
+    expect run_command("town --trucks 3 --time-limit 0s") == CommandResult {
+      stdout: """
+        Your own placement of 3 trucks. No other was tried.
+
+          truck 1 at East (fixed)
+          truck 2 at West (fixed)
+          truck 3 at West (fixed)
+
+        Worst time:    13.5 min
+        To junction:   East
+        Missing truck: truck 1 at East
+        Answered by:   truck 2 at West
+
+        """,
+    }
+  })
+}
+
+test "leftover trucks are split into those that fit and those that don't" with scenarios {
+  with_town(() => {
+    write_street()
+    write_file(
+      "town/parking.csv",
+      "junction,capacity,fixed\nPark,4,3\nMill,3,1\nEast,1,\nWest,0,\n",
+    )
+    write_file("town/fleet.csv", "trucks\n9\n")
+    expect run_command("town") == CommandResult {
+      stdout: """
+        Best placement for 9 trucks (4 fixed). No other has a lower worst time.
+
+          truck 1 at Park (fixed)
+          truck 2 at Park (fixed)
+          truck 3 at Park (fixed)
+          truck 4 at Mill (fixed)
+          truck 5 at Mill
+          truck 6 at East
+          2 trucks more at any parking spot with room, since a third truck at a spot never helps
+          1 truck more with no room at any parking spot
+
+        Worst time:    6.5 min
+        To junction:   East
+        Missing truck: truck 6 at East
+        Answered by:   truck 1 at Park
+
+        """,
+    }
+  })
+}
+
+test "the smallest fleet leaves the fixed trucks where they are" with scenarios {
+  with_town(() => {
+    write_file("town/junctions.csv", "junction\nTown\nHill\nQuarry\n")
+    write_file("town/roads.csv", "from,to,minutes\nHill,Quarry,2\nQuarry,Hill,2\nHill,Town,5\n")
+    write_file("town/parking.csv", "junction,capacity,fixed\nTown,,1\nHill,1,1\nQuarry,1,\n")
+    expect run_command("town") == CommandResult {
+      exit_code: 1,
+      stdout: """
+        NO PLACEMENT of 2 trucks (2 fixed) lets two trucks reach every junction.
+
+        It takes at least 3 trucks (2 fixed). No road leads into these areas, so each needs two of its own:
+          Hill, and 1 other junction that can reach it
+
+        """,
+    }
+  })
+}
+
+test "a repeated spot with limits, and more fixed trucks than the fleet, are refused"
+    with scenarios {
+  with_town(() => {
+    write_street()
+    write_file("town/fleet.csv", "trucks\n4\n")
+    write_file("town/parking.csv", "junction,capacity,fixed\nMill,1,\nPark,2,2\nMill,1,\n")
+    expect run_command("town") == refusal(
+      `parking.csv, line 4: "Mill" is listed twice. A spot with limits can only have one row`
+    )
+
+    write_file("town/parking.csv", "junction,fixed\nMill,2\nPark,1\n")
+    expect run_command("town --trucks 2") == too_many_fixed(3, 2)
   })
 }
