@@ -84,16 +84,37 @@ pub fn Coverage.new(town: Town, placement: [Size]) -> Coverage {
   claim result.placement == placement and result.is_true_of(town)
 
   var coverage = Coverage { placement: [], nearest: List.filled(town.names.size, Nearest {}) }
-  for spot in placement { coverage.add_truck(town, spot) }
+  var times = List<Int>()
+  for truck, spot in placement {
+    invariant coverage.placement == placement[..truck] and coverage.is_true_of(town)
+    invariant truck == 0 or are_times_from(town, placement[truck - 1], times)
+
+    // A spot may have a thousand fixed trucks, so a run of them shares its times.
+    if truck == 0 or placement[truck - 1] != spot { times = town.times_from(spot) }
+    coverage.add_timed(town, spot, times)
+  }
 
   coverage
+}
+
+spec fn are_times_from(town: Town, spot: Size, times: [Int]) -> Bool {
+  times.size == town.names.size and every goal, time in times {
+    not town.can_drive(spot, goal, time - 1)
+      and (time == no_route or town.can_drive(spot, goal, time))
+  }
 }
 
 pub fn Coverage.add_truck(edit self, town: Town, spot: Size) {
   proved require @is_true_of(town)
   claim @placement == old @placement + [spot] and @is_true_of(town)
 
-  times = town.times_from(spot)
+  @add_timed(town, spot, town.times_from(spot))
+}
+
+fn Coverage.add_timed(edit self, town: Town, spot: Size, times: [Int]) {
+  proved require @is_true_of(town), are_times_from(town, spot, times)
+  claim @placement == old @placement + [spot] and @is_true_of(town)
+
   truck = @placement.size
   for junction, time in times {
     @nearest[junction] = @nearest[junction].with_truck(truck, time)
