@@ -126,7 +126,7 @@ fn needing_more_than(needs: [Size], count: Int) -> BitSet {
 fn without_outdone(take open: List<Candidate>, needs: [Size], trucks: Int) -> List<Candidate> {
   proved require are_distinct(open)
   claim if has_answer(old open, needs, trucks) { has_answer(result, needs, trucks) }
-  claim are_distinct(result) and every each in result { each.room > 0 and (old open).has(each) }
+  claim are_distinct(result) and every each in result { each.room > 0 and is_among(old open, each) }
 
   spec all = open
   needing_several = needing_more_than(needs, 1)
@@ -134,7 +134,7 @@ fn without_outdone(take open: List<Candidate>, needs: [Size], trucks: Int) -> Li
   var kept = List<Candidate>()
   for at, candidate in take open {
     invariant are_distinct(kept)
-    invariant every each in kept { each.room > 0 and all[..at].has(each) }
+    invariant every each in kept { each.room > 0 and is_among(all[..at], each) }
     invariant every i in 0..at { is_kept_or_spare(kept, all[i], needs) }
 
     most = if candidate.reach.has_any(needing_several) { largest_need } else { 1 }

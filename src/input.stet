@@ -1,5 +1,7 @@
 // Reads the dispatcher's CSV files. Each has a header row, and may have columns that aren't used.
 // The csv library is given one line at a time, so that a stray quote can't hide the lines below it.
+part proofs/input
+
 import csv
 import ./town { Limits, Minutes, Road, Town, no_limit }
 
@@ -250,11 +252,13 @@ spec fn are_spots(
 }
 
 spec fn is_spot(spot: Size, limits: Limits, names: [Text], row: [List<u8>]) -> Bool {
+  opaque
+
   row is [name, ..] and is_named(spot, names, name) and are_limits(limits, row)
 }
 
 spec fn are_limits(limits: Limits, row: [List<u8>]) -> Bool {
-  row is [_, capacity, fixed]
+  row is [_, capacity, fixed, ..]
     and is_count(limits.capacity, capacity, no_limit)
     and is_count(limits.fixed, fixed, 0)
 }
@@ -393,8 +397,25 @@ fn parse_spots(text: Str, numbers: Map<Text, Size>) -> (List<Size>, Map<Size, Li
       )
     }
 
+    spec (spots_before, limits_before) = (spots.keys(), limits)
     spots.add(spot)
     if given is some(own) { limits[spot] = own }
+    prove every each in spots_before {
+      spots.keys().has(each) and limits.get(each) == limits_before.get(each)
+    }
+
+    prove is_spot(spot, limits.get(spot) else Limits {}, numbers.keys(), all[done])
+    proof one_more_spot(
+      spots_before,
+      limits_before,
+      spots.keys(),
+      limits,
+      numbers.keys(),
+      all[..done],
+      all[done],
+      spot,
+    )
+    prove all[..done + 1] == all[..done] + [all[done]]
     spec done += 1
   }
 

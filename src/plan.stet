@@ -7,10 +7,12 @@
 part proofs/plan
 
 import bitset { BitSet }
-import ./candidates { Candidate, has_answer, is_answer, offers }
+import ./candidates { Candidate, has_answer, is_answer, offers, trucks_at }
 import ./cover
 import ./gaps { has_placement }
-import ./placement { Tally, are_fixed, fixed_are_included, fixed_trucks, is_allowed, others }
+import ./placement {
+  Tally, are_fixed, fixed_are_included, fixed_trucks, is_allowed, keeps_limits, others,
+}
 import ./response { Coverage, Nearest, WorstCase, is_worst_case, serves }
 import ./town { Town }
 

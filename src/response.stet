@@ -1,5 +1,7 @@
 // How quickly a placement responds when one of its trucks is busy. A placement is a list with the
 // junction at which each truck waits, and a truck is known by its position in that list.
+part proofs/response
+
 import ./town { Town, no_route }
 
 // While `busy` is on a job, `responder` is the quickest to `junction`, and takes `time`.
@@ -165,5 +167,7 @@ pub fn WorstCase.renumbered(self, town: Town, placement: [Size]) -> WorstCase {
   }
 
   if pair.backup_time != @time or @time == no_route { panic("the trucks are the same") }
-  WorstCase { ..self, busy: pair.first, responder: pair.backup }
+  case = WorstCase { ..self, busy: pair.first, responder: pair.backup }
+  proof worst_case_stays(town, placement, self, pair, case)
+  case
 }

@@ -29,6 +29,11 @@ proof fn same_ones_do(open: [Candidate], same: [Candidate], needs: [Size], truck
   claim if has_answer(open, needs, trucks) { has_answer(same, needs, trucks) }
 }
 
+// Unlike `has`, this tells the prover that the two reach the same junctions.
+spec fn is_among(open: [Candidate], candidate: Candidate) -> Bool {
+  any each in open { identical(each, candidate) }
+}
+
 spec fn needs_at_most(candidate: Candidate, needs: [Size], most: Int) -> Bool {
   every junction, need in needs {
     if candidate.reach.has(junction) { need <= most }
@@ -39,11 +44,11 @@ spec fn needs_at_most(candidate: Candidate, needs: [Size], most: Int) -> Bool {
 spec fn stand_in(one: Candidate, other: Candidate, candidate: Candidate, needs: [Size]) -> Bool {
   dominates(one, candidate, needs)
     and dominates(other, candidate, needs)
-    and needs_at_most(
-      candidate,
-      needs,
-      one.room + if one.spot == other.spot { 0 } else { other.room },
-    )
+    and needs_at_most(candidate, needs, room_of(one, other))
+}
+
+spec fn room_of(one: Candidate, other: Candidate) -> Int {
+  if one.spot == other.spot { one.room } else { one.room + other.room }
 }
 
 spec fn is_outdone(kept: [Candidate], candidate: Candidate, needs: [Size]) -> Bool {
@@ -70,7 +75,7 @@ proof fn truck_can_move(
   wider: Candidate,
 ) {
   require are_distinct(open), is_answer(team, open, needs, trucks), 0 <= at < team.size
-  require open.has(wider), dominates(wider, team[at], needs)
+  require is_among(open, wider), dominates(wider, team[at], needs)
   require trucks_at(team, wider.spot) < wider.room
   claim is_answer(team.with_item_at(at, wider), open, needs, trucks)
 }
@@ -85,15 +90,45 @@ proof fn truck_can_go(
   other: Candidate,
 ) {
   require are_distinct(open), is_answer(team, open, needs, trucks), 0 <= at < team.size
-  require open.has(one), open.has(other), team[at].spot != one.spot, team[at].spot != other.spot
+  require is_among(open, one),
+    is_among(open, other),
+    team[at].spot != one.spot,
+    team[at].spot != other.spot
   require dominates(one, team[at], needs), dominates(other, team[at], needs)
+  require trucks_at(team, one.spot) >= one.room, trucks_at(team, other.spot) >= other.room
   require every junction, need in needs {
-    if team[at].reach.has(junction) {
-      need <= team.count(member => member.spot == one.spot or member.spot == other.spot)
-    }
+    if need > 0 and team[at].reach.has(junction) { need <= room_of(one, other) }
   }
 
   claim is_answer(team.without(at), open, needs, trucks)
+
+  rest = team.without(at)
+  members_reach_as_far(team, open, needs, trucks, one)
+  members_reach_as_far(team, open, needs, trucks, other)
+  prove every junction in 0..needs.size {
+    rest.count(member => member.reach.has(junction)) >= needs[junction]
+  } by {
+    if needs[junction] > 0 and team[at].reach.has(junction) {
+      prove rest.count(member => member.spot == one.spot or member.spot == other.spot)
+        >= room_of(one, other)
+      prove every member in rest {
+        if member.spot == one.spot or member.spot == other.spot { member.reach.has(junction) }
+      }
+    }
+  }
+}
+
+proof fn members_reach_as_far(
+  team: [Candidate],
+  open: [Candidate],
+  needs: [Size],
+  trucks: Int,
+  own: Candidate,
+) {
+  require are_distinct(open), is_answer(team, open, needs, trucks), is_among(open, own)
+  claim every member in team {
+    if member.spot == own.spot { holds(own, member, team, needs) }
+  }
 }
 
 proof fn strays_can_leave(
@@ -103,7 +138,7 @@ proof fn strays_can_leave(
   needs: [Size],
   trucks: Int,
 ) {
-  require are_distinct(open), every each in kept { open.has(each) }
+  require are_distinct(open), every each in kept { is_among(open, each) }
   require every each in open { is_kept_or_spare(kept, each, needs) }
   require is_answer(team, open, needs, trucks)
   claim has_answer(kept, needs, trucks)
@@ -127,12 +162,19 @@ proof fn strays_can_leave(
       }
     }
   } else {
+    prove every member in team { offers(kept, member, trucks_at(team, member.spot), needs) } by {
+      prove has_room(kept, member.spot, 0)
+      if kept.first_where(each => each.spot == member.spot) is some(own) {
+        members_reach_as_far(team, open, needs, trucks, own)
+      }
+    }
+
     prove is_answer(team, kept, needs, trucks)
   }
 }
 
 proof fn outdone_ones_are_unused(open: [Candidate], kept: [Candidate], needs: [Size], trucks: Int) {
-  require are_distinct(open), every each in kept { open.has(each) }
+  require are_distinct(open), every each in kept { is_among(open, each) }
   require every each in open { is_kept_or_spare(kept, each, needs) }
   claim if has_answer(open, needs, trucks) { has_answer(kept, needs, trucks) }
 
@@ -173,6 +215,16 @@ proof fn others_finish(
     remaining(needs, open[pick]),
     trucks - 1,
   )
+
+  rest = team.without(at)
+  after = after_truck(open, pick)
+  left = remaining(needs, open[pick])
+  prove every member in rest { offers(after, member, trucks_at(rest, member.spot), left) } by {
+    prove offers(open, member, trucks_at(team, member.spot), needs)
+    if open.find_where(each => holds(each, member, team, needs)) is some(own) {
+      prove holds(after[own], member, rest, left)
+    }
+  }
 }
 
 pub proof fn used_or_not(open: [Candidate], needs: [Size], trucks: Int, pick: Int) {

@@ -19,6 +19,17 @@ proof fn no_fleet_reaches(town: Town, junction: Int) {
   require 0 <= junction < town.names.size,
     is_cut_off(town, junction) or has_one_truck(town, junction)
   claim every fleet: Int { not has_placement(town, fleet) }
+
+  prove every rival: List<Size> {
+    if keeps_limits(town, rival) { trucks_reaching(town, rival, junction) < 2 }
+  } by {
+    prove every spot in rival { town.capacity(spot) > 0 }
+    if town.spots.first_where(spot => supply.supplies(town, spot, junction)) is some(only) {
+      prove trucks_reaching(town, rival, junction) <= rival.count_of(only)
+    } else {
+      prove trucks_reaching(town, rival, junction) == 0
+    }
+  }
 }
 
 proof fn route_starts_inside(town: Town, area: [Size], route: [Road], start: Size, goal: Size) {

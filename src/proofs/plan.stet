@@ -12,14 +12,6 @@ proof fn less_time_is_no_better(town: Town, fleet: Int, limit: Int, shorter: Int
   claim if shorter <= limit { is_out_of_reach(town, fleet, shorter) }
 }
 
-// Whichever truck answers a junction may be the busy one, so another can answer it too.
-proof fn two_reach(town: Town, rival: [Size], junction: Int, target: Int) {
-  require serves(town, rival, target), 0 <= junction < town.names.size
-  claim rival.count(spot => town.can_drive(spot, junction, target)) >= 2
-
-  prove response.has_responder(town, rival, junction, 0, target)
-}
-
 proof fn free_trucks_meet_need(
   town: Town,
   rival: [Size],
@@ -32,9 +24,57 @@ proof fn free_trucks_meet_need(
   require each.is_true_of(town, fixed)
   claim free.count(spot => town.can_drive(spot, each.junction, target)) >= each.need(target)
 
-  two_reach(town, rival, each.junction, target)
+  response.two_reach(town, rival, each.junction, target)
   prove fixed.count(spot => town.can_drive(spot, each.junction, target))
     <= each.fixed_times.count(time => time <= target)
+}
+
+spec fn team_at(town: Town, open: [Candidate], free: [Size]) -> [Candidate] {
+  free.map(spot => candidate_at(town, open, spot))
+}
+
+proof fn team_reaches(
+  town: Town,
+  fixed: [Size],
+  free: [Size],
+  open: [Candidate],
+  watched: [Watched],
+  number: Int,
+  target: Int,
+) {
+  require are_candidates(town, open, watched, target), every spot in free { town.spots.has(spot) }
+  require 0 <= number < watched.size, watched[number].is_true_of(town, fixed)
+  claim team_at(town, open, free).count(member => member.reach.has(number))
+    >= free.count(spot => town.can_drive(spot, watched[number].junction, target))
+
+  prove every spot in free {
+    if town.can_drive(spot, watched[number].junction, target) {
+      candidate_at(town, open, spot).reach.has(number)
+    }
+  }
+}
+
+proof fn team_fits(
+  town: Town,
+  rival: [Size],
+  fixed: [Size],
+  free: [Size],
+  open: [Candidate],
+  watched: [Watched],
+  needs: [Size],
+  target: Int,
+) {
+  require are_candidates(town, open, watched, target), every spot in free { town.spots.has(spot) }
+  require are_fixed(town, fixed), keeps_limits(town, rival), is_permutation(rival, fixed + free)
+
+  spec team = team_at(town, open, free)
+  claim every member in team { offers(open, member, trucks_at(team, member.spot), needs) }
+
+  prove every spot in free { candidate_at(town, open, spot).spot == spot }
+  prove every at, member in team { offers(open, member, trucks_at(team, member.spot), needs) } by {
+    prove trucks_at(team, free[at]) == free.count_of(free[at])
+    prove rival.count_of(free[at]) == fixed.count_of(free[at]) + free.count_of(free[at])
+  }
 }
 
 proof fn rivals_are_answers(
@@ -58,12 +98,17 @@ proof fn rivals_are_answers(
   } by {
     free = others(rival, fixed)
     fixed_are_included(town, fixed, rival)
-    team = free.map(spot => candidate_at(town, open, spot))
+    team = team_at(town, open, free)
+    prove every spot in free { town.spots.has(spot) }
+    team_fits(town, rival, fixed, free, open, watched, needs, target)
     prove every number in 0..needs.size {
       team.count(member => member.reach.has(number)) >= needs[number]
     } by {
       free_trucks_meet_need(town, rival, fixed, free, watched[number], target)
+      team_reaches(town, fixed, free, open, watched, number, target)
     }
+
+    prove is_answer(team, open, needs, fleet - fixed.size)
   }
 }
 
