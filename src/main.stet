@@ -86,6 +86,13 @@ fn search(town: Town, fleet: Int, time_limit: Duration) -> Plan {
   claim if succeeds and result.is_best() { result.is_unbeaten(town, fleet) }
   claim if succeeds and fleet == town.fixed_count() { result.is_best() }
 
+  // However soon it stops, no truck is sent to a full spot, and no fixed one is moved.
+  claim if succeeds {
+    every spot, given in town.limits {
+      given.fixed <= result.placement.count_of(spot) <= given.capacity
+    }
+  }
+
   start = Clock.monotonic()
   plan.find(town, fleet, () => Clock.monotonic() - start >= time_limit or not tasks.yield_now())
 }

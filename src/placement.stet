@@ -11,6 +11,16 @@ pub spec fn keeps_limits(town: Town, placement: [Size]) -> Bool {
   }
 }
 
+// The code and the claims share `capacity` and `fixed_at`, so this says it again without them.
+claim every town: Town {
+  every trucks: List<Size> {
+    keeps_limits(town, trucks)
+      == ((every spot in trucks { town.spots.has(spot) }) and every spot, given in town.limits {
+        given.fixed <= trucks.count_of(spot) <= given.capacity
+      })
+  }
+}
+
 pub spec fn is_allowed(town: Town, fleet: Int, placement: [Size]) -> Bool {
   placement.size <= fleet and keeps_limits(town, placement)
 }
