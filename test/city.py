@@ -37,10 +37,14 @@ def check_figures(city, fleet, report):
     roads = {name: [] for [name] in rows(city, "junctions")}
     for start, end, minutes in rows(city, "roads"):
         roads[start].append((end, thousandths(minutes)))
-    spots = re.findall(r"^  truck \d+ at (.*)", report, re.M)
-    assert len(spots) == fleet and set(spots) <= {name for [name] in rows(city, "parking")}, report
+    spots = re.findall(r"^  truck \d+ at (\S+)", report, re.M)
+    parking = rows(city, "parking")
+    assert len(spots) == fleet and set(spots) <= {name for name, *_ in parking}, report
+    for name, capacity, fixed in (row for row in parking if len(row) == 3):
+        assert int(fixed or 0) <= spots.count(name) <= int(capacity or fleet), report
 
-    trucks = [times_from(spot, roads) for spot in spots]
+    times_by_spot = {spot: times_from(spot, roads) for spot in set(spots)}
+    trucks = [times_by_spot[spot] for spot in spots]
     worst = thousandths(re.search(r"Worst time: +(\S+)", report)[1])
     assert worst == max(sorted(times[name] for times in trucks)[1] for name in roads), report
     junction = re.search(r"To junction: +(.*)", report)[1]
@@ -63,6 +67,13 @@ def expect(run, city, fleet, exit_code, verdict):
     return report
 
 
+def set_limits(city, limits_at):
+    """Gives the spots their "capacity,fixed" cells, by their position in parking.csv."""
+    lines = [f"{name},{limits_at(at)}\n" for at, (name, *_) in enumerate(rows(city, "parking"))]
+    with open(f"{city}/parking.csv", "w") as file:
+        file.writelines(["junction,capacity,fixed\n", *lines])
+
+
 # A handful of trucks among 100,000 junctions.
 subprocess.run([sys.executable, MAKE_CITY, "large", "317", "2000"], check=True)
 expect(start("large", 5, "1m"), "large", 5, 0, "Best placement")
@@ -81,6 +92,17 @@ interrupted = start("hard", 40, "10m")
 time.sleep(3)
 interrupted.send_signal(signal.SIGINT)
 expect(interrupted, "hard", 40, 3, "SEARCH CUT SHORT")
+
+# Every spot is a lay-by, and then some are closed or larger, and two trucks are fixed.
+set_limits("hard", lambda at: "1,")
+expect(start("hard", 8, "30s"), "hard", 8, 0, "Best placement for 8 trucks.")
+set_limits("hard", lambda at: "1,1" if at < 2 else ["1,", "1,", "0,", "2,", ","][at % 5])
+expect(start("hard", 8, "30s"), "hard", 8, 0, "Best placement for 8 trucks (2 fixed).")
+expect(start("hard", 40, "1s"), "hard", 40, 3, "SEARCH CUT SHORT")
+
+# The most trucks that a spot can have fixed, with no time to search.
+set_limits("hard", lambda at: "1000,1000" if at < 2 else ",")
+expect(start("hard", 2000, "0s"), "hard", 2000, 0, "Your own placement of 2,000 trucks.")
 
 # Just timing 4,000 trucks takes long, and a second Ctrl-C doesn't wait for that.
 impatient = start("large", 4000, "10m")

@@ -13,8 +13,8 @@ def write(name, header, rows):
         file.write("\n".join([header, *rows]))
 
 
-def expect(parking, lines):
-    write("parking", "junction", parking)
+def expect(parking, lines, header="junction"):
+    write("parking", header, parking)
     run = subprocess.run([os.environ["PROGRAM"], "town"], capture_output=True, text=True, timeout=60)
     heading = ["NO PLACEMENT of 9 trucks lets two trucks reach every junction.", ""]
     assert run.returncode == 1, (run.returncode, run.stderr)
@@ -38,4 +38,12 @@ expect(
         "  ring 0, and 199,999 other junctions that can reach it",
     ]
     + [f"  {name}" for name in islands],
+)
+expect(
+    [f"{name},0" for name in islands] + [f"{ring[-1]},1"],
+    ["More trucks won't help. No parking spot has a route to:"]
+    + [f"  {name}" for name in islands]
+    + ["", "More trucks won't help. Only one truck can wait with a route to:"]
+    + [f"  {name}" for name in ring],
+    header="junction,capacity",
 )
