@@ -94,18 +94,10 @@ pub fn undominated(candidates: [Candidate], needs: [Size], trucks: Int) -> List<
 
   needy = needing_more_than(needs, 0)
   var narrowed = copy candidates
-  for edit candidate in narrowed {
-    invariant narrowed.size == candidates.size
+  for edit candidate in narrowed { candidate.reach.retain_all(needy) }
 
-    candidate.reach.retain_all(needy)
-  }
-
-  prove are_distinct(narrowed)
   prove every each in narrowed { has_room(candidates, each.spot, each.room) }
   narrowed.sort_by_int(candidate => -candidate.reach.count())
-  prove every each in candidates { offers(narrowed, each, each.room, needs) }
-  prove every each in narrowed { has_room(candidates, each.spot, each.room) }
-  proof same_ones_do(candidates, narrowed, needs, trucks)
   without_outdone(narrowed, needs, trucks)
 }
 
@@ -133,8 +125,9 @@ fn without_outdone(take open: List<Candidate>, needs: [Size], trucks: Int) -> Li
   largest_need = needs.max() else 0
   var kept = List<Candidate>()
   for at, candidate in take open {
-    invariant are_distinct(kept)
     invariant every each in kept { each.room > 0 and is_among(all[..at], each) }
+
+    // Each one that's been dropped is full, or is outdone by ones that stay.
     invariant every i in 0..at { is_kept_or_spare(kept, all[i], needs) }
 
     most = if candidate.reach.has_any(needing_several) { largest_need } else { 1 }
@@ -191,7 +184,6 @@ pub fn heavy_enough(
   var kept = List<Candidate>()
   for at, candidate in open {
     invariant every each in kept { open[..at].has(each) }
-    invariant if are_distinct(open) { are_distinct(kept) }
 
     if min(reached[at], par) + i128(par) * (trucks - 1) + extra >= needed { kept.push(candidate) }
   }

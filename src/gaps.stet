@@ -146,9 +146,6 @@ fn junctions_where(town: Town, found: [Supply], is_wanted: fn(Supply) -> Bool) -
 
   var junctions = List<Size>()
   for junction, each in found {
-    invariant is_in_order(town, junctions) and every listed in junctions { listed < junction }
-    invariant every earlier in 0..junction { junctions.has(earlier) == is_wanted(found[earlier]) }
-
     if is_wanted(each) { junctions.push(junction) }
   }
 

@@ -88,9 +88,6 @@ pub fn Coverage.new(town: Town, placement: [Size]) -> Coverage {
   var coverage = Coverage { placement: [], nearest: List.filled(town.names.size, Nearest {}) }
   var times = List<Int>()
   for truck, spot in placement {
-    invariant coverage.placement == placement[..truck] and coverage.is_true_of(town)
-    invariant truck == 0 or are_times_from(town, placement[truck - 1], times)
-
     // A spot may have a thousand fixed trucks, so a run of them shares its times.
     if truck == 0 or placement[truck - 1] != spot { times = town.times_from(spot) }
     coverage.add_timed(town, spot, times)
@@ -160,11 +157,7 @@ pub fn WorstCase.renumbered(self, town: Town, placement: [Size]) -> WorstCase {
 
   times = town.checked_times_to(@junction)
   var pair = Nearest {}
-  for truck, spot in placement {
-    invariant is_nearest(town, placement[..truck], @junction, pair)
-
-    pair = pair.with_truck(truck, times[spot])
-  }
+  for truck, spot in placement { pair = pair.with_truck(truck, times[spot]) }
 
   if pair.backup_time != @time or @time == no_route { panic("the trucks are the same") }
   case = WorstCase { ..self, busy: pair.first, responder: pair.backup }

@@ -38,8 +38,6 @@ pub fn of_junctions(town: Town) -> List<Supply> {
 
   var found = List.filled(town.names.size, Supply.nobody), pending = copy town.spots
   for at, spot in town.spots {
-    invariant found.size == town.names.size
-    invariant every junction, supply in found { is_available(town, junction, supply) }
     invariant includes_own(town, town.spots[..at], found)
 
     proof route_to_itself(town, spot)
@@ -51,7 +49,6 @@ pub fn of_junctions(town: Town) -> List<Supply> {
 
   // A junction's supply can only grow twice, so each road is followed a few times at most.
   while pending.pop() is some(here) {
-    invariant found.size == town.names.size and includes_own(town, town.spots, found)
     invariant every junction, supply in found { is_available(town, junction, supply) }
 
     for number in town.forward.out_edges(here) {

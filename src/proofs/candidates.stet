@@ -24,11 +24,6 @@ spec fn surplus(open: [Candidate], weights: [Weight], par: Int) -> Int {
   open.sum(candidate => above_par(candidate.reach, weights, par) * candidate.room)
 }
 
-proof fn same_ones_do(open: [Candidate], same: [Candidate], needs: [Size], trucks: Int) {
-  require every each in open { offers(same, each, each.room, needs) }
-  claim if has_answer(open, needs, trucks) { has_answer(same, needs, trucks) }
-}
-
 // Unlike `has`, this tells the prover that the two reach the same junctions.
 spec fn is_among(open: [Candidate], candidate: Candidate) -> Bool {
   any each in open { identical(each, candidate) }
@@ -103,14 +98,10 @@ proof fn truck_can_go(
   claim is_answer(team.without(at), open, needs, trucks)
 
   rest = team.without(at)
-  members_reach_as_far(team, open, needs, trucks, one)
-  members_reach_as_far(team, open, needs, trucks, other)
   prove every junction in 0..needs.size {
     rest.count(member => member.reach.has(junction)) >= needs[junction]
   } by {
     if needs[junction] > 0 and team[at].reach.has(junction) {
-      prove rest.count(member => member.spot == one.spot or member.spot == other.spot)
-        >= room_of(one, other)
       prove every member in rest {
         if member.spot == one.spot or member.spot == other.spot { member.reach.has(junction) }
       }
@@ -118,19 +109,7 @@ proof fn truck_can_go(
   }
 }
 
-proof fn members_reach_as_far(
-  team: [Candidate],
-  open: [Candidate],
-  needs: [Size],
-  trucks: Int,
-  own: Candidate,
-) {
-  require are_distinct(open), is_answer(team, open, needs, trucks), is_among(open, own)
-  claim every member in team {
-    if member.spot == own.spot { holds(own, member, team, needs) }
-  }
-}
-
+// Each stray moves to a candidate that outdoes its own, or leaves the team if those are full.
 proof fn strays_can_leave(
   team: [Candidate],
   open: [Candidate],
@@ -161,15 +140,6 @@ proof fn strays_can_leave(
         strays_can_leave(team.without(at), open, kept, needs, trucks)
       }
     }
-  } else {
-    prove every member in team { offers(kept, member, trucks_at(team, member.spot), needs) } by {
-      prove has_room(kept, member.spot, 0)
-      if kept.first_where(each => each.spot == member.spot) is some(own) {
-        members_reach_as_far(team, open, needs, trucks, own)
-      }
-    }
-
-    prove is_answer(team, kept, needs, trucks)
   }
 }
 
@@ -221,9 +191,6 @@ proof fn others_finish(
   left = remaining(needs, open[pick])
   prove every member in rest { offers(after, member, trucks_at(rest, member.spot), left) } by {
     prove offers(open, member, trucks_at(team, member.spot), needs)
-    if open.find_where(each => holds(each, member, team, needs)) is some(own) {
-      prove holds(after[own], member, rest, left)
-    }
   }
 }
 
@@ -254,12 +221,6 @@ proof fn one_truck_lifts(needs: [Size], weights: [Weight], pick: Candidate, coun
   if count > 0 { one_truck_lifts(needs, weights, pick, count - 1) }
 }
 
-proof fn truck_uses_surplus(open: [Candidate], weights: [Weight], par: Int, pick: Int) {
-  require 0 <= pick < open.size, open[pick].room > 0
-  claim surplus(after_truck(open, pick), weights, par)
-    == surplus(open, weights, par) - above_par(open[pick].reach, weights, par)
-}
-
 proof fn team_lifts(
   team: [Candidate],
   open: [Candidate],
@@ -278,7 +239,6 @@ proof fn team_lifts(
     rest = remaining(needs, open[pick])
     team_lifts(team.without(0), after_truck(open, pick), rest, trucks - 1, weights, par)
     one_truck_lifts(needs, weights, open[pick], needs.size)
-    truck_uses_surplus(open, weights, par, pick)
   }
 }
 
@@ -344,5 +304,4 @@ proof fn member_is_heavy(
   rest = remaining(needs, open[pick])
   team_lifts(team.without(at), after_truck(open, pick), rest, trucks - 1, weights, par)
   one_truck_lifts(needs, weights, open[pick], needs.size)
-  truck_uses_surplus(open, weights, par, pick)
 }

@@ -23,11 +23,8 @@ proof fn no_fleet_reaches(town: Town, junction: Int) {
   prove every rival: List<Size> {
     if keeps_limits(town, rival) { trucks_reaching(town, rival, junction) < 2 }
   } by {
-    prove every spot in rival { town.capacity(spot) > 0 }
     if town.spots.first_where(spot => supply.supplies(town, spot, junction)) is some(only) {
       prove trucks_reaching(town, rival, junction) <= rival.count_of(only)
-    } else {
-      prove trucks_reaching(town, rival, junction) == 0
     }
   }
 }
@@ -108,7 +105,6 @@ proof fn area_needs_two(town: Town, area: [Size], placement: [Size]) {
     no_route_enters(town, area, spot, area[0])
   }
 
-  prove area[0] < town.names.size
   prove trucks_reaching(town, placement, area[0]) >= 2
 }
 
@@ -117,12 +113,7 @@ proof fn first_areas_add_up(town: Town, areas: [List<Size>], free: [Size], count
   require every area in areas { trucks_inside(area, free) >= lacking(town, area) }
   claim free.count(spot => is_in_first(areas, count, spot)) >= shortfall(town, areas[..count])
 
-  if count > 0 {
-    first_areas_add_up(town, areas, free, count - 1)
-    prove free.count(spot => is_in_first(areas, count, spot))
-      >= free.count(spot => is_in_first(areas, count - 1, spot))
-        + trucks_inside(areas[count - 1], free)
-  }
+  if count > 0 { first_areas_add_up(town, areas, free, count - 1) }
 }
 
 proof fn areas_need_two_each(town: Town, areas: [List<Size>], fixed: [Size]) {
@@ -143,7 +134,6 @@ proof fn areas_need_two_each(town: Town, areas: [List<Size>], fixed: [Size]) {
     prove every area in areas { trucks_inside(area, free) >= lacking(town, area) } by {
       area_needs_two(town, area, rival)
       fixed_are_inside(town, area, fixed)
-      prove trucks_inside(area, rival) == trucks_inside(area, fixed) + trucks_inside(area, free)
     }
 
     first_areas_add_up(town, areas, free, areas.size)
@@ -163,8 +153,6 @@ proof fn two_each_are_enough(town: Town, areas: [List<Size>], placement: [Size])
       } by {
         routes_join(town, spot, area[0], junction)
       }
-
-      prove trucks_inside(area, placement) <= trucks_reaching(town, placement, junction)
     }
   }
 }

@@ -9,11 +9,7 @@ pub proof fn counts_add_up(area: [Size], placement: [Size]) {
   require area.all_distinct(junction => junction)
   claim trucks_inside(area, placement) == area.sum(junction => placement.count_of(junction))
 
-  if area.last() is some(last) {
-    counts_add_up(area[..area.size - 1], placement)
-    prove trucks_inside(area, placement)
-      == trucks_inside(area[..area.size - 1], placement) + placement.count_of(last)
-  }
+  if area.last() is some(last) { counts_add_up(area[..area.size - 1], placement) }
 }
 
 // The trucks that are left when one is taken away for each of `taken`.

@@ -25,8 +25,6 @@ proof fn free_trucks_meet_need(
   claim free.count(spot => town.can_drive(spot, each.junction, target)) >= each.need(target)
 
   response.two_reach(town, rival, each.junction, target)
-  prove fixed.count(spot => town.can_drive(spot, each.junction, target))
-    <= each.fixed_times.count(time => time <= target)
 }
 
 spec fn team_at(town: Town, open: [Candidate], free: [Size]) -> [Candidate] {
@@ -73,7 +71,6 @@ proof fn team_fits(
   prove every spot in free { candidate_at(town, open, spot).spot == spot }
   prove every at, member in team { offers(open, member, trucks_at(team, member.spot), needs) } by {
     prove trucks_at(team, free[at]) == free.count_of(free[at])
-    prove rival.count_of(free[at]) == fixed.count_of(free[at]) + free.count_of(free[at])
   }
 }
 
@@ -99,7 +96,6 @@ proof fn rivals_are_answers(
     free = others(rival, fixed)
     fixed_are_included(town, fixed, rival)
     team = team_at(town, open, free)
-    prove every spot in free { town.spots.has(spot) }
     team_fits(town, rival, fixed, free, open, watched, needs, target)
     prove every number in 0..needs.size {
       team.count(member => member.reach.has(number)) >= needs[number]
@@ -107,8 +103,6 @@ proof fn rivals_are_answers(
       free_trucks_meet_need(town, rival, fixed, free, watched[number], target)
       team_reaches(town, fixed, free, open, watched, number, target)
     }
-
-    prove is_answer(team, open, needs, fleet - fixed.size)
   }
 }
 

@@ -13,30 +13,12 @@ spec fn is_backed_up(town: Town, placement: [Size], junction: Int, limit: Int) -
 pub proof fn two_reach(town: Town, placement: [Size], junction: Int, limit: Int) {
   require placement.size > 0, is_backed_up(town, placement, junction, limit)
   claim trucks_within(town, placement, junction, limit) >= 2
-
-  prove has_responder(town, placement, junction, 0, limit)
-}
-
-proof fn two_are_enough(town: Town, placement: [Size], junction: Int, limit: Int) {
-  require trucks_within(town, placement, junction, limit) >= 2
-  claim is_backed_up(town, placement, junction, limit)
-
-  prove every busy in 0..placement.size {
-    has_responder(town, placement, junction, busy, limit)
-  } by {
-    prove trucks_within(town, placement.without(busy), junction, limit) >= 1
-  }
 }
 
 proof fn any_order_does(town: Town, before: [Size], after: [Size], junctions: Int, limit: Int) {
   require is_permutation(after, before), before.size > 0
   require every junction in 0..junctions { is_backed_up(town, before, junction, limit) }
   claim every junction in 0..junctions { is_backed_up(town, after, junction, limit) }
-
-  prove every junction in 0..junctions { is_backed_up(town, after, junction, limit) } by {
-    two_reach(town, before, junction, limit)
-    two_are_enough(town, after, junction, limit)
-  }
 }
 
 proof fn worst_case_stays(

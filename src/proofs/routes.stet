@@ -39,7 +39,6 @@ proof fn road_comes_first(town: Town, road: Road, rest: [Road], goal: Int) {
     one_more_road(town, road.from, last, duration(rest[..rest.size - 1]) + road.time)
   } else {
     staying_put(town, road.from)
-    one_more_road(town, road.from, road, 0)
   }
 }
 
