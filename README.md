@@ -26,7 +26,8 @@ To try another fleet, or to give the search more than its usual minute:
 
 At the time limit, or at Ctrl-C, you get the quickest placement so far, under the heading SEARCH CUT
 SHORT. If no placement lets two trucks reach every junction, the heading is NO PLACEMENT, and the
-report names each junction that can't be reached, or else says how many trucks it takes and where.
+report names each junction that no truck or only one can wait with a route to, or else says how many
+trucks it takes and where.
 
 ## The files
 The folder has four CSV files, as in [example/](example). Each starts with a header row, and other
@@ -41,13 +42,70 @@ columns are ignored.
 |-|-|-|
 | junctions.csv | `junction` | a junction's name |
 | roads.csv | `from,to,minutes` | a **one-way** road, so a two-way street takes two rows. Minutes are from 0 to 1000000, with at most 3 decimals |
-| parking.csv | `junction` | a junction where trucks may wait. Trucks may share it |
+| parking.csv | `junction`, and optionally `capacity` and `fixed` | a junction where trucks may wait. Trucks may share it, up to its capacity |
 | fleet.csv | `trucks` | the fleet size, in one row |
+
+## Limited room, and trucks that stay put
+parking.csv may have either or both of these columns. Each cell is empty, or a whole number from 0
+to 1000. A spot that fills either cell can only have one row.
+
+| Column | Meaning | If it's empty |
+|-|-|-|
+| `capacity` | The most trucks that may wait there. 0 closes the spot | No limit |
+| `fixed` | How many trucks must wait there. They're part of the fleet, take up room, and may be busy like any other. Others may join them | 0 |
+
+Here Depot is closed, Station and Hospital take one truck each, and one has to stay at Hospital:
+
+```
+junction,capacity,fixed
+Depot,0,
+Station,1,
+Hospital,1,1
+Harbor,,
+```
+```
+Best placement for 4 trucks (1 fixed). No other has a lower worst time.
+
+  truck 1 at Station
+  truck 2 at Hospital (fixed)
+  truck 3 at Harbor
+  truck 4 at Harbor
+
+Worst time:    19.5 min
+To junction:   Hilltop
+Missing truck: truck 2 at Hospital
+Answered by:   truck 1 at Station
+```
+
+### Scoring your own placement
+Fix every truck where it waits today, so that `fixed` adds up to the fleet size in fleet.csv or
+`--trucks`. You get its worst time whatever the time limit, or NO PLACEMENT if some junction doesn't
+have two trucks that can reach it.
+
+```
+junction,fixed
+Depot,1
+Hospital,1
+Harbor,2
+```
+```
+Your own placement of 4 trucks. No other was tried.
+
+  truck 1 at Depot (fixed)
+  truck 2 at Hospital (fixed)
+  truck 3 at Harbor (fixed)
+  truck 4 at Harbor (fixed)
+
+Worst time:    15.5 min
+To junction:   Hilltop
+Missing truck: truck 2 at Hospital
+Answered by:   truck 1 at Depot
+```
 
 ## Exit codes
 | Code | Meaning |
 |-|-|
-| 0 | The placement is the best |
+| 0 | The placement is the best, or is your own |
 | 1 | No placement lets two trucks reach every junction |
 | 2 | A file or an option is wrong |
 | 3 | The search was cut short |
@@ -59,9 +117,10 @@ These times to find the best placement are for made-up street grids (test/make_c
 | Junctions | Parking spots | Trucks | Time |
 |-:|-:|-:|-:|
 | 10,000 | 10,000 | 10 | under 1 s |
+| 10,000 | 10,000, each with room for one | 10 | 1 s |
 | 10,000 | 300 | 25 | 3 s |
 | 100,000 | 2,000 | 10 | 9 s |
-| 1,000,000 | 5,000 | 5 | 50 s, in 250 MB |
+| 1,000,000 | 5,000 | 5 | 50 s, in 275 MB |
 
 With 15 or more trucks and many hundreds of spots, expect that the search may be cut short.
 
@@ -78,36 +137,44 @@ These hold for every run that gets as far as a report.
 - Every line below a header that isn't blank is one row of its own, so no line hides another. A line
   ends at an LF or a CR LF here, and that a CR alone is refused is only tested.
 - The town has every junction, road and spot in those rows, and nothing else. Each road has its own
-  row's direction and time. The fleet is that of `--trucks`, or else of fleet.csv's one row.
+  row's direction and time, and each spot its own row's `capacity` and `fixed`. The fleet is that of
+  `--trucks`, or else of fleet.csv's one row, and has at least as many trucks as are fixed.
 
 **A placement**
-- Trucks only wait where parking is allowed, and there are no more than the fleet has. None is left
-  over unless twice as many as there are spots have been placed.
+- Every plan, even one cut short, is *allowed*: trucks only wait at parking spots, no spot has more
+  than its capacity or fewer than are fixed there, and there are no more than the fleet has.
+- No truck is left over unless every spot is full or has at least two.
 - Whichever truck is busy, another can drive to any junction within the worst time, following each
   road's direction. So a plan leaves no junction out.
 - Without the missing truck that's named, the junction that's named takes exactly the worst time,
   and the truck that's said to answer gets there in that time. No earlier junction in the file
   takes that long.
-- If the report is headed "Best placement", no allowed placement has a lower worst time. Any other
-  plan is headed SEARCH CUT SHORT, and no placement has a worst time below its bound.
+- If the report is headed "Best placement", no allowed placement has a lower worst time. A plan is
+  headed "Your own placement" exactly when the whole fleet is fixed. Any other is headed SEARCH CUT
+  SHORT, and no allowed placement has a worst time below its bound.
 
 **No placement**
 - The heading is NO PLACEMENT exactly when no allowed placement lets two trucks reach every junction.
-- If some junctions have no route from any spot, exactly those are listed, and no fleet would do.
+- If some junctions have no route from any open spot, or from just one whose capacity is 1, exactly
+  those are in the two lists, in the order of the file, and no fleet would do.
 - Otherwise the areas are exactly the groups of junctions that can all reach each other and that no
-  road enters. Two trucks for each are enough, and one fewer in all isn't.
+  road enters. The number given is the fixed trucks, plus what each area lacks of two. That many are
+  enough, and one fewer isn't.
 
 **The exit code** is 0, 1 or 3 to match the heading, or 4 if the report couldn't be written. A file
 that's refused gets 2, and no report.
 
 ### Where the proofs stop
 - The travel times and the areas come from a library, and are **checked on every call**. So is that
-  no road leads out of the junctions that were found to be reachable. The claims on routes, times
-  and areas rest on those checks, and the program would stop rather than use a wrong answer.
+  no road was missed in finding which spots reach each junction, that each area has room for its two
+  trucks, and that numbering the trucks leaves the worst junction's time as it was. The claims on
+  routes, times and areas rest on those checks, and the program would stop rather than use a wrong
+  answer.
 - They start from each file's text, and rely on Stet's libraries for what a line, a line's CSV cells
   or a decimal number is. They don't say which files have to be accepted.
 - They end at the heading's first words, and the plan or the lists that the report is written from.
-  Turning those into the rest of the report, with its names and numbers, is only tested.
+  Turning those into the rest of the report, with its names, numbers, "(fixed)" marks and
+  leftover trucks, is only tested.
 
 ### Only tested
 - That the right files are opened, that sound ones are accepted, and that a mistake is refused with
@@ -120,6 +187,7 @@ that's refused gets 2, and no report.
   model that tries every placement, and on large towns the built program's figures are checked.
 - That the search finishes, that it's only cut short by the time limit or Ctrl-C, and that the checks
   above never stop the program.
-- That no spot gets a third truck, and that the areas are listed in the order of the file.
+- That only fixed trucks take a spot above two, that the trucks and the areas are listed in the order
+  of their files, and that of equally near trucks the lower number counts as nearer.
 - That a finished search gives the same placement for the same files, however near the time limit
   came. The compiler also rules out the search's using a clock or random numbers of its own.
