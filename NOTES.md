@@ -1,7 +1,10 @@
 # Notes
 
 ## Open questions about the spec
-None.
+- What should `--close` do at a spot that has `fixed` trucks? The ticket says that no truck waits at
+  a closed spot (rule 11), but doesn't mention fixed trucks, which have to stay (rule 10). No plan
+  keeps both, so the run is refused with exit code 2 and a message that names the spot. If closing a
+  spot should free its fixed trucks to wait elsewhere, rule 10 needs that exception.
 
 ## Rules that must always hold
 1. The worst time that I'm told is true: whichever truck is busy, another reaches any junction
@@ -9,7 +12,7 @@ None.
 2. Times run from the truck to the breakdown, and never against a one-way road.
 3. A placement is only called best if no other placement of my fleet has a lower worst time. That,
    a cut-short search's bound and NO PLACEMENT are each true of every placement that keeps to the
-   `capacity` and `fixed` columns.
+   `capacity` and `fixed` columns, and leaves the spots that I closed empty.
 4. A search that was cut short says so.
 5. No junction is quietly left out. Either two trucks can reach every one, or I'm told that no
    placement can do that, and where the trouble is.
@@ -20,6 +23,8 @@ None.
 9. The program reads no file outside the folder that I give it.
 10. No plan, even one cut short, has more trucks at a spot than its capacity, or fewer than are
     fixed there.
+11. No plan, even one cut short, sends a truck to a spot that I closed with `--close`.
+12. A name that I mistype after `--close` is never ignored.
 
 ## Other rules that a user would notice
 - Junction names have to match exactly, apart from spaces around them. A no-break space counts as
@@ -30,6 +35,9 @@ None.
   `capacity` or `fixed`, even with 0, the later row is a mistake.
 - `capacity` and `fixed` are written in digits alone, so `+1` and `1.0` are mistakes. So is `fixed`
   above `capacity`. More fixed trucks than the fleet has is a mistake in parking.csv with no line.
+- `--close` is looked at once the files are known to be sound, so their mistakes come first. Next
+  comes the first name that isn't a spot, even an empty one, and then the first closed spot in
+  parking.csv that has fixed trucks. The word after `--close` is a name, even if it starts with `-`.
 - Blank rows are skipped, however many cells they have, and above the header too. Any other row has
   to have as many cells as the header, which can't name a column twice.
 - A quote that opens a cell has to be closed before the next line break, even in a header, a spare
