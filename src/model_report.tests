@@ -3,9 +3,9 @@
 import ./drawn { short_minutes }
 import ./model {
   all_times, best_time, closed_areas, expect_placed, fewest_trucks, fixed_of, has_room,
-  junctions_with_room_for, limits_of, response_time, worst_time,
+  junctions_with_room_for, limited, limits_of, response_time, worst_time,
 }
-import ./town { Town, no_limit, no_route }
+import ./town { Limits, Town, no_limit, no_route }
 
 // Returns the exit code that has to go with the report.
 pub fn check_report(town: Town, fleet: Int, report: Str) -> Int {
@@ -39,6 +39,22 @@ pub fn check_report(town: Town, fleet: Int, report: Str) -> Int {
 
   expect heading == expected + ".\nTo search for longer, raise --time-limit."
   3
+}
+
+// The same for a run that closes some spots. The town is the everyday one, as its files give it.
+pub fn check_closed_report(town: Town, fleet: Int, closed: [Size], report: Str) -> Int {
+  var ending = "\nClosed for this run:\n"
+  for spot in town.spots {
+    if closed.has(spot) { ending.add("  {shown(town, spot)}\n") }
+  }
+
+  expect report.ends_with(ending)
+  limits = town.spots.map(spot => {
+    given = limits_of(town, spot)
+    if closed.has(spot) { Limits { ..given, capacity: 0 } } else { given }
+  })
+
+  check_report(limited(town, limits), fleet, report.trim_suffix(ending))
 }
 
 // Returns the worst time of the placement that's listed.

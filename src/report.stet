@@ -56,7 +56,7 @@ pub fn of_plan(town: Town, fleet: Int, plan: Plan) -> Text {
   text.add("To junction:   {name(town, plan.worst.junction)}\n")
   text.add("Missing truck: {truck_at(town, plan, plan.worst.busy)}\n")
   text.add("Answered by:   {truck_at(town, plan, plan.worst.responder)}\n")
-  text
+  text + closed_list(town)
 }
 
 fn truck_list(town: Town, plan: Plan) -> Text {
@@ -100,7 +100,7 @@ pub fn of_gap(town: Town, fleet: Int, gap: Gap) -> Text {
     }
   }
 
-  text
+  text + closed_list(town)
 }
 
 fn shortage_lists(town: Town, lists: Shortages) -> Text {
@@ -127,5 +127,12 @@ fn area_list(town: Town, areas: [List<Size>]) -> Text {
     text.add(if area.size == 1 { "\n" } else { ", and {others} that can reach it\n" })
   }
 
+  text
+}
+
+fn closed_list(town: Town) -> Text {
+  if town.closed.is_empty() { return "" }
+  var text = "\nClosed for this run:\n"
+  for spot in town.closed { text.add("  {name(town, spot)}\n") }
   text
 }

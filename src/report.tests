@@ -1,7 +1,7 @@
 import random
 import ./drawn { draw_town }
 import ./model { fixed_of, of_kind, town_of }
-import ./model_report { check_report }
+import ./model_report { check_closed_report, check_report }
 import ./response { WorstCase }
 
 test "a plan that's a thousandth of a minute from its bound isn't called best" {
@@ -44,6 +44,30 @@ test "a town with limits gets the model's report, for any fleet" (seed: u64) {
   town = of_kind(draw_town(edit rng, 6), each(1..4), seed)
   for fleet in fixed_of(town).size..=9 {
     expect check_report(town, fleet, finished_report(town, fleet)) != 3
+  }
+}
+
+test "wherever a search is cut short, closed spots stay empty and are listed" (seed: u64) {
+  var rng = random.new(seed)
+  everyday = of_kind(draw_town(edit rng, 8), each(0..4), seed)
+  closed = everyday.spots.filter(spot => everyday.fixed_at(spot) == 0 and rng.chance(0.4))
+  if closed.is_empty() { return }
+
+  var town = copy everyday
+  town.close(closed)
+  fleet = fixed_of(everyday).size + rng.below(5)
+  for allowed in 0..12 {
+    var asked = 0
+    found = plan.find(town, fleet, () => {
+      asked += 1
+      asked > allowed
+    }) catch gap {
+      expect check_closed_report(everyday, fleet, closed, of_gap(town, fleet, gap)) == 1
+      return
+    }
+
+    expect check_closed_report(everyday, fleet, closed, of_plan(town, fleet, found))
+      == if found.is_best() { 0 } else { 3 }
   }
 }
 

@@ -24,7 +24,8 @@ pub type Town {
   pub readonly names: List<Text>,
   pub readonly roads: List<Road>,
   pub readonly spots: List<Size>,          // The junctions where parking is allowed.
-  pub readonly limits: Map<Size, Limits>,  // For the spots that have any given.
+  pub readonly limits: Map<Size, Limits>,  // For the spots that have any given, or are closed.
+  pub readonly closed: List<Size>,         // The spots that are closed for just this run.
   pub readonly forward: graph.Network,
   backward: graph.Network,
   road_times: List<u32>,
@@ -34,6 +35,7 @@ pub type Town {
   claim every road in @roads { road.from < @names.size and road.to < @names.size }
   claim every spot in @spots { spot < @names.size }
   claim @spots.all_distinct(spot => spot) and every spot, _ in @limits { @spots.has(spot) }
+  claim every spot in @closed { @limits.get(spot) == Limits { capacity: 0 } }
 
 // There has to be a junction, and the roads and the spots may only name those that exist.
 pub fn Town.new(
@@ -46,13 +48,21 @@ pub fn Town.new(
   require roads.all(road => road.from < names.size and road.to < names.size)
   proved require spots.all_distinct(spot => spot), every spot, _ in limits { spots.has(spot) }
   claim result.names == old names and result.roads == old roads and result.spots == old spots
-  claim identical(result.limits, old limits)
+  claim identical(result.limits, old limits) and result.closed.is_empty()
 
   forward = graph.Network.from_edges(names.size, roads.map(road => (Int(road.from), Int(road.to))))
     else panic("there are under a billion junctions and roads")
   backward = forward.reversed()
   road_times = roads.map(road => road.time)
-  Town { names, roads, spots, limits, forward, backward, road_times }
+  Town { names, roads, spots, limits, closed: [], forward, backward, road_times }
+}
+
+// Takes away all the room at these spots. Their junctions and roads stay as they are.
+pub fn Town.close(edit self, spots: [Size]) {
+  proved require every spot in spots { @spots.has(spot) and @fixed_at(spot) == 0 }
+
+  for spot in spots { @limits[spot] = Limits { capacity: 0 } }
+  @closed.extend(spots)
 }
 
 pub fn Town.capacity(self, spot: Size) -> Capacity { @limits.get(spot)?.capacity else no_limit }
