@@ -1,4 +1,4 @@
-// standby FOLDER [--trucks N] [--time-limit TIME]
+// standby FOLDER [--trucks N] [--time-limit TIME] [--close SPOT]...
 //
 // Reads a town's files, and prints where its tow trucks should wait.
 import cli
@@ -6,6 +6,7 @@ import io
 import sockets
 import system
 import tasks
+import ./closing
 import ./gaps { Gap, has_placement }
 import ./input
 import ./links
@@ -19,10 +20,14 @@ data Options {
   folder: cli.File,           // holds junctions.csv, roads.csv, parking.csv and fleet.csv
   trucks: input.Fleet?,       // plan for this many trucks, and don't read fleet.csv
   time_limit: Duration = 1m,  // cut the search short after this long, as Ctrl-C does
+  close: List<cli.AnyText>,   // let no truck wait at this parking spot, for this run
 }
 
 Options is cli.Cli {
-  folder as "FOLDER", trucks as "--trucks N", time_limit as "--time-limit TIME"
+  folder as "FOLDER",
+  trucks as "--trucks N",
+  time_limit as "--time-limit TIME",
+  close as "--close SPOT"
 }
 
 table Ending   | exit_code: u8 {
@@ -67,7 +72,7 @@ fn read_input(options: Options) -> (Town, Int) {
   claim if succeeds { result.0.fixed_count() <= result.1 }
 
   folder = options.folder.path()
-  town = input.parse_town(
+  var town = input.parse_town(
     read_file(folder, :junctions),
     read_file(folder, :roads),
     read_file(folder, :parking),
@@ -75,6 +80,7 @@ fn read_input(options: Options) -> (Town, Int) {
 
   fleet = options.trucks else input.parse_fleet(read_file(folder, :fleet))
   input.check_fleet(town, fleet)
+  closing.close_named(edit town, options.close.map(name => name.text()))
   (town, fleet)
 }
 
@@ -160,6 +166,7 @@ fn main() -> u8 {
   (town, fleet) = read_input(options) catch e {
     return match e {
       input.Mistake(mistake) => complain(:bad_input, mistake.explain())
+      closing.Refusal(refusal) => complain(:bad_input, refusal.explain())
       io.Error(error) => complain(:bad_input, error.unquoted())
     }
   }

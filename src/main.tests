@@ -1,10 +1,11 @@
 // These tests run the real main on a simulated machine.
 import random
+import shlex
 import sockets { FakeSignals }
 import server/scenarios { CommandResult, read_file_bytes, run_command, start_command, write_file }
 import ./drawn { draw_town, sheets_of }
 import ./model { fixed_of, of_kind, town_of }
-import ./model_report { check_report }
+import ./model_report { check_closed_report, check_report }
 
 // A one-way ring of three junctions, with a two-way lane out to the Farm.
 fn with_town(scene: fn()) {
@@ -275,16 +276,19 @@ fn too_many_fixed(fixed: Int, fleet: Int) -> CommandResult {
   )
 }
 
+fn write_drawn(edit rng: random.Rng, town: Town, fleet: Int) {
+  for at, sheet in sheets_of(edit rng, town, fleet) {
+    name = ["junctions", "roads", "parking", "fleet"][at]
+    write_file("town/{name}.csv", sheet.spell(edit rng).text)
+  }
+}
+
 test "drawn files get the model's report and exit code" (seed: u64) with scenarios {
   var rng = random.new(seed)
   with_town(() => {
     town = of_kind(draw_town(edit rng, 6), each(0..4), seed)
     for fleet in 0..=6 {
-      for at, sheet in sheets_of(edit rng, town, fleet) {
-        name = ["junctions", "roads", "parking", "fleet"][at]
-        write_file("town/{name}.csv", sheet.spell(edit rng).text)
-      }
-
+      write_drawn(edit rng, town, fleet)
       finished = run_command("town")
       if fleet < fixed_of(town).size {
         expect finished == too_many_fixed(fixed_of(town).size, fleet)
@@ -475,5 +479,237 @@ test "a repeated spot with limits, and more fixed trucks than the fleet, are ref
 
     write_file("town/parking.csv", "junction,fixed\nMill,2\nPark,1\n")
     expect run_command("town --trucks 2") == too_many_fixed(3, 2)
+  })
+}
+
+test "trucks drive through a closed spot, but don't wait there" with scenarios {
+  with_town(() => {
+    write_street()
+    write_file("town/parking.csv", "junction\nWest\nCenter\nPark\nEast\n")
+    expect run_command("town --close Center") == CommandResult {
+      stdout: """
+        Best placement for 2 trucks. No other has a lower worst time.
+
+          truck 1 at Park
+          truck 2 at Park
+
+        Worst time:    9.5 min
+        To junction:   West
+        Missing truck: truck 1 at Park
+        Answered by:   truck 2 at Park
+
+        Closed for this run:
+          Center
+
+        """,
+    }
+  })
+}
+
+test "closed spots are listed once each, in the order of parking.csv" with scenarios {
+  with_town(() => {
+    write_street()
+    write_file("town/parking.csv", "junction\nWest\nMill\nCenter\nPark\nEast\n")
+    for name in ["junctions", "roads", "parking"] {
+      text = read_file_bytes("town/{name}.csv") else panic("the town has every file")
+      write_file("town/{name}.csv", text.replace("Mill", `"Mill Lane, north"`))
+    }
+
+    said =
+      run_command("town --close Park --close 'Mill Lane, north' --close ' Center ' --close Park")
+    expect said == CommandResult {
+      stdout: """
+        Best placement for 2 trucks. No other has a lower worst time.
+
+          truck 1 at West
+          truck 2 at West
+
+        Worst time:    13.5 min
+        To junction:   East
+        Missing truck: truck 1 at West
+        Answered by:   truck 2 at West
+
+        Closed for this run:
+          Mill Lane, north
+          Center
+          Park
+
+        """,
+    }
+  })
+}
+
+test "a spot with no room may be closed, and is only listed if it's named" with scenarios {
+  with_town(() => {
+    write_street()
+    write_file("town/parking.csv", "junction,capacity\nEast,0\nCenter,1\nMill,1\nWest,\nPark,0\n")
+    expect run_command("town --close Park") == CommandResult {
+      stdout: """
+        Best placement for 2 trucks. No other has a lower worst time.
+
+          truck 1 at Center
+          truck 2 at Mill
+
+        Worst time:    11.5 min
+        To junction:   East
+        Missing truck: truck 1 at Center
+        Answered by:   truck 2 at Mill
+
+        Closed for this run:
+          Park
+
+        """,
+    }
+  })
+}
+
+test "with a spot closed, leftover trucks need a spot with room" with scenarios {
+  with_town(() => {
+    write_street()
+    write_file("town/parking.csv", "junction\nWest\nCenter\n")
+    write_file("town/fleet.csv", "trucks\n5\n")
+    expect run_command("town --close Center") == CommandResult {
+      stdout: """
+        Best placement for 5 trucks. No other has a lower worst time.
+
+          truck 1 at West
+          truck 2 at West
+          3 trucks more at any parking spot with room, since a third truck at a spot never helps
+
+        Worst time:    13.5 min
+        To junction:   East
+        Missing truck: truck 1 at West
+        Answered by:   truck 2 at West
+
+        Closed for this run:
+          Center
+
+        """,
+    }
+  })
+}
+
+test "a closed spot has no room for leftover trucks" with scenarios {
+  with_town(() => {
+    write_street()
+    write_file("town/parking.csv", "junction,capacity,fixed\nEast,1,1\nCenter,,\nMill,2,\n")
+    write_file("town/fleet.csv", "trucks\n4\n")
+    expect run_command("town --close Center") == CommandResult {
+      stdout: """
+        Best placement for 4 trucks (1 fixed). No other has a lower worst time.
+
+          truck 1 at East (fixed)
+          truck 2 at Mill
+          truck 3 at Mill
+          1 truck more with no room at any parking spot
+
+        Worst time:    11.5 min
+        To junction:   East
+        Missing truck: truck 1 at East
+        Answered by:   truck 2 at Mill
+
+        Closed for this run:
+          Center
+
+        """,
+    }
+  })
+}
+
+test "NO PLACEMENT counts only the spots that are still open" with scenarios {
+  with_town(() => {
+    write_file("town/junctions.csv", "junction\nFarm\nIsle\nHill\nQuarry\nTown\n")
+    write_file(
+      "town/roads.csv",
+      "from,to,minutes\nHill,Farm,4\nHill,Town,5\nHill,Quarry,2\nQuarry,Hill,2\n",
+    )
+    write_file("town/parking.csv", "junction,capacity\nQuarry,\nIsle,\nHill,1\nTown,\n")
+    write_file("town/fleet.csv", "trucks\n4\n")
+    expect run_command("town --close Isle --close Quarry") == CommandResult {
+      exit_code: 1,
+      stdout: """
+        NO PLACEMENT of 4 trucks lets two trucks reach every junction.
+
+        More trucks won't help. No parking spot has a route to:
+          Isle
+
+        More trucks won't help. Only one truck can wait with a route to:
+          Farm
+          Hill
+          Quarry
+
+        Closed for this run:
+          Quarry
+          Isle
+
+        """,
+    }
+  })
+}
+
+fn not_a_spot(name: Str) -> CommandResult {
+  refusal("--close: \"{name}\" isn't a spot in parking.csv")
+}
+
+test "the first name to close that isn't a spot is refused, even if it's a junction"
+    with scenarios {
+  with_town(() => {
+    write_street()
+    write_file("town/parking.csv", "junction\nWest\nCenter\nPark\n")
+    expect run_command("town --close Park --close Mill --close East") == not_a_spot("Mill")
+    for name in ["center", "Cent", "West,Park", "Park\u{a0}", "", " ", "--help"] {
+      expect run_command("town --close '{name}'") == not_a_spot(name)
+    }
+
+    expect run_command("town --trucks 1 --close Mill") == not_a_spot("Mill")
+    expect run_command("town --close") is CommandResult { exit_code: 2, stdout: "", .. }
+  })
+}
+
+test "a spot whose name starts with a dash can be closed" with scenarios {
+  with_town(() => {
+    write_street("-x\n", "Park,-x,1\n")
+    write_file("town/parking.csv", "junction\n-x\nWest\n")
+    expect run_command("town --close -x").stdout.ends_with("\n\nClosed for this run:\n  -x\n")
+  })
+}
+
+test "a spot with a fixed truck can't be closed, though others beside it can" with scenarios {
+  with_town(() => {
+    write_street()
+    write_file("town/parking.csv", "junction,fixed\nEast,1\nCenter,0\nWest,1\n")
+    expect run_command("town --close West --close Center --close East") == refusal(
+      `--close: "East" has a fixed truck. To close it, clear its "fixed" cell in parking.csv`
+    )
+
+    expect run_command("town --close East --close Mill") == not_a_spot("Mill")
+    expect run_command("town --close East --trucks 1") == too_many_fixed(2, 1)
+    expect run_command("town --close Center")
+      == CommandResult { stdout: run_command("town").stdout + "\nClosed for this run:\n  Center\n" }
+  })
+}
+
+test "drawn files with spots closed get the model's report and exit code" (seed: u64)
+    with scenarios {
+  var rng = random.new(seed)
+  with_town(() => {
+    town = of_kind(draw_town(edit rng, 6), each(0..4), seed)
+    free = town.spots.filter(spot => not fixed_of(town).has(spot))
+    if free.is_empty() { return }
+
+    fleet = fixed_of(town).size + rng.below(6)
+    write_drawn(edit rng, town, fleet)
+    closed = List.filled_by(rng.between(1, 3), _ => free[rng.below(free.size)])
+    var words: List<Text> = ["town"]
+    for spot in closed {
+      words.push("--close")
+      words.push(" ".repeat(rng.below(2)) + town.names[spot] + " ".repeat(rng.below(2)))
+    }
+
+    for time_limit in ["1m", "0s"] {
+      said = run_command("{shlex.join(words)} --time-limit {time_limit}")
+      expect said.exit_code == check_closed_report(town, fleet, closed, said.stdout)
+      expect said.stderr == "" and (said.exit_code != 3 or time_limit == "0s")
+    }
   })
 }
