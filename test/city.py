@@ -52,8 +52,9 @@ def check_figures(city, fleet, report):
     assert worst == min(times[junction] for times in trucks), report
 
 
-def start(city, fleet, time_limit):
+def start(city, fleet, time_limit, closed=()):
     command = [PROGRAM, city, "--trucks", str(fleet), "--time-limit", time_limit]
+    command += [f"--close={name}" for name in closed]
     return subprocess.Popen(command, stdout=subprocess.PIPE, text=True)
 
 
@@ -92,6 +93,14 @@ interrupted = start("hard", 40, "10m")
 time.sleep(3)
 interrupted.send_signal(signal.SIGINT)
 expect(interrupted, "hard", 40, 3, "SEARCH CUT SHORT")
+
+# Half of the spots are closed, and are named against the order of parking.csv.
+closed = [name for [name] in rows("hard", "parking")[::2]]
+for fleet, limit, *ending in (8, "30s", 0, "Best placement"), (40, "1s", 3, "SEARCH CUT SHORT"):
+    report = expect(start("hard", fleet, limit, closed[::-1]), "hard", fleet, *ending)
+    plan, listed = report.split("\n\nClosed for this run:\n")
+    assert listed.split() == closed, listed
+    assert set(re.findall(r"truck \d+ at (\S+)", plan)).isdisjoint(closed), plan
 
 # Every spot is a lay-by, and then some are closed or larger, and two trucks are fixed.
 set_limits("hard", lambda at: "1,")

@@ -30,8 +30,15 @@ expect_text out 'Worst time:    2.5 min'
 expect_exit 1 "$PROGRAM" town --trucks 1
 expect_text out 'NO PLACEMENT'
 
+expect_exit 0 "$PROGRAM" --close Depot town
+expect_text out 'Worst time:    4 min'
+
+expect_exit 2 "$PROGRAM" town --close depot
+expect_text err '--close: "depot"'
+
 expect_exit 2 "$PROGRAM" missing
 expect_text err 'no such file or folder'
 
 expect_exit 0 "$PROGRAM" --help
 expect_text out usage
+expect_text out '--close SPOT'
