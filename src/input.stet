@@ -424,6 +424,7 @@ fn parse_spots(text: Str, numbers: Map<Text, Size>) -> (List<Size>, Map<Size, Li
 
 pub fn parse_town(junctions_text: Str, roads_text: Str, parking_text: Str) -> Town {
   claim if succeeds { is_town_of(result, junctions_text, roads_text, parking_text) }
+  claim if succeeds { result.closed.is_empty() }
 
   numbers = parse_junctions(junctions_text)
   roads = parse_roads(roads_text, numbers)

@@ -30,6 +30,8 @@ Options is cli.Cli {
   close as "--close SPOT"
 }
 
+fn Options.names_to_close(self) -> List<Text> { @close.map(name => name.text()) }
+
 table Ending   | exit_code: u8 {
   best         | 0
   no_placement | 1
@@ -55,7 +57,10 @@ fn read_input(options: Options) -> (Town, Int) {
           first == :junctions
             and second == :roads
             and third == :parking
-            and input.is_town_of(result.0, junctions, roads, parking)
+            and any input.parse_town(_, _, _) returned everyday {
+              input.is_town_of(everyday, junctions, roads, parking)
+                and closing.is_closed_as_named(result.0, everyday, options.names_to_close())
+            }
         }
       }
     }
@@ -80,7 +85,7 @@ fn read_input(options: Options) -> (Town, Int) {
 
   fleet = options.trucks else input.parse_fleet(read_file(folder, :fleet))
   input.check_fleet(town, fleet)
-  closing.close_named(edit town, options.close.map(name => name.text()))
+  closing.close_named(edit town, options.names_to_close())
   (town, fleet)
 }
 
@@ -97,6 +102,10 @@ fn search(town: Town, fleet: Int, time_limit: Duration) -> Plan {
     every spot, given in town.limits {
       given.fixed <= result.placement.count_of(spot) <= given.capacity
     }
+  }
+
+  claim if succeeds {
+    every spot in town.closed { not result.placement.has(spot) }
   }
 
   start = Clock.monotonic()

@@ -57,9 +57,25 @@ pub fn Town.new(
   Town { names, roads, spots, limits, closed: [], forward, backward, road_times }
 }
 
+// Whether this is the everyday town, but with no room at these spots, which had no fixed trucks.
+pub spec fn Town.is_closed_from(self, everyday: Town, spots: [Size]) -> Bool {
+  @names == everyday.names
+    and @roads == everyday.roads
+    and @spots == everyday.spots
+    and every spot in @spots {
+      if spots.has(spot) {
+        @limits.get(spot) == Limits { capacity: 0 } and everyday.fixed_at(spot) == 0
+      } else {
+        @limits.get(spot) == everyday.limits.get(spot)
+      }
+    }
+}
+
 // Takes away all the room at these spots. Their junctions and roads stay as they are.
 pub fn Town.close(edit self, spots: [Size]) {
   proved require every spot in spots { @spots.has(spot) and @fixed_at(spot) == 0 }
+  claim @closed == old @closed + spots and @is_closed_from(old self, spots)
+  claim @fixed_count() == (old self).fixed_count()
 
   for spot in spots { @limits[spot] = Limits { capacity: 0 } }
   @closed.extend(spots)
