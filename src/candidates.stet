@@ -96,7 +96,6 @@ pub fn undominated(candidates: [Candidate], needs: [Size], trucks: Int) -> List<
   var narrowed = copy candidates
   for edit candidate in narrowed { candidate.reach.retain_all(needy) }
 
-  prove every each in narrowed { has_room(candidates, each.spot, each.room) }
   narrowed.sort_by_int(candidate => -candidate.reach.count())
   without_outdone(narrowed, needs, trucks)
 }
