@@ -102,6 +102,38 @@ Missing truck: truck 2 at Hospital
 Answered by:   truck 1 at Depot
 ```
 
+## Closing a spot for one run
+When roadworks or a market take a spot away, name it with `--close`. No truck waits there, though
+trucks may still drive through its junction, and it's served like any other. Every report then ends
+with the spots that you closed, in the order of parking.csv.
+
+    tmp/standby example --close Harbor --close Depot
+
+```
+Best placement for 4 trucks. No other has a lower worst time.
+
+  truck 1 at Station
+  truck 2 at Station
+  truck 3 at Hospital
+  truck 4 at Hospital
+
+Worst time:    14 min
+To junction:   Airport
+Missing truck: truck 1 at Station
+Answered by:   truck 2 at Station
+
+Closed for this run:
+  Depot
+  Harbor
+```
+
+- **Each `--close` names one spot,** commas included, as in `--close "Mill Lane, north"`. Naming a
+  spot twice, or one whose capacity is already 0, is harmless.
+- **The name has to match exactly,** apart from spaces around it. One that isn't a spot in
+  parking.csv is refused.
+- **A spot with fixed trucks is refused,** since they have to stay there. To close it, first clear
+  its `fixed` cell.
+
 ## Exit codes
 | Code | Meaning |
 |-|-|
@@ -140,6 +172,12 @@ These hold for every run that gets as far as a report.
   row's direction and time, and each spot its own row's `capacity` and `fixed`. The fleet is that of
   `--trucks`, or else of fleet.csv's one row, and has at least as many trucks as are fixed.
 
+**Closed spots**
+- Every name that's given to `--close` is a spot's, and just those spots are closed. Their capacity
+  is 0 for the run, and so in all that follows. None of them had fixed trucks, and the junctions,
+  the roads and the other spots are as the files give them.
+- No plan, even one cut short, has a truck at a spot that you named.
+
 **A placement**
 - Every plan, even one cut short, is *allowed*: trucks only wait at parking spots, no spot has more
   than its capacity or fewer than are fixed there, and there are no more than the fleet has.
@@ -162,7 +200,8 @@ These hold for every run that gets as far as a report.
   enough, and one fewer isn't.
 
 **The exit code** is 0, 1 or 3 to match the heading, or 4 if the report couldn't be written. A file
-that's refused gets 2, and no report.
+or a name to close that's refused gets 2, and no report. A name is only refused if it's the first that
+isn't a spot's or, when all are spots, if its spot has fixed trucks.
 
 ### Where the proofs stop
 - The travel times and the areas come from a library, and are **checked on every call**. So is that
@@ -170,17 +209,18 @@ that's refused gets 2, and no report.
   trucks, and that numbering the trucks leaves the worst junction's time as it was. The claims on
   routes, times and areas rest on those checks, and the program would stop rather than use a wrong
   answer.
-- They start from each file's text, and rely on Stet's libraries for what a line, a line's CSV cells
-  or a decimal number is. They don't say which files have to be accepted.
+- They start from each file's text and the options' values, and rely on Stet's libraries for what a
+  line, a line's CSV cells or a decimal number is. They don't say which files have to be accepted.
 - They end at the heading's first words, and the plan or the lists that the report is written from.
-  Turning those into the rest of the report, with its names, numbers, "(fixed)" marks and
-  leftover trucks, is only tested.
+  Turning those into the rest of the report, with its names, numbers, "(fixed)" marks, leftover
+  trucks and list of closed spots, is only tested.
 
 ### Only tested
 - That the right files are opened, that sound ones are accepted, and that a mistake is refused with
   its file and line. Random towns are written as CSV in many spellings, with and without a mistake.
 - That a quote that's still open at an LF, a CR LF or a CR is refused, on the line where it opened,
   and that a file that isn't UTF-8 is refused on the line of its first bad byte.
+- That each `--close` on the command line is read as one name, and the words that refuse a name.
 - That a link out of the folder is refused by name, and that one inside it is followed. That nothing
   outside is read is enforced as the program runs, by its limits in package.stet.
 - The report's words. On such files the whole report and the exit code are compared with a slow
