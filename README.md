@@ -163,19 +163,26 @@ Even a search that's cut short has to time each truck. Among 100,000 junctions, 
 however low the time limit is.
 
 ## What's proved
-These hold for every run that gets as far as a report.
+These are proved of the answer that the program works out, its exit code, and the first words of the
+report's heading. **Printing the rest of the report is only tested:** its names, numbers, "(fixed)"
+marks, leftover trucks and list of closed spots. Some rules also rest on
+[checks that are made as it runs](#where-the-proofs-stop).
 
 **The files**
 - Every line below a header that isn't blank is one row of its own, so no line hides another. A line
-  ends at an LF or a CR LF here, and that a CR alone is refused is only tested.
+  ends at an LF or a CR LF. Refusing a CR alone is only tested.
 - The town has every junction, road and spot in those rows, and nothing else. Each road has its own
-  row's direction and time, and each spot its own row's `capacity` and `fixed`. The fleet is that of
-  `--trucks`, or else of fleet.csv's one row, and has at least as many trucks as are fixed.
+  row's direction and time, and each spot its own row's `capacity` and `fixed`. But if either of
+  those headers is misspelled, its column is ignored with no warning, and plans needn't keep to it.
+- The fleet size comes from `--trucks`, or else from fleet.csv's one row, and is at least the number
+  of fixed trucks.
 
 **Closed spots**
-- Every name that's given to `--close` is a spot's, and just those spots are closed. Their capacity
-  is 0 for the run, and so in all that follows. None of them had fixed trucks, and the junctions,
-  the roads and the other spots are as the files give them.
+- You only get a report if each `--close` names a spot that has no fixed trucks.
+- The name that's refused is the first that isn't a spot. If all are spots, a name is only refused
+  for its fixed trucks.
+- The spots that you named have a capacity of 0 for the run, and so in all the rules below. The
+  junctions, the roads and the other spots stay as the files give them.
 - No plan, even one cut short, has a truck at a spot that you named.
 
 **A placement**
@@ -184,46 +191,44 @@ These hold for every run that gets as far as a report.
 - No truck is left over unless every spot is full or has at least two.
 - Whichever truck is busy, another can drive to any junction within the worst time, following each
   road's direction. So a plan leaves no junction out.
-- Without the missing truck that's named, the junction that's named takes exactly the worst time,
-  and the truck that's said to answer gets there in that time. No earlier junction in the file
-  takes that long.
-- If the report is headed "Best placement", no allowed placement has a lower worst time. A plan is
-  headed "Your own placement" exactly when the whole fleet is fixed. Any other is headed SEARCH CUT
-  SHORT, and no allowed placement has a worst time below its bound.
+- While the "Missing truck" is busy, the quickest response to the junction that's named takes exactly
+  the worst time, and the "Answered by" truck gets there in that time. No earlier junction in the
+  file takes that long.
+- If the report is headed "Best placement", no allowed placement has a lower worst time.
+- A plan is headed "Your own placement" exactly when the whole fleet is fixed.
+- Any other plan is headed SEARCH CUT SHORT. If it says that "none has a worst time below" some
+  figure, no allowed placement does.
 
 **No placement**
 - The heading is NO PLACEMENT exactly when no allowed placement lets two trucks reach every junction.
 - If some junctions have no route from any open spot, or from just one whose capacity is 1, exactly
-  those are in the two lists, in the order of the file, and no fleet would do.
-- Otherwise the areas are exactly the groups of junctions that can all reach each other and that no
-  road enters. The number given is the fixed trucks, plus what each area lacks of two. That many are
-  enough, and one fewer isn't.
+  those are listed, in the order of the file, and more trucks wouldn't help.
+- Otherwise the fleet is too small. The number of trucks that's said to be needed is enough, and one
+  fewer isn't. It counts the fixed trucks, and as many more as it takes to have two in each *area*:
+  a group of junctions that can all reach each other, and that no road enters. No area is missed.
 
 **The exit code** is 0, 1 or 3 to match the heading, or 4 if the report couldn't be written. A file
-or a name to close that's refused gets 2, and no report. A name is only refused if it's the first that
-isn't a spot's or, when all are spots, if its spot has fixed trucks.
+or a name to close that's refused gets 2, and no report.
 
 ### Where the proofs stop
-- The travel times and the areas come from a library, and are **checked on every call**. So is that
-  no road was missed in finding which spots reach each junction, that each area has room for its two
-  trucks, and that numbering the trucks leaves the worst junction's time as it was. The claims on
-  routes, times and areas rest on those checks, and the program would stop rather than use a wrong
-  answer.
-- They start from each file's text and the options' values, and rely on Stet's libraries for what a
-  line, a line's CSV cells or a decimal number is. They don't say which files have to be accepted.
-- They end at the heading's first words, and the plan or the lists that the report is written from.
-  Turning those into the rest of the report, with its names, numbers, "(fixed)" marks, leftover
-  trucks and list of closed spots, is only tested.
+- The travel times and the areas come from a library, and are **checked on every call**. The program
+  also checks that it missed no road in finding which spots reach each junction, that each area has
+  room for its two trucks, and that numbering the trucks doesn't change the worst time. The rules on
+  routes, times and areas rest on those checks. If one failed, the program would stop with no report.
+- The proofs start from each file's text and the options' values, and rely on Stet's libraries for
+  what a line, a line's CSV cells or a decimal number is. They don't say which files have to be
+  accepted.
 
 ### Only tested
 - That the right files are opened, that sound ones are accepted, and that a mistake is refused with
   its file and line. Random towns are written as CSV in many spellings, with and without a mistake.
 - That a quote that's still open at an LF, a CR LF or a CR is refused, on the line where it opened,
   and that a file that isn't UTF-8 is refused on the line of its first bad byte.
-- That each `--close` on the command line is read as one name, and the words that refuse a name.
+- That each `--close` on the command line is read as one name, with none dropped, and the words that
+  refuse a name.
 - That a link out of the folder is refused by name, and that one inside it is followed. That nothing
   outside is read is enforced as the program runs, by its limits in package.stet.
-- The report's words. On such files the whole report and the exit code are compared with a slow
+- The report's words. On random towns the whole report and the exit code are compared with a slow
   model that tries every placement, and on large towns the built program's figures are checked.
 - That the search finishes, that it's only cut short by the time limit or Ctrl-C, and that the checks
   above never stop the program.
