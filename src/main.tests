@@ -713,3 +713,57 @@ test "drawn files with spots closed get the model's report and exit code" (seed:
     }
   })
 }
+
+// Trucks are quicker from A, so they only wait at B if A has no room.
+fn write_two_spots(parking: Str) {
+  write_file("town/junctions.csv", "junction\nA\nB\n")
+  write_file("town/roads.csv", "from,to,minutes\nA,B,1\nB,A,2\n")
+  write_file("town/parking.csv", parking)
+}
+
+const not_allowed =
+  `isn't allowed. Use "junction", "capacity", "fixed" or one that starts with "note"`
+
+test "a misspelled or missing header doesn't drop a spot's limits" with scenarios {
+  (parking, line, problem) = each(
+    ("junction,capacty\nA,0\nB,2\n", 1, "the header \"capacty\" {not_allowed}"),
+    ("\n\njunction,capacity,fixd\nA,1,\nB,2,\n", 3, "the header \"fixd\" {not_allowed}"),
+    (
+      "junction,capacity\u{a0}\nA,0\nB,2\n",
+      1,
+      "the header \"capacity\u{a0}\", which has the character U+00A0, {not_allowed}",
+    ),
+    ("junction,\nB,\n\nA,0\n", 4, copy `"0" is in column 2, which has no header`),
+  )
+
+  with_town(() => {
+    write_two_spots(parking)
+    expect run_command("town") == refusal("parking.csv, line {line}: {problem}")
+  })
+}
+
+test "notes and empty columns are harmless, as are the other files' spare ones" with scenarios {
+  with_town(() => {
+    write_file("town/junctions.csv", "junction,district\nA,north\nB,south\n")
+    write_file("town/roads.csv", "from,to,minutes,\nA,B,1,bridge\nB,A,2,tunnel")
+    write_file("town/fleet.csv", "trucks,shift\n2,night\n")
+    write_file(
+      "town/parking.csv",
+      "Notes,junction,, Capacity ,note: address,\nmarket,A,,0,1 High St,\n,B, ,2,2 Low St,",
+    )
+    expect run_command("town") == CommandResult {
+      stdout: """
+        Best placement for 2 trucks. No other has a lower worst time.
+
+          truck 1 at B
+          truck 2 at B
+
+        Worst time:    2 min
+        To junction:   A
+        Missing truck: truck 1 at B
+        Answered by:   truck 2 at B
+
+        """,
+    }
+  })
+}
