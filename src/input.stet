@@ -77,6 +77,25 @@ spec fn cells_at(row: [List<u8>], positions: [Int]) -> List<List<u8>> {
   positions.map(at => if 0 <= at < row.size { row[at].trim() } else { [] })
 }
 
+// Whether all that's written in parking.csv is in a column that's read, or under a note's header.
+pub spec fn ignores_only_notes(parking: [u8]) -> Bool {
+  opaque
+
+  rows = filled_rows(csv.without_bom(parking, true))
+  header = rows.first() else return true
+  every row in rows[1..] {
+    every at, cell in row { cell.trim().size == 0 or is_read_or_note(header, at) }
+  }
+}
+
+spec fn is_read_or_note(header: [List<u8>], at: Int) -> Bool {
+  0 <= at < header.size
+    and (at == position_of(header, "junction")
+      or at == position_of(header, "capacity")
+      or at == position_of(header, "fixed")
+      or header[at].trim().lower_ascii().starts_with("note"))
+}
+
 spec fn bytes_of(cells: [Text]) -> List<List<u8>> { cells.map(cell => cell.bytes) }
 
 // What's left of a file's text, and the number of the last line that was read.
@@ -424,6 +443,7 @@ fn parse_spots(text: Str, numbers: Map<Text, Size>) -> (List<Size>, Map<Size, Li
 
 pub fn parse_town(junctions_text: Str, roads_text: Str, parking_text: Str) -> Town {
   claim if succeeds { is_town_of(result, junctions_text, roads_text, parking_text) }
+  claim if succeeds { ignores_only_notes(parking_text) }
   claim if succeeds { result.closed.is_empty() }
 
   numbers = parse_junctions(junctions_text)

@@ -57,6 +57,7 @@ fn read_input(options: Options) -> (Town, Int) {
           first == :junctions
             and second == :roads
             and third == :parking
+            and input.ignores_only_notes(parking)
             and any input.parse_town(_, _, _) returned everyday {
               input.is_town_of(everyday, junctions, roads, parking)
                 and closing.is_closed_as_named(result.0, everyday, options.names_to_close())
