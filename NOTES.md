@@ -1,10 +1,7 @@
 # Notes
 
 ## Open questions about the spec
-- What should `--close` do at a spot that has `fixed` trucks? The ticket says that no truck waits at
-  a closed spot (rule 11), but doesn't mention fixed trucks, which have to stay (rule 10). No plan
-  keeps both, so the run is refused with exit code 2 and a message that names the spot. If closing a
-  spot should free its fixed trucks to wait elsewhere, rule 10 needs that exception.
+None.
 
 ## Rules that must always hold
 1. The worst time that I'm told is true: whichever truck is busy, another reaches any junction
@@ -25,6 +22,7 @@
     fixed there.
 11. No plan, even one cut short, sends a truck to a spot that I closed with `--close`.
 12. A name that I mistype after `--close` is never ignored.
+13. Nothing that I write in parking.csv is ignored, unless it's under a note's header.
 
 ## Other rules that a user would notice
 - Junction names have to match exactly, apart from spaces around them. A no-break space counts as
@@ -35,6 +33,9 @@
   `capacity` or `fixed`, even with 0, the later row is a mistake.
 - `capacity` and `fixed` are written in digits alone, so `+1` and `1.0` are mistakes. So is `fixed`
   above `capacity`. More fixed trucks than the fleet has is a mistake in parking.csv with no line.
+- In parking.csv, a repeated header or a missing `junction` is pointed out before a header that isn't
+  allowed. Two notes can't have the same header. A no-break space doesn't count as empty, as a header
+  or below an empty one.
 - `--close` is looked at once the files are known to be sound, so their mistakes come first. Next
   comes the first name that isn't a spot, even an empty one, and then the first closed spot in
   parking.csv that has fixed trucks. The word after `--close` is a name, even if it starts with `-`.

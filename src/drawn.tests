@@ -34,8 +34,9 @@ pub fn draw_town(edit rng: Rng, max_junctions: Size) -> Town {
   )
 }
 
-// What a file says, before it's spelled out as CSV.
-pub data Sheet { header: List<Text>, rows: List<List<Text>> }
+// What a file says, before it's spelled out as CSV. A strict one's spare columns have to be notes,
+// or else empty.
+pub data Sheet { header: List<Text>, rows: List<List<Text>>, is_strict: Bool = false }
 
 // Returns the junctions, the roads and the parking, and the fleet.
 pub fn sheets_of(edit rng: Rng, town: Town, fleet: Int) -> List<Sheet> {
@@ -55,7 +56,7 @@ pub fn sheets_of(edit rng: Rng, town: Town, fleet: Int) -> List<Sheet> {
 
 // A spot with no limits may be repeated, and a column that's empty may be left out.
 fn parking_sheet(edit rng: Rng, town: Town) -> Sheet {
-  var sheet = Sheet { header: ["junction", "capacity", "fixed"], rows: [] }
+  var sheet = Sheet { header: ["junction", "capacity", "fixed"], rows: [], is_strict: true }
   for at, spot in town.spots {
     limits = limits_of(town, spot)
     capacity: Text = if limits.capacity == no_limit { "" } else { "{limits.capacity}" }
@@ -97,7 +98,7 @@ pub data Spelled { text: Text, lines: List<Int> }
 // Shuffles the columns and adds others, and varies the case of the header, the spaces, the quotes,
 // the line endings and the blank rows.
 pub fn Sheet.spell(self, edit rng: Rng) -> Spelled {
-  extras = rng.sample(["note", "to do", ""], rng.below(3))
+  extras = rng.sample(["note", if @is_strict { "Notes: to do" } else { "to do" }, ""], rng.below(3))
   var order = List.filled_by(@header.size + extras.size, column => column)
   rng.shuffle(edit order)
   ending = if rng.chance(0.5) { "\n" } else { "\r\n" }
@@ -109,7 +110,9 @@ pub fn Sheet.spell(self, edit rng: Rng) -> Spelled {
   for row in @rows {
     text.add(ending + blank_rows(edit rng, order.size, ending))
     lines.push(text.count("\n") + 1)
-    text.add(spell_row(edit rng, row + rng.sample(awkward_names, extras.size), order))
+    var remarks = rng.sample(awkward_names, extras.size)
+    if @is_strict and extras.find("") is some(unnamed) { remarks[unnamed] = "" }
+    text.add(spell_row(edit rng, row + remarks, order))
   }
 
   if rng.chance(0.5) { text.add(ending + blank_rows(edit rng, order.size, ending)) }

@@ -1,4 +1,5 @@
-// Reads the dispatcher's CSV files. Each has a header row, and may have columns that aren't used.
+// Reads the dispatcher's CSV files. Each has a header row, and may have columns that aren't used,
+// though in parking.csv those have to be notes.
 // The csv library is given one line at a time, so that a stray quote can't hide the lines below it.
 part proofs/input
 
@@ -163,17 +164,22 @@ fn malformed(file: File, line: Int, kind: csv.ErrorKind) -> Mistake {
 // Returns where each of the file's columns is in its header row. One that's left out is past its
 // end.
 fn find_columns(file: File, header: [Text], line: Int) -> List<Int> {
-  claim if succeeds { header.size > 0 }
+  claim if succeeds { header.size > 0 and are_names_distinct(bytes_of(header)) }
   claim if succeeds {
     result == file.columns.map(column => position_of(bytes_of(header), column))
   }
 
   names = header.map(name => name.trim().lower_ascii())
   var seen = Set<Text>()
-  for name in names {
+  for at, name in names {
+    invariant every i in 0..at {
+      names[i].is_empty() or (seen.has(names[i]) and every j in 0..i { names[j] != names[i] })
+    }
+
     if not name.is_empty() and not seen.add(name) { fail malformed(file, line, :duplicate_column) }
   }
 
+  prove every i, name in bytes_of(header) { name.trim().lower_ascii() == names[i] }
   var positions = List<Int>()
   for done, column in file.columns {
     invariant done == 0 or header.size > 0
@@ -183,15 +189,51 @@ fn find_columns(file: File, header: [Text], line: Int) -> List<Int> {
       fail Mistake { file, line: none, message: `the header row has no "` + column + `"` }
     }
 
-    prove every i, name in bytes_of(header) { name.trim().lower_ascii() == names[i] }
     positions.push(at)
   }
 
   positions
 }
 
-// The rows of a file that haven't been read yet.
-type Rows { lines: Lines, width: Size, positions: List<Int> }
+fn code_of(char: Char) -> Text { "U+{Int(char).hex(4).upper_ascii()}" }
+
+// The limits are optional, so a misspelled header would otherwise drop them without a word.
+fn check_parking_header(cell: Str, line: Int) {
+  claim succeeds == is_parking_header(cell.bytes.trim().lower_ascii())
+
+  name = cell.trim().lower_ascii()
+  if name.is_empty() or name.starts_with("note") or File.parking.columns.has(name) { return }
+
+  var message = "the header \"{cell.trim()}\""
+  if cell.trim().chars.first_where(char => char is not ' '..='~') is some(odd) {
+    message.add(", which has the character {code_of(odd)},")
+  }
+
+  message.add(` isn't allowed. Use "junction", "capacity", "fixed" or one that starts with "note"`)
+  fail Mistake { file: :parking, line, message }
+}
+
+// Checks parking.csv's header row, and returns where it's empty.
+fn unnamed_columns(header: [Text], line: Int) -> List<Size> {
+  proved require are_names_distinct(bytes_of(header))
+  claim if succeeds { accounts_for(bytes_of(header), result) }
+
+  var unnamed = List<Size>()
+  for at, cell in header {
+    invariant every done in 0..at { unnamed.has(done) or is_read_or_note(bytes_of(header), done) }
+
+    check_parking_header(cell, line)
+    proof allowed_header_is_read(bytes_of(header), at)
+    if cell.trim().is_empty() { unnamed.push(at) }
+  }
+
+  unnamed
+}
+
+// The rows of a file that haven't been read yet. They have to leave the `unnamed` columns empty.
+type Rows { lines: Lines, width: Size, positions: List<Int>, unnamed: List<Size> }
+
+spec fn Rows.fit_header(self) -> Bool { all_fit(filled_rows(@lines.rest), @width, @unnamed) }
 
 spec fn Rows.remaining(self) -> [List<List<u8>>] {
   filled_rows(@lines.rest).map(row => cells_at(row, @positions))
@@ -199,11 +241,14 @@ spec fn Rows.remaining(self) -> [List<List<u8>>] {
 
 fn Rows.new(file: File, text: Str) -> Rows {
   claim if succeeds { result.remaining() == records(text, file.columns) }
+  claim if succeeds and file == :parking and result.fit_header() { ignores_only_notes(text) }
 
   var lines = Lines { file, rest: text.trim_prefix("\u{feff}") }
   header = lines.next_filled() else []
   positions = find_columns(file, header, lines.number)
-  Rows { lines, width: header.size, positions }
+  unnamed: List<Size> = if file == :parking { unnamed_columns(header, lines.number) } else { [] }
+  proof fitting_rows_are_read(text, bytes_of(header), filled_rows(lines.rest), unnamed)
+  Rows { lines, width: header.size, positions, unnamed }
 }
 
 fn Rows.next(edit self) -> Row? {
@@ -212,6 +257,7 @@ fn Rows.next(edit self) -> Row? {
   }
 
   claim if succeeds and result is none { (old self).remaining().size == 0 }
+  claim if succeeds and (result is none or @fit_header()) { (old self).fit_header() }
 
   cells = try @lines.next_filled()
   (file, line) = (@lines.file, @lines.number)
@@ -221,7 +267,16 @@ fn Rows.next(edit self) -> Row? {
     fail row.mistake("the \"{file.columns[at]}\" cell is empty")
   }
 
+  row.check_unnamed(cells, @unnamed)
   row
+}
+
+fn Row.check_unnamed(self, cells: [Text], unnamed: [Size]) {
+  claim if succeeds { leaves_empty(bytes_of(cells), unnamed) }
+
+  if unnamed.first_where(at => not cells[at].trim().is_empty()) is some(at) {
+    fail @mistake("\"{cells[at].trim()}\" is in column {at + 1}, which has no header")
+  }
 }
 
 fn cell_at(cells: [Text], at: Int) -> Text {
@@ -401,12 +456,15 @@ fn parse_spots(text: Str, numbers: Map<Text, Size>) -> (List<Size>, Map<Size, Li
     are_spots(result.0, result.1, numbers.keys(), records(text, ["junction", "capacity", "fixed"]))
   }
 
+  claim if succeeds { ignores_only_notes(text) }
+
   var spots = Set<Size>(), limits = Map<Size, Limits>(), rows = Rows.new(:parking, text)
   spec all = records(text, ["junction", "capacity", "fixed"])
   spec var done = 0
   while rows.next() is some(row) {
     invariant 0 <= done <= all.size and rows.remaining() == all[done..]
     invariant are_spots(spots.keys(), limits, numbers.keys(), all[..done])
+    invariant if rows.fit_header() { ignores_only_notes(text) }
 
     spot = row.junction(0, numbers)
     given = row.limits()

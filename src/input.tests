@@ -117,6 +117,28 @@ test "a header can't name a column twice, since either could be the one that's m
   expect complaint(:roads, "from,to,minutes,,\nA,B,1,x,y") == "nothing"
 }
 
+test "parking.csv's first unknown header is quoted, with its first odd character" {
+  allowed = `isn't allowed. Use "junction", "capacity", "fixed" or one that starts with "note"`
+  (header, quoted) = each(
+    ("junction, Address ,fixd", `"Address"`),
+    ("junction,my note,é", `"my note"`),
+    ("junction,capacity (trucks)", `"capacity (trucks)"`),
+    ("junction,“capacity”", `"“capacity”", which has the character U+201C,`),
+    ("junction,\u{a0}", "\"\u{a0}\", which has the character U+00A0,"),
+    ("junction,\tfi\u{7f}xed", "\"fi\u{7f}xed\", which has the character U+007F,"),
+    ("junction,\u{1f69a}", "\"\u{1f69a}\", which has the character U+1F69A,"),
+    ("\u{feff}\u{feff}fixed,junction", "\"\u{feff}fixed\", which has the character U+FEFF,"),
+  )
+
+  expect complaint(:parking, header) == "parking.csv, line 1: the header {quoted} {allowed}"
+}
+
+test "a missing or repeated header is pointed out before an unknown one" {
+  expect complaint(:parking, "junctoin,fixd") == `parking.csv: the header row has no "junction"`
+  expect complaint(:parking, "fixd,junction,note,Note")
+    == "parking.csv, line 1: two columns have the same name"
+}
+
 test "a travel time is never rounded or guessed" {
   minutes = each("-1", "0.0001", "1000000.001", "1e30", "NaN", "3 min")
   expect complaint(:roads, "from,to,minutes\nA,B,{minutes}")
@@ -180,7 +202,7 @@ fn spoil(edit rng: Rng, file: File, edit sheet: Sheet, slip: Slip) -> (Int, Text
       if sheet.header[column] is "capacity" | "fixed" { return none }
 
       // A note keeps the row from being blank.
-      sheet.header.push("remark")
+      sheet.header.push("note: remark")
       for edit row in sheet.rows { row.push("checked") }
       sheet.rows[at][column] = ""
       (at, "the \"{sheet.header[column]}\" cell is empty")
@@ -240,7 +262,7 @@ fn typed_by_hand(edit rng: Rng, sheet: Sheet) -> Text {
     column = rng.between(0, rows[0].size)
     for at, edit row in rows {
       remark = match rng.below(12) {
-        _ if at == 0 => "remark {number}"
+        _ if at == 0 => "note {number}"
         0..=2 => `"`
         3 => `" `
         4 => `clearance 90"`
