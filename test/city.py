@@ -11,6 +11,7 @@ import time
 
 PROGRAM = os.environ["PROGRAM"]
 MAKE_CITY = os.path.join(os.path.dirname(os.path.abspath(__file__)), "make_city.py")
+MAKE_RING = os.path.join(os.path.dirname(os.path.abspath(__file__)), "make_ring.py")
 
 
 def rows(city, name):
@@ -112,6 +113,15 @@ expect(start("hard", 40, "1s"), "hard", 40, 3, "SEARCH CUT SHORT")
 # The most trucks that a spot can have fixed, with no time to search.
 set_limits("hard", lambda at: "1000,1000" if at < 2 else ",")
 expect(start("hard", 2000, "0s"), "hard", 2000, 0, "Your own placement of 2,000 trucks.")
+
+# A fast ring road makes many placements nearly tie. The reviewer's brute force gave these times.
+for side, best in ("50", "9.161"), ("100", "18.291"):
+    for city in "ring", "lay-bys":
+        subprocess.run([sys.executable, MAKE_RING, city, side], check=True)
+    set_limits("lay-bys", lambda at: "1,")
+    for city in "ring", "lay-bys":
+        report = expect(start(city, 3, "30s"), city, 3, 0, "Best placement")
+        assert f"Worst time:    {best} min" in report, report
 
 # Just timing 4,000 trucks takes long, and a second Ctrl-C doesn't wait for that.
 impatient = start("large", 4000, "10m")
