@@ -3,6 +3,7 @@
 import csv
 import heapq
 import os
+import random
 import re
 import signal
 import subprocess
@@ -122,6 +123,16 @@ for side, best in ("50", "9.161"), ("100", "18.291"):
     for city in "ring", "lay-bys":
         report = expect(start(city, 3, "30s"), city, 3, 0, "Best placement")
         assert f"Worst time:    {best} min" in report, report
+
+# Any handful of trucks gets a best placement, whatever the ring road's pace and the spots' limits.
+rng = random.Random(1)
+for seed in range(12):
+    shape = [str(rng.randint(35, 50)), str(seed), str(rng.uniform(0.2, 0.6))]
+    subprocess.run([sys.executable, MAKE_RING, "ring", *shape], check=True)
+    cells, fixed_at = rng.choice([[","], ["1,"], ["0,", "1,", "2,"]]), rng.choice([None, None, 99])
+    set_limits("ring", lambda at: "1,1" if at == fixed_at else rng.choice(cells))
+    fleet = 5 - seed % 3
+    expect(start("ring", fleet, "50s"), "ring", fleet, 0, "Best placement")
 
 # Just timing 4,000 trucks takes long, and a second Ctrl-C doesn't wait for that.
 impatient = start("large", 4000, "10m")
