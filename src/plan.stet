@@ -7,14 +7,15 @@
 part proofs/plan
 
 import bitset { BitSet }
-import ./candidates { Candidate, has_answer, is_answer, offers, trucks_at }
-import ./cover
+import ./candidates { Candidate, Room, has_answer, is_answer, offers, trucks_at }
+import ./cover { Outcome }
 import ./gaps { has_placement }
 import ./placement {
   Tally, are_fixed, fixed_are_included, fixed_trucks, is_allowed, keeps_limits, others,
 }
 import ./response { Coverage, Nearest, WorstCase, is_worst_case, serves }
 import ./town { Town }
+import ./zones { Demand, Question }
 
 // No placement of the fleet has a worst time below `lower_bound`.
 pub data Plan { placement: List<Size>, worst: WorstCase, lower_bound: Int }
@@ -63,11 +64,23 @@ fn Watched.need(self, target: Int) -> Size {
   max(2 - @fixed_times.count(time => time <= target), 0)
 }
 
+// Which exhaustive search is asked about each target, and how many steps it gets at first.
+pub data Tactics { method: Method, patience: Int }
+pub type Method = by_zone | by_spot
+
+// Zones are far quicker where many placements nearly tie. But their work multiplies with each
+// truck, and beyond a handful, some towns need the bounds that the search by spot has. Its steps
+// are longer.
+table tactics_for(free_trucks: Int) -> Tactics {
+  0..=5 => Tactics { method: :by_zone, patience: 100_000 }
+  else  => Tactics { method: :by_spot, patience: 2_000 }
+}
+
 // Returns the best plan, or the best so far once `should_stop` returns true, as it then has to keep
 // doing. It fails with a `gaps.Gap` if no placement lets two trucks reach every junction.
 //
 // It may use no clock or random numbers of its own, so that the same town gets the same plan.
-pub fn find(town: Town, fleet: Int, should_stop: fn() -> Bool, patience: Int = 2_000) -> Plan
+pub fn find(town: Town, fleet: Int, should_stop: fn() -> Bool, chosen: Tactics? = none) -> Plan
     uses nothing {
   claim succeeds == has_placement(town, fleet)
   claim if fails gap { gap.is_true_of(town, fleet) }
@@ -84,7 +97,8 @@ pub fn find(town: Town, fleet: Int, should_stop: fn() -> Bool, patience: Int = 2
   fixed = fixed_trucks(town)
   var watched: List<Watched> = [watch(town, fixed, worst.junction)]
 
-  var aim = Aim { floor: 0, patience }
+  tactics = chosen else tactics_for(fleet - fixed.size)
+  var aim = Aim { floor: 0, patience: tactics.patience }, last_team = List<Size>()
   while not plan.is_best() {
     // The plan is true after every round, which is why the search can stop at any of them.
     invariant is_worst_case(town, plan.placement, plan.worst)
@@ -92,14 +106,20 @@ pub fn find(town: Town, fleet: Int, should_stop: fn() -> Bool, patience: Int = 2
     invariant every each in watched { each.is_true_of(town, fixed) }
 
     target = aim.next_target(plan)
-    needs = watched.map(each => each.need(target))
-    open = candidates_within(town, watched, target)
-    proof rivals_are_answers(town, fleet, fixed, watched, open, needs, target)
     var steps = 0
-    outcome = cover.search(open, needs, fleet - fixed.size, () => {
-      steps += 1
-      steps > aim.patience or should_stop()
-    })
+    outcome = try_target(
+      town,
+      fleet,
+      fixed,
+      watched,
+      target,
+      tactics.method,
+      edit last_team,
+      () => {
+        steps += 1
+        steps > aim.patience or should_stop()
+      },
+    )
 
     match outcome {
       :stopped => if should_stop() { break } else { aim.floor = target + 1 }
@@ -119,6 +139,61 @@ pub fn find(town: Town, fleet: Int, should_stop: fn() -> Bool, patience: Int = 2
 
   proof less_time_is_no_better(town, fleet, plan.lower_bound - 1, plan.worst.time - 1)
   plan.in_parking_order(town)
+}
+
+// Looks for spots at which the trucks that aren't fixed serve the watched junctions within the
+// target. The search by zone starts near its last team, since it has ruled out much of the rest.
+fn try_target(
+  town: Town,
+  fleet: Int,
+  fixed: [Size],
+  watched: [Watched],
+  target: Int,
+  method: Method,
+  edit last_team: List<Size>,
+  should_stop: fn() -> Bool,
+) -> Outcome {
+  proved require are_fixed(town, fixed), every each in watched { each.is_true_of(town, fixed) }
+  claim if result is :found(spots) { spots.size <= fleet - fixed.size and have_room(town, spots) }
+  claim if result is :impossible { is_out_of_reach(town, fleet, target) }
+  claim if fleet == fixed.size { result is not :stopped }
+
+  match method {
+    :by_spot => {
+      needs = watched.map(each => each.need(target))
+      open = candidates_within(town, watched, target)
+      proof rivals_are_answers(town, fleet, fixed, watched, open, needs, target)
+      cover.search(open, needs, fleet - fixed.size, should_stop)
+    }
+    :by_zone => {
+      question = question_within(town, watched, target, last_team)
+      proof rivals_are_teams(town, fleet, fixed, watched, question, target)
+      outcome = zones.search(question, fleet - fixed.size, should_stop)
+      :found(team) = outcome else return outcome
+      proof team_has_room(town, question.rooms, team)
+      last_team = team
+      :found(without_third_trucks(town, team.map(at => town.spots[at])))
+    }
+  }
+}
+
+// The search by zone parks every truck, even one that it doesn't need. A third at a spot never
+// helps, so it's left out, to be placed as a spare.
+fn without_third_trucks(town: Town, spots: [Size]) -> List<Size> {
+  proved require have_room(town, spots)
+  claim result.size <= spots.size and have_room(town, result)
+
+  var kept = Tally.of([])
+  for done, spot in spots {
+    invariant kept.placement.size <= done
+    invariant every each: Size {
+      kept.placement.count_of(each) <= spots[..done].count_of(each)
+    }
+
+    if town.fixed_at(spot) + kept.at(spot) < 2 { kept.add(spot) }
+  }
+
+  kept.placement
 }
 
 // Numbers the trucks in the order of their spots in the town's list.
@@ -160,13 +235,36 @@ fn watch(town: Town, fixed: [Size], junction: Size) -> Watched {
   }
 }
 
+fn room_at(town: Town, spot: Size) -> Room { town.capacity(spot) - town.fixed_at(spot) }
+
+fn question_within(town: Town, watched: [Watched], target: Int, hint: [Size]) -> Question {
+  claim are_rooms(town, result.rooms) and are_demands(result.demands, watched, target)
+
+  Question {
+    demands: watched.map(each => each.demand(target)),
+    rooms: town.spots.map(spot => room_at(town, spot)),
+    hint,
+  }
+}
+
+fn Watched.demand(self, target: Int) -> Demand {
+  claim is_demand(result, self, target)
+
+  var spots = BitSet.new()
+  for at, time in @times {
+    if time <= target { spots.add(at) }
+  }
+
+  Demand { need: @need(target), spots }
+}
+
 fn candidates_within(town: Town, watched: [Watched], target: Int) -> List<Candidate> {
   claim are_candidates(town, result, watched, target)
 
   List.filled_by(town.spots.size, at => Candidate {
     spot: town.spots[at],
     reach: reach_within(watched, at, target),
-    room: town.capacity(town.spots[at]) - town.fixed_at(town.spots[at]),
+    room: room_at(town, town.spots[at]),
   })
 }
 

@@ -13,6 +13,9 @@ fn expect_sound(town: Town, fleet: Size, plan: Plan) {
     == response_time(times, plan.placement, plan.worst.junction, plan.worst.busy)
 }
 
+// Small fleets are only searched by zone, so the tests that draw towns ask for each method.
+fn each_method() -> Tactics { Tactics { method: each(Method.all), patience: 2_000 } }
+
 test "trucks wait where they can drive out quickly, not where they're quick to reach" {
   town = town_of(3, [(0, 2, 50), (2, 0, 1), (1, 2, 1), (2, 1, 50), (1, 0, 1), (0, 1, 50)], [0, 1])
   plan = find(town, 2, () => false)
@@ -48,9 +51,10 @@ test "trucks are numbered in the order of the spots, and the lower number is the
 
 test "no placement beats a finished search" (seed: u64) {
   town = of_kind(random_town(seed, 9), each(0..4), seed)
+  tactics = each_method()
   for fleet in 0..=5 {
     best = best_time(town, fleet)
-    plan = find(town, fleet, () => false) catch _ {
+    plan = find(town, fleet, () => false, tactics) catch _ {
       expect best == no_route
       continue
     }
@@ -60,11 +64,27 @@ test "no placement beats a finished search" (seed: u64) {
   }
 }
 
+test "the two methods agree on towns that are too large for the model" (seed: u64) {
+  town = of_kind(random_town(seed, 90), each(0..4), seed)
+  for fleet in 2..=6 {
+    by_spot = find(town, fleet, () => false, Tactics {
+      method: :by_spot,
+      patience: 2_000,
+    }) catch _ {
+      continue
+    }
+
+    by_zone = find(town, fleet, () => false, Tactics { method: :by_zone, patience: 2_000 })
+    expect_placed(town, fleet, by_zone.placement)
+    expect by_spot.is_best() and by_zone.is_best() and by_zone.worst.time == by_spot.worst.time
+  }
+}
+
 test "a target that's put off is come back to" (seed: u64) {
   town = of_kind(random_town(seed, 9), each(0..4), seed)
   best = best_time(town, 4)
   if best == no_route { return }
-  plan = find(town, 4, () => false, patience: 1)
+  plan = find(town, 4, () => false, Tactics { ..each_method(), patience: 1 })
   expect_sound(town, 4, plan)
   expect plan.is_best() and plan.worst.time == best
 }
@@ -73,8 +93,9 @@ test "wherever a search is cut short, what it says is true" (seed: u64) {
   town = of_kind(random_town(seed, 9), each(0..4), seed)
   best = best_time(town, 4)
   if best == no_route { return }
+  tactics = each_method()
   for allowed in 0..20 {
-    (plan, was_stopped) = find_within(town, 4, allowed)
+    (plan, was_stopped) = find_within(town, 4, tactics, allowed)
     expect_sound(town, 4, plan)
     expect plan.lower_bound <= best
     expect if plan.is_best() { plan.worst.time == best } else { was_stopped }
@@ -83,23 +104,24 @@ test "wherever a search is cut short, what it says is true" (seed: u64) {
 
 // Returns the plan of a search that's told to stop once it has asked `allowed` times, and whether
 // it came to that.
-fn find_within(town: Town, fleet: Int, allowed: Int) -> (Plan, Bool) {
+fn find_within(town: Town, fleet: Int, tactics: Tactics, allowed: Int) -> (Plan, Bool) {
   var asked = 0
   plan = find(town, fleet, () => {
     asked += 1
     asked > allowed
-  })
+  }, tactics)
 
   (plan, asked > allowed)
 }
 
 test "a best placement is the same, however near the time limit came" (seed: u64) {
   town = of_kind(random_town(seed, 9), each(0..4), seed)
+  tactics = each_method()
   for fleet in 2..=5 {
-    unhurried = find(town, fleet, () => false) catch _ { continue }
+    unhurried = find(town, fleet, () => false, tactics) catch _ { continue }
     var allowed = 0
     loop {
-      (plan, was_stopped) = find_within(town, fleet, allowed)
+      (plan, was_stopped) = find_within(town, fleet, tactics, allowed)
       if plan.is_best() { expect plan == unhurried }
       if not was_stopped { break }
       allowed += 1

@@ -118,3 +118,102 @@ spec fn candidate_at(town: Town, open: [Candidate], spot: Size) -> Candidate {
   at = town.spots.find_where(each => each == spot) else open.size
   if at < open.size { open[at] } else { Candidate { spot, reach: BitSet.new(), room: 0 } }
 }
+
+// Whether these trucks can wait at their spots beside the fixed ones.
+spec fn have_room(town: Town, free: [Size]) -> Bool {
+  every spot in free {
+    town.spots.has(spot) and free.count_of(spot) <= town.capacity(spot) - town.fixed_at(spot)
+  }
+}
+
+spec fn are_rooms(town: Town, rooms: [Room]) -> Bool {
+  rooms.size == town.spots.size
+    and every at, spot in town.spots { rooms[at] == town.capacity(spot) - town.fixed_at(spot) }
+}
+
+spec fn is_demand(demand: Demand, each: Watched, target: Int) -> Bool {
+  demand.need == each.need(target)
+    and every at, time in each.times { time > target or demand.spots.has(at) }
+}
+
+spec fn are_demands(demands: [Demand], watched: [Watched], target: Int) -> Bool {
+  demands.size == watched.size
+    and every number, demand in demands { is_demand(demand, watched[number], target) }
+}
+
+spec fn position_of(town: Town, spot: Size) -> Size {
+  town.spots.find_where(each => each == spot) else town.spots.size
+}
+
+spec fn positions_of(town: Town, free: [Size]) -> [Size] {
+  free.map(spot => position_of(town, spot))
+}
+
+proof fn team_has_room(town: Town, rooms: [Room], team: [Size]) {
+  require are_rooms(town, rooms), zones.fits(team, rooms)
+  claim have_room(town, team.map(at => town.spots[at]))
+
+  prove every own in team {
+    team.map(at => town.spots[at]).count_of(town.spots[own]) == team.count_of(own)
+  }
+}
+
+proof fn positions_fit(town: Town, rooms: [Room], free: [Size]) {
+  require are_rooms(town, rooms), have_room(town, free)
+  claim zones.fits(positions_of(town, free), rooms)
+
+  prove every spot in free { town.spots.get(position_of(town, spot)) == spot }
+  prove every spot in free {
+    positions_of(town, free).count_of(position_of(town, spot)) == free.count_of(spot)
+  }
+}
+
+proof fn positions_reach(
+  town: Town,
+  fixed: [Size],
+  free: [Size],
+  demand: Demand,
+  each: Watched,
+  target: Int,
+) {
+  require is_demand(demand, each, target), each.is_true_of(town, fixed)
+  require every spot in free { town.spots.has(spot) }
+  claim zones.trucks_in(positions_of(town, free), demand.spots)
+    >= free.count(spot => town.can_drive(spot, each.junction, target))
+
+  prove every spot in free {
+    if town.can_drive(spot, each.junction, target) { demand.spots.has(position_of(town, spot)) }
+  }
+}
+
+proof fn rivals_are_teams(
+  town: Town,
+  fleet: Int,
+  fixed: [Size],
+  watched: [Watched],
+  question: Question,
+  target: Int,
+) {
+  require are_fixed(town, fixed), every each in watched { each.is_true_of(town, fixed) }
+  require are_rooms(town, question.rooms), are_demands(question.demands, watched, target)
+  claim zones.has_team(question, fleet - fixed.size) or is_out_of_reach(town, fleet, target)
+
+  prove every rival: List<Size> {
+    if is_allowed(town, fleet, rival) and serves(town, rival, target) {
+      zones.has_team(question, fleet - fixed.size)
+    }
+  } by {
+    free = others(rival, fixed)
+    fixed_are_included(town, fixed, rival)
+    team = positions_of(town, free)
+    positions_fit(town, question.rooms, free)
+    prove every number, demand in question.demands {
+      zones.trucks_in(team, demand.spots) >= demand.need
+    } by {
+      free_trucks_meet_need(town, rival, fixed, free, watched[number], target)
+      positions_reach(town, fixed, free, demand, watched[number], target)
+    }
+
+    prove team.size <= fleet - fixed.size and zones.answers(team, question)
+  }
+}
