@@ -767,3 +767,49 @@ test "notes and empty columns are harmless, as are the other files' spare ones" 
     }
   })
 }
+
+fn unprintable(line: Int, code: Str) -> CommandResult {
+  refusal("junctions.csv, line {line}: the name has the character {code}, which can't be printed")
+}
+
+test "a name that a report would garble is refused" with scenarios {
+  (name, code) = each(("Mill\u{200e}", "U+200E"), ("Mill\tLane", "U+0009"))
+  with_town(() => {
+    write_file("town/junctions.csv", "junction\nA\n{name}\n")
+    write_file("town/roads.csv", "from,to,minutes\nA,{name},2\n{name},A,1\n")
+    write_file("town/parking.csv", "junction\nA\n" + each("", name))
+    expect run_command("town") == unprintable(3, code)
+  })
+}
+
+test "names in any script are printed as they are, and can be closed" with scenarios {
+  (cafe, fork, station) = ("Café\u{a0}Nord", "سه\u{200c}راه", "駅前")
+  with_town(() => {
+    write_file(
+      "town/junctions.csv",
+      "junction,note\n\t{cafe}\t,by the\tbridge\u{200e}\n{fork},\n{station},\n",
+    )
+    write_file(
+      "town/roads.csv",
+      "from,to,minutes\n{cafe},{fork},2\n{fork},{cafe},1\n{fork},{station},3\n{station},{fork},4.5\n",
+    )
+    write_file("town/parking.csv", "junction\n{cafe}\n{fork}\n{station}\n")
+    expect run_command("town --close {fork}") == CommandResult {
+      stdout: """
+        Best placement for 2 trucks. No other has a lower worst time.
+
+          truck 1 at {cafe}
+          truck 2 at {cafe}
+
+        Worst time:    5 min
+        To junction:   {station}
+        Missing truck: truck 1 at {cafe}
+        Answered by:   truck 2 at {cafe}
+
+        Closed for this run:
+          {fork}
+
+        """,
+    }
+  })
+}
