@@ -292,6 +292,11 @@ pub spec fn is_town_of(town: Town, junctions: [u8], roads: [u8], parking: [u8]) 
     ]))
 }
 
+// Whether a report can show the name as it is, without harm to a terminal or to its own lines.
+pub spec fn is_printable(name: Str) -> Bool {
+  every char in name.chars.remaining() { not char.is_unsafe_to_print() }
+}
+
 spec fn are_junctions(names: [Text], rows: [List<List<u8>>]) -> Bool {
   names.all_distinct(name => name)
     and names.size == rows.size
@@ -502,6 +507,7 @@ fn parse_spots(text: Str, numbers: Map<Text, Size>) -> (List<Size>, Map<Size, Li
 pub fn parse_town(junctions_text: Str, roads_text: Str, parking_text: Str) -> Town {
   claim if succeeds { is_town_of(result, junctions_text, roads_text, parking_text) }
   claim if succeeds { ignores_only_notes(parking_text) }
+  claim if succeeds { every name in result.names { is_printable(name) } }
   claim if succeeds { result.closed.is_empty() }
 
   numbers = parse_junctions(junctions_text)

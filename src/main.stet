@@ -76,6 +76,9 @@ fn read_input(options: Options) -> (Town, Int) {
   }
 
   claim if succeeds { result.0.fixed_count() <= result.1 }
+  claim if succeeds {
+    every name in result.0.names { input.is_printable(name) }
+  }
 
   folder = options.folder.path()
   var town = input.parse_town(

@@ -813,3 +813,34 @@ test "names in any script are printed as they are, and can be closed" with scena
     }
   })
 }
+
+// Controls, spaces and marks, accents and letters, and the last private-use characters.
+const code_ranges = [
+  (1, 0xff),
+  (0x600, 0x6ff),
+  (0x2000, 0x206f),
+  (0xfe00, 0xffff),
+  (0x10fe00, 0x10ffff),
+]
+
+test "a drawn name is refused, or else printed exactly and known to --close" (seed: u64)
+    with scenarios {
+  var rng = random.new(seed)
+  with_town(() => {
+    for (low, high) in code_ranges {
+      char = Char.of(u32(rng.between(low, high))) else panic("no range has a surrogate")
+      if char is '\n' | '\r' | '"' { continue }  // These are CSV's own.
+      name = "x{char}y"
+      write_file("town/junctions.csv", "junction\n\"{name}\"\nA\n")
+      write_file("town/roads.csv", "from,to,minutes\nA,\"{name}\",1\n")
+      write_file("town/parking.csv", "junction\nA\n\"{name}\"\n")
+      said = run_command(shlex.join(["town", "--close", name]))
+      if said.exit_code == 0 {
+        expect said.stdout.contains("To junction:   {name}\n")
+        expect said.stdout.ends_with("Closed for this run:\n  {name}\n")
+      } else {
+        expect said == unprintable(2, "U+{Int(char).hex(4).upper_ascii()}")
+      }
+    }
+  })
+}
