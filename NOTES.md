@@ -23,10 +23,13 @@ None.
 11. No plan, even one cut short, sends a truck to a spot that I closed with `--close`.
 12. A name that I mistype after `--close` is never ignored.
 13. Nothing that I write in parking.csv is ignored, unless it's under a note's header.
+14. Every name in a report is exactly as in my files.
 
 ## Other rules that a user would notice
 - Junction names have to match exactly, apart from spaces around them. A no-break space counts as
   part of the name. Headers may be in any case.
+- The characters that a name can't have are controls, line and paragraph separators, direction marks,
+  and U+10FE80 to U+10FEFF. Other unseen ones, such as a zero-width joiner, are part of the name.
 - A junction that's listed twice is a mistake, and so is a town with none. Of two roads between the
   same junctions, the quicker is used.
 - A parking spot that's listed twice counts once, in its first row's place. If either row fills

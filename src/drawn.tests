@@ -3,8 +3,8 @@ import random { Rng }
 import ./model { limits_of, random_town }
 import ./town { Road, Town, no_limit }
 
-// Some of these need quotes, can't be printed, differ only in case or spaces, or look like a number
-// or a header.
+// Some of these need quotes, have an unseen joiner, differ only in case or spaces, or look like a
+// number or a header.
 const awkward_names: List<Text> = [
   "Mill Lane",
   "Mill  Lane",
@@ -13,7 +13,7 @@ const awkward_names: List<Text> = [
   "Elm, 5th",
   `The "Bend"`,
   "Café",
-  "Rings\u{7}twice",
+  "Rings\u{200d}twice",
   "0",
   "1",
   "01",

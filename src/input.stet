@@ -294,6 +294,8 @@ pub spec fn is_town_of(town: Town, junctions: [u8], roads: [u8], parking: [u8]) 
 
 // Whether a report can show the name as it is, without harm to a terminal or to its own lines.
 pub spec fn is_printable(name: Str) -> Bool {
+  opaque
+
   every char in name.chars.remaining() { not char.is_unsafe_to_print() }
 }
 
@@ -411,10 +413,22 @@ fn Row.limits(self) -> Limits? {
   Limits { capacity, fixed }
 }
 
+fn Row.check_printable(self, name: Str) {
+  claim succeeds == is_printable(name)
+
+  if name.char_list().first_where(char => char.is_unsafe_to_print()) is some(odd) {
+    fail @mistake("the name has the character {code_of(odd)}, which can't be printed")
+  }
+}
+
 // Returns each junction's number, by its name.
 fn parse_junctions(text: Str) -> Map<Text, Size> {
   claim if succeeds {
     is_numbered(result) and are_junctions(result.keys(), records(text, ["junction"]))
+  }
+
+  claim if succeeds {
+    every name in result.keys() { is_printable(name) }
   }
 
   var numbers = Map<Text, Size>(), rows = Rows.new(:junctions, text)
@@ -422,8 +436,10 @@ fn parse_junctions(text: Str) -> Map<Text, Size> {
   while rows.next() is some(row) {
     invariant numbers.size <= all.size and rows.remaining() == all[numbers.size..]
     invariant is_numbered(numbers) and are_junctions(numbers.keys(), all[..numbers.size])
+    invariant every each in numbers.keys() { is_printable(each) }
 
     name = row.cells[0]
+    row.check_printable(name)
     if numbers.has(name) { fail row.mistake("\"{name}\" is listed twice") }
     numbers[name] = numbers.size
   }
@@ -507,7 +523,10 @@ fn parse_spots(text: Str, numbers: Map<Text, Size>) -> (List<Size>, Map<Size, Li
 pub fn parse_town(junctions_text: Str, roads_text: Str, parking_text: Str) -> Town {
   claim if succeeds { is_town_of(result, junctions_text, roads_text, parking_text) }
   claim if succeeds { ignores_only_notes(parking_text) }
-  claim if succeeds { every name in result.names { is_printable(name) } }
+  claim if succeeds {
+    every name in result.names { is_printable(name) }
+  }
+
   claim if succeeds { result.closed.is_empty() }
 
   numbers = parse_junctions(junctions_text)

@@ -1,3 +1,4 @@
+import printf
 import random { Rng }
 import ./drawn { Sheet, draw_town, sheets_of }
 import ./model { of_kind, random_town }
@@ -137,6 +138,21 @@ test "a missing or repeated header is pointed out before an unknown one" {
   expect complaint(:parking, "junctoin,fixd") == `parking.csv: the header row has no "junction"`
   expect complaint(:parking, "fixd,junction,note,Note")
     == "parking.csv, line 1: two columns have the same name"
+}
+
+test "a name is refused for just the characters that a terminal can't be shown" {
+  row = Row { file: :junctions, line: 2, cells: [] }
+  for code in 0..=0x10ffff {
+    name = "x{Char.of(u32(code)) else continue}y"
+    var is_refused = false
+    row.check_printable(name) catch _ { is_refused = true }
+    expect is_refused == (printf.replace_control_chars(name) != name)
+  }
+}
+
+test "a name's first unprintable character is given, once spaces and tabs around it are dropped" {
+  expect complaint(:junctions, "junction\n \tA\t \n\n\t\u{202e}B\u{7}\n")
+    == "junctions.csv, line 4: the name has the character U+202E, which can't be printed"
 }
 
 test "a travel time is never rounded or guessed" {

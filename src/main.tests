@@ -134,7 +134,7 @@ test "junctions that are cut off are named, until there are spots and trucks for
 test "a name can't forge a line of the report" with scenarios {
   with_town(() => {
     write_file("town/junctions.csv", "junction\nDepot\nMill\nQuay\nFarm\n\"x\u{b}Best\u{1b}\"\n")
-    expect run_command("town").stdout.ends_with("  x\u{fffd}Best\u{fffd}\n")
+    expect run_command("town") == unprintable(6, "U+000B")
   })
 }
 

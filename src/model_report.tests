@@ -45,7 +45,7 @@ pub fn check_report(town: Town, fleet: Int, report: Str) -> Int {
 pub fn check_closed_report(town: Town, fleet: Int, closed: [Size], report: Str) -> Int {
   var ending = "\nClosed for this run:\n"
   for spot in town.spots {
-    if closed.has(spot) { ending.add("  {shown(town, spot)}\n") }
+    if closed.has(spot) { ending.add("  {town.names[spot]}\n") }
   }
 
   expect report.ends_with(ending)
@@ -81,15 +81,15 @@ fn check_body(town: Town, fleet: Int, body: Str) -> Int {
   expect responder != busy and times[placement[responder]][junction] == time
 
   expected.add("\nWorst time:    {short_minutes(time)} min\n")
-  expected.add("To junction:   {shown(town, junction)}\n")
-  expected.add("Missing truck: truck {busy + 1} at {shown(town, placement[busy])}\n")
-  expected.add("Answered by:   truck {responder + 1} at {shown(town, placement[responder])}\n")
+  expected.add("To junction:   {town.names[junction]}\n")
+  expected.add("Missing truck: truck {busy + 1} at {town.names[placement[busy]]}\n")
+  expected.add("Answered by:   truck {responder + 1} at {town.names[placement[responder]]}\n")
   expect body == expected
   time
 }
 
 fn truck_line(town: Town, earlier: [Size], spot: Size) -> Text {
-  line = "  truck {earlier.size + 1} at {shown(town, spot)}"
+  line = "  truck {earlier.size + 1} at {town.names[spot]}"
   is_fixed = earlier.count(other => other == spot) < limits_of(town, spot).fixed
   if is_fixed { line + " (fixed)" } else { line }
 }
@@ -130,14 +130,14 @@ fn no_placement(town: Town, fleet: Int) -> Text {
   (cut_off, one_truck) = (junctions_with_room_for(town, 0), junctions_with_room_for(town, 1))
   if not cut_off.is_empty() {
     text.add("More trucks won't help. No parking spot has a route to:\n")
-    for junction in cut_off { text.add("  {shown(town, junction)}\n") }
+    for junction in cut_off { text.add("  {town.names[junction]}\n") }
     if one_truck.is_empty() { return text }
     text.add("\n")
   }
 
   if not one_truck.is_empty() {
     text.add("More trucks won't help. Only one truck can wait with a route to:\n")
-    for junction in one_truck { text.add("  {shown(town, junction)}\n") }
+    for junction in one_truck { text.add("  {town.names[junction]}\n") }
     return text
   }
 
@@ -146,7 +146,7 @@ fn no_placement(town: Town, fleet: Int) -> Text {
   if areas.size == 1 and fixed_of(town).is_empty() { return text + ", as one may be busy.\n" }
   text.add(". No road leads into these areas, so each needs two of its own:\n")
   for area in areas {
-    text.add("  {shown(town, area[0])}")
+    text.add("  {town.names[area[0]]}")
     text.add(match area.size {
       1 => "\n"
       2 => ", and 1 other junction that can reach it\n"
@@ -165,7 +165,5 @@ fn fleet_of(town: Town, count: Int) -> Text {
   fixed = fixed_of(town).size
   trucks(count) + if fixed > 0 { " ({fixed} fixed)" } else { "" }
 }
-
-fn shown(town: Town, junction: Int) -> Text { town.names[junction].replace("\u{7}", "\u{fffd}") }
 
 fn word_after(text: Str, label: Str) -> Str? { (try text.cut_text(label).1).cut(' ').0 }

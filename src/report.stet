@@ -1,5 +1,5 @@
-// Words the answer for the dispatcher. Trucks are numbered from 1 here.
-import printf
+// Words the answer for the dispatcher. Trucks are numbered from 1 here. Names are printed as they
+// are, since src/input.stet refuses one that can't be.
 import ./gaps { Gap, Shortages }
 import ./placement { Tally }
 import ./plan { Plan }
@@ -14,10 +14,8 @@ fn fleet_of(town: Town, count: Int) -> Text {
   if fixed == 0 { trucks(count) } else { "{trucks(count)} ({fixed.with_commas()} fixed)" }
 }
 
-fn name(town: Town, junction: Size) -> Text { printf.replace_control_chars(town.names[junction]) }
-
 fn truck_at(town: Town, plan: Plan, truck: Size) -> Text {
-  "truck {truck + 1} at {name(town, plan.placement[truck])}"
+  "truck {truck + 1} at {town.names[plan.placement[truck]]}"
 }
 
 fn verdict(town: Town, fleet: Int, plan: Plan) -> Text {
@@ -53,7 +51,7 @@ pub fn of_plan(town: Town, fleet: Int, plan: Plan) -> Text {
   text.add(truck_list(town, plan))
   text.add(leftovers(town, fleet, plan.placement.size))
   text.add("\nWorst time:    {minutes(plan.worst.time)}\n")
-  text.add("To junction:   {name(town, plan.worst.junction)}\n")
+  text.add("To junction:   {town.names[plan.worst.junction]}\n")
   text.add("Missing truck: {truck_at(town, plan, plan.worst.busy)}\n")
   text.add("Answered by:   {truck_at(town, plan, plan.worst.responder)}\n")
   text + closed_list(town)
@@ -115,7 +113,7 @@ fn shortage_lists(town: Town, lists: Shortages) -> Text {
 fn junction_list(town: Town, problem: Str, junctions: [Size]) -> Text {
   if junctions.is_empty() { return "" }
   var text = "More trucks won't help. {problem}:\n"
-  for junction in junctions { text.add("  {name(town, junction)}\n") }
+  for junction in junctions { text.add("  {town.names[junction]}\n") }
   text
 }
 
@@ -123,7 +121,7 @@ fn area_list(town: Town, areas: [List<Size>]) -> Text {
   var text = ". No road leads into these areas, so each needs two of its own:\n"
   for area in areas {
     others = (area.size - 1).with_noun("other junction", "other junctions")
-    text.add("  {name(town, area[0])}")
+    text.add("  {town.names[area[0]]}")
     text.add(if area.size == 1 { "\n" } else { ", and {others} that can reach it\n" })
   }
 
@@ -133,6 +131,6 @@ fn area_list(town: Town, areas: [List<Size>]) -> Text {
 fn closed_list(town: Town) -> Text {
   if town.closed.is_empty() { return "" }
   var text = "\nClosed for this run:\n"
-  for spot in town.closed { text.add("  {name(town, spot)}\n") }
+  for spot in town.closed { text.add("  {town.names[spot]}\n") }
   text
 }
