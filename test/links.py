@@ -13,29 +13,32 @@ FILES = {
 }
 
 
-def run(*arguments):
-    done = subprocess.run([os.environ["PROGRAM"], *arguments], capture_output=True, text=True, timeout=60)
+def run(*arguments, cwd="."):
+    command = [os.environ["PROGRAM"], *arguments]
+    done = subprocess.run(command, cwd=cwd, capture_output=True, text=True, timeout=60)
     return done.returncode, done.stdout, done.stderr
 
 
+def refusal(name, reason):
+    return 2, "", f"standby: {name}: {reason}. Remove the link, and copy the file in\n"
+
+
 def link_out(name):
-    advice = "Remove the link, and copy the file in"
-    return 2, "", f"standby: {name}: it's a link out of the folder. {advice}\n"
+    return refusal(name, "it's a link out of the folder")
 
 
-def run_linked(name, target, arguments):
+def full_path(name):
+    return refusal(name, 'it\'s reached by a link whose target starts with "/"')
+
+
+def expect(name, target, expected, arguments=("town",), cwd="."):
     """Runs the program while a link to `target` stands in for one of the town's files."""
     os.remove(f"town/{name}")
     os.symlink(target, f"town/{name}")
-    found = run(*arguments)
+    found = run(*arguments, cwd=cwd)
     os.remove(f"town/{name}")
     shutil.copy(f"town/sub/{name}", "town")
-    return found
-
-
-def expect(name, target, expected, arguments=("town",)):
-    found = run_linked(name, target, arguments)
-    assert found == expected, (name, target, arguments, found)
+    assert found == expected, (name, target, arguments, cwd, found)
 
 
 for folder in "town", "town/sub", "town2":
@@ -66,15 +69,17 @@ os.symlink("sub/deep", "town/deep")
 os.symlink(".", "town/here")
 os.symlink("../town2", "town/away")
 os.symlink("town", "alias")
+os.symlink("/", "town/top")
+expect("roads.csv", "top" + os.path.abspath("town2/roads.csv"), full_path("roads.csv"), ["."], "town")
 for given in "alias", "alias/", os.path.abspath("alias"):
-    expect("roads.csv", os.path.abspath("alias/sub/roads.csv"), report, (given,))
+    expect("roads.csv", os.path.abspath("alias/sub/roads.csv"), full_path("roads.csv"), [given])
+expect("roads.csv", os.path.abspath("alias/sub/roads.csv"), full_path("roads.csv"), ["."], "alias")
 
-# Another folder has the same name. Where only the runtime can tell them apart, its advice comes first.
+# Another folder has the same name.
 shutil.copytree("town/sub", "shared/town/sub")
 shutil.copy("town/roads.csv", "shared/town")
-expect("roads.csv", os.path.abspath("shared/town/roads.csv"), link_out("roads.csv"))
-code, out, err = run_linked("roads.csv", os.path.abspath("shared/town/sub/roads.csv"), ["town"])
-assert (code, out, err.splitlines(keepends=True)[-1]) == link_out("roads.csv"), err
+for target in "shared/town/roads.csv", "shared/town/sub/roads.csv":
+    expect("roads.csv", os.path.abspath(target), full_path("roads.csv"))
 
 # Ways from the town's folder to a folder that has the files, and whether each leaves the town's.
 WAYS = [
