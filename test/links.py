@@ -81,32 +81,49 @@ shutil.copy("town/roads.csv", "shared/town")
 for target in "shared/town/roads.csv", "shared/town/sub/roads.csv":
     expect("roads.csv", os.path.abspath(target), full_path("roads.csv"))
 
-# Ways from the town's folder to a folder that has the files, and whether each leaves the town's.
+# Ways from the town's folder to a folder that has the files, and the refusal that each gets.
+os.symlink(os.path.abspath("town/sub"), "town/pinned")
+os.symlink(b"/", b"town/\xff")
 WAYS = [
-    ("sub", "town/sub", False),
-    (".//sub/../sub", "town/sub", False),
-    ("here/here/sub", "town/sub", False),
-    ("deep/../../sub", "town/sub", False),
-    ("../town/sub", "town/sub", True),
-    ("../town2", "town2", True),
-    ("away", "town2", True),
-    ("here/../town2", "town2", True),
+    ("sub", "town/sub", None),
+    (".//sub/../sub", "town/sub", None),
+    ("here/here/sub", "town/sub", None),
+    ("deep/../../sub", "town/sub", None),
+    ("../town/sub", "town/sub", link_out),
+    ("../town2", "town2", link_out),
+    ("away", "town2", link_out),
+    ("here/../town2", "town2", link_out),
+    ("pinned", "town/sub", full_path),
+    ("here/pinned/../sub", "town/sub", full_path),
+    ("top" + os.path.abspath("town/sub"), "town/sub", full_path),
+    (os.fsdecode(b"\xff") + os.path.abspath("town2"), "town2", full_path),
 ]
 
-# Draws chains of links. One that ever leaves the folder is refused, and any other is followed.
+# Ways to give the town's folder, each with the working folder that it's given from.
+SPELLINGS = [
+    *((given, ".") for given in ["town", "town/", "alias", "town/sub/..", "town/here"]),
+    *((os.path.abspath(given), ".") for given in ["town", "alias"]),
+    *((given, "alias") for given in [".", "../alias", "top" + os.path.abspath("town")]),
+    ("..", "town/sub"),
+]
+
+# Draws chains of links. The first step that leaves the folder or starts with "/" is refused, and a
+# chain with none is followed, however the folder is given.
 rng = random.Random(1)
 for chain in range(500):
     name = rng.choice(list(FILES))
-    ways = rng.choices(WAYS, [3, 3, 3, 3, 1, 1, 1, 1], k=rng.randint(1, 3))
+    ways = rng.choices(WAYS, [1 if refused else 6 for *_, refused in WAYS], k=rng.randint(1, 3))
     names = [f"link-{chain}-{hop}" for hop in range(len(ways) - 1)] + [name]
-    folder, targets = "town", []
-    for (way, next_folder, _), next_name in zip(ways, names):
-        top = rng.choice([os.path.abspath("town"), os.path.relpath("town", folder)])
+    folder, targets, refused = "town", [], None
+    for (way, next_folder, way_refused), next_name in zip(ways, names):
+        top = os.path.relpath("town", folder)
+        if rng.random() < 0.15:
+            top = rng.choice(["", "/"]) + os.path.abspath(rng.choice(["town", "alias"]))
+            way_refused = full_path
         targets.append(f"{top}/{way}/{next_name}")
-        folder = next_folder
+        folder, refused = next_folder, refused or way_refused
     for (_, folder, _), link, target in zip(ways, names, targets[1:]):
         os.symlink(target, f"{folder}/{link}")
 
-    given = rng.choice(["town", "town/", "alias", "town/sub/..", os.path.abspath("town")])
-    leaves = any(leaves for _, _, leaves in ways)
-    expect(name, targets[0], link_out(name) if leaves else report, (given,))
+    for given, cwd in rng.sample(SPELLINGS, 3):
+        expect(name, targets[0], refused(name) if refused else report, [given], cwd)
