@@ -50,8 +50,7 @@ None.
 - A file that isn't UTF-8 is refused for that, whatever other mistakes it has. In finding the line
   of the first bad byte, LF, CR LF and a CR alone each count as one line break.
 - A link that leaves the folder at any step is a link out, even if it comes back in or leads to
-  nothing. Its refusal has no advice for programmers, unless the link has an absolute target that
-  passes through a folder named like the one that was given, and goes on to another name there.
+  nothing. If another step's target starts with `/`, the earlier step gives the reason.
 - A time with too many decimals is refused, and never rounded.
 - A truck takes no time to reach the junction where it waits.
 - A fleet of 0 or 1, or an empty list of spots, gets NO PLACEMENT, and isn't a mistake in the files.

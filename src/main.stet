@@ -41,8 +41,8 @@ table Ending   | exit_code: u8 {
 }
 
 fn read_file(folder: Path, file: input.File) -> Text {
-  if links.leads_out(folder, file.file_name()) {
-    message = "it's a link out of the folder. Remove the link, and copy the file in"
+  if links.first_bad(folder, file.file_name()) is some(link) {
+    message = "{link.reason}. Remove the link, and copy the file in"
     fail input.Mistake { file, line: none, message }
   }
 
