@@ -51,6 +51,7 @@ None.
   of the first bad byte, LF, CR LF and a CR alone each count as one line break.
 - A link that leaves the folder at any step is a link out, even if it comes back in or leads to
   nothing. If another step's target starts with `/`, the earlier step gives the reason.
+- A chain of links that's too long for the system is refused as a loop is, wherever it ends.
 - A time with too many decimals is refused, and never rounded.
 - A truck takes no time to reach the junction where it waits.
 - A fleet of 0 or 1, or an empty list of spots, gets NO PLACEMENT, and isn't a mistake in the files.

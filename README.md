@@ -30,13 +30,22 @@ report names each junction that no truck or only one can wait with a route to, o
 trucks it takes and where.
 
 ## The files
-The folder has four CSV files, as in [example/](example). Each starts with a header row, and other
-columns are ignored.
+The folder has four CSV files, as in [example/](example). Each starts with a header row. Other
+columns are ignored, except in parking.csv.
+- **Each header in parking.csv is `junction`, `capacity` or `fixed`, or starts with `note`,** in any
+  case and apart from spaces around it. Any other is refused, so write `address` as `note: address`.
+  An empty header is harmless until a row fills its column.
+- **A junction's name has to print exactly.** One with a tab, another control character or an unseen
+  direction mark is refused, with the character's code, like U+200E. Any script will do, and spaces
+  and tabs around a name are dropped.
 - **Each row is one line.** A cell may be in quotes, with commas and doubled quotes inside, but it
   can't have several lines. A quote that isn't closed on its line is refused, with the line's number.
 - **Files are in UTF-8.** Any other is refused, with the line of its first bad byte.
-- **Files are in the folder.** A link that leads out of it is refused, so copy that file in. A link
-  that stays inside is followed.
+- **Files are in the folder.** A link that leads out of it is refused, so copy that file in. So is a
+  link whose target starts with `/`, wherever it leads, at any step from the folder to a file. Other
+  links that stay inside are followed, and you may give the folder itself in any way.
+- **A file that was cut short can look sound.** If a last row `A,B,15` loses its `5`, that road takes
+  1 minute, and whole rows can go missing too. The program can't tell, so it uses what's there.
 
 | File | Columns | Each row is |
 |-|-|-|
@@ -156,8 +165,22 @@ These times to find the best placement are for made-up street grids (test/make_c
 
 With 15 or more trucks and many hundreds of spots, expect that the search may be cut short.
 
-A town that's one long loop is much harder than a grid. With a spot at each of 2,000 junctions, 2
-trucks take half a minute and 5 are cut short. With 200 spots on a loop of 4,000, it's under 1 s.
+A fast ring road makes a town harder. These grids have an edge road that's three times as fast, and a
+spot at every junction (test/make_ring.py).
+
+| Grid | Room at each spot | 3 trucks | 4 trucks | 5 trucks |
+|-|-|-:|-:|-:|
+| 50 by 50 | for one | under 1 s | under 1 s | 3 s |
+| 50 by 50 | no limit | under 1 s | 1 s | 2 s |
+| 100 by 100 | for one | 2 s | 6 s | 10 s |
+| 100 by 100 | no limit | 2 s | 3 s | 11 s |
+
+**In these towns, 6 or more trucks are still cut short** at the usual minute, not counting fixed ones.
+That was so for each fleet that was tried, from 6 to 14.
+
+A town that's one long loop is hard too. With a spot at each of 2,000 junctions, 2 trucks take half a
+minute, 3 to 5 take under 10 s, and 6 are cut short. With 200 spots on a loop of 4,000, it's under
+1 s.
 
 Even a search that's cut short has to time each truck. Among 100,000 junctions, 500 trucks take 15 s
 however low the time limit is.
@@ -172,8 +195,9 @@ marks, leftover trucks and list of closed spots. Some rules also rest on
 - Every line below a header that isn't blank is one row of its own, so no line hides another. A line
   ends at an LF or a CR LF. Refusing a CR alone is only tested.
 - The town has every junction, road and spot in those rows, and nothing else. Each road has its own
-  row's direction and time, and each spot its own row's `capacity` and `fixed`. But if either of
-  those headers is misspelled, its column is ignored with no warning, and plans needn't keep to it.
+  row's direction and time, and each spot its own row's `capacity` and `fixed`.
+- Nothing in those rows of parking.csv is ignored, unless it's under a note's header.
+- No junction's name has a character that Stet's library calls unsafe to print.
 - The fleet size comes from `--trucks`, or else from fleet.csv's one row, and is at least the number
   of fixed trucks.
 
@@ -224,10 +248,14 @@ or a name to close that's refused gets 2, and no report.
   its file and line. Random towns are written as CSV in many spellings, with and without a mistake.
 - That a quote that's still open at an LF, a CR LF or a CR is refused, on the line where it opened,
   and that a file that isn't UTF-8 is refused on the line of its first bad byte.
+- That an unknown header in parking.csv is refused even over an empty column.
+- That a name is only refused for a character that can't be printed, and that a report has every name
+  exactly as the files do.
 - That each `--close` on the command line is read as one name, with none dropped, and the words that
   refuse a name.
-- That a link out of the folder is refused by name, and that one inside it is followed. That nothing
-  outside is read is enforced as the program runs, by its limits in package.stet.
+- That a link out of the folder, or one whose target starts with `/`, is refused in one line however
+  the folder is given, and that any other is followed. That nothing outside is read is enforced as
+  the program runs, by its limits in package.stet.
 - The report's words. On random towns the whole report and the exit code are compared with a slow
   model that tries every placement, and on large towns the built program's figures are checked.
 - That the search finishes, that it's only cut short by the time limit or Ctrl-C, and that the checks

@@ -343,3 +343,8 @@ fn open_quote_row(edit rng: Rng) -> Text {
 
   parts.map(choices => copy choices[rng.below(choices.size)]).join("")
 }
+
+test "a last row with no line break is used, though it may have been cut short" {
+  town = parse_town(two_junctions, "from,to,minutes\nA,B,1", "junction\n")
+  expect town.roads == [Road { from: 0, to: 1, time: 1000 }]
+}
