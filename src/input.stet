@@ -182,8 +182,6 @@ fn find_columns(file: File, header: [Text], line: Int) -> List<Int> {
   prove every i, name in bytes_of(header) { name.trim().lower_ascii() == names[i] }
   var positions = List<Int>()
   for done, column in file.columns {
-    invariant done == 0 or header.size > 0
-
     at = names.find_where(name => name == column) else header.size
     if at == header.size and done < file.required {
       fail Mistake { file, line: none, message: `the header row has no "` + column + `"` }

@@ -103,7 +103,6 @@ pub fn find(town: Town, fleet: Int, should_stop: fn() -> Bool, chosen: Tactics? 
     // The plan is true after every round, which is why the search can stop at any of them.
     invariant is_worst_case(town, plan.placement, plan.worst)
     invariant is_out_of_reach(town, fleet, plan.lower_bound - 1)
-    invariant every each in watched { each.is_true_of(town, fixed) }
 
     target = aim.next_target(plan)
     var steps = 0
@@ -170,7 +169,6 @@ fn try_target(
       proof rivals_are_teams(town, fleet, fixed, watched, question, target)
       outcome = zones.search(question, fleet - fixed.size, should_stop)
       :found(team) = outcome else return outcome
-      proof team_has_room(town, question.rooms, team)
       last_team = team
       :found(without_third_trucks(town, team.map(at => town.spots[at])))
     }
@@ -185,7 +183,6 @@ fn without_third_trucks(town: Town, spots: [Size]) -> List<Size> {
 
   var kept = Tally.of([])
   for done, spot in spots {
-    invariant kept.placement.size <= done
     invariant every each: Size {
       kept.placement.count_of(each) <= spots[..done].count_of(each)
     }

@@ -50,7 +50,6 @@ pub fn search(question: Question, trucks: Size, should_stop: fn() -> Bool) -> Ou
   helpers = question.demands.map(demand => Int(spots.count_shared(demand.spots)))
   zone = Frozen.of(Zone { size: spots.count(), spots, helpers })
   fleet = Squad { zone, trucks: room_in(zone.spots, question.rooms, trucks) }
-  proof one_squad_holds_all(question, fleet, trucks)
   narrow(question, [fleet], List.filled_by(question.demands.size, at => Size(at)), should_stop)
 }
 
@@ -114,6 +113,7 @@ fn room_in(spots: BitSet, rooms: [Room], trucks: Size) -> Size {
 
   var fitting: Size = 0, from = 0
   while spots.first_from(from) is some(spot) {
+    // No team has more than `fitting` trucks at the spots that have been passed.
     invariant fitting <= trucks and holds_below(spots, rooms, from, fitting)
 
     if rooms[spot] >= trucks - fitting { return trucks }
@@ -122,7 +122,6 @@ fn room_in(spots: BitSet, rooms: [Room], trucks: Size) -> Size {
     from = spot + 1
   }
 
-  proof no_more_spots(spots, rooms, from, fitting)
   fitting
 }
 
@@ -166,12 +165,7 @@ fn nearest_first(low: Size, high: Size, wanted: Int) -> List<Size> {
   claim every number in low..=high { result.has(number) }
 
   var numbers = List<Size>()
-  for number in low..high + 1 {
-    invariant every each in numbers { each <= high }
-    invariant every each in low..number { numbers.has(each) }
-
-    numbers.push(number)
-  }
+  for number in low..high + 1 { numbers.push(number) }
 
   numbers.sort_by(number => (number - wanted).abs())
   numbers
@@ -202,8 +196,6 @@ fn park(squads: [Squad], rooms: [Room]) -> List<Size> {
 
   var team = List<Size>()
   for done, squad in squads {
-    invariant team.size == truck_count(squads[..done]) and fits(team, rooms)
-
     spots = squad.zone.spots.list()
     for parked in 0..squad.trucks {
       invariant team.size == truck_count(squads[..done]) + parked and fits(team, rooms)

@@ -149,23 +149,11 @@ spec fn positions_of(town: Town, free: [Size]) -> [Size] {
   free.map(spot => position_of(town, spot))
 }
 
-proof fn team_has_room(town: Town, rooms: [Room], team: [Size]) {
-  require are_rooms(town, rooms), zones.fits(team, rooms)
-  claim have_room(town, team.map(at => town.spots[at]))
-
-  prove every own in team {
-    team.map(at => town.spots[at]).count_of(town.spots[own]) == team.count_of(own)
-  }
-}
-
 proof fn positions_fit(town: Town, rooms: [Room], free: [Size]) {
   require are_rooms(town, rooms), have_room(town, free)
   claim zones.fits(positions_of(town, free), rooms)
 
   prove every spot in free { town.spots.get(position_of(town, spot)) == spot }
-  prove every spot in free {
-    positions_of(town, free).count_of(position_of(town, spot)) == free.count_of(spot)
-  }
 }
 
 proof fn positions_reach(
@@ -180,10 +168,6 @@ proof fn positions_reach(
   require every spot in free { town.spots.has(spot) }
   claim zones.trucks_in(positions_of(town, free), demand.spots)
     >= free.count(spot => town.can_drive(spot, each.junction, target))
-
-  prove every spot in free {
-    if town.can_drive(spot, each.junction, target) { demand.spots.has(position_of(town, spot)) }
-  }
 }
 
 proof fn rivals_are_teams(
@@ -213,7 +197,5 @@ proof fn rivals_are_teams(
       free_trucks_meet_need(town, rival, fixed, free, watched[number], target)
       positions_reach(town, fixed, free, demand, watched[number], target)
     }
-
-    prove team.size <= fleet - fixed.size and zones.answers(team, question)
   }
 }

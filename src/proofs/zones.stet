@@ -45,29 +45,6 @@ proof fn one_more_spot(spots: BitSet, rooms: [Room], end: Int, most: Int, next: 
   require holds_below(spots, rooms, end, most), next < rooms.size
   require every spot in end..next { not spots.has(spot) }
   claim holds_below(spots, rooms, next + 1, most + rooms[next])
-
-  prove every team: List<Size> {
-    if fits(team, rooms) { trucks_below(team, spots, next + 1) <= most + rooms[next] }
-  } by {
-    prove trucks_below(team, spots, next + 1)
-      <= trucks_below(team, spots, end) + team.count_of(next)
-  }
-}
-
-proof fn no_more_spots(spots: BitSet, rooms: [Room], end: Int, most: Int) {
-  require holds_below(spots, rooms, end, most),
-    every spot: Int { spot < end or not spots.has(spot) }
-  claim holds_at_most(spots, rooms, most)
-
-  prove every team: List<Size> { trucks_in(team, spots) <= trucks_below(team, spots, end) }
-}
-
-proof fn one_squad_holds_all(question: Question, fleet: Squad, trucks: Size) {
-  require every spot, room in question.rooms { room == 0 or fleet.zone.spots.has(spot) }
-  require fleet.trucks == trucks or holds_at_most(fleet.zone.spots, question.rooms, fleet.trucks)
-  claim every team: List<Size> {
-    if team.size <= trucks and answers(team, question) { keeps_to(team, [fleet]) }
-  }
 }
 
 proof fn zones_limit_trucks(team: [Size], squads: [Squad], spots: BitSet) {
@@ -78,11 +55,6 @@ proof fn zones_limit_trucks(team: [Size], squads: [Squad], spots: BitSet) {
   if squads.last() is some(last) {
     others = squads[..squads.size - 1]
     zones_limit_trucks(team, others, spots)
-    in_last = team.count(spot => spots.has(spot) and last.zone.spots.has(spot))
-    prove team.count(spot => spots.has(spot) and is_zoned(squads, spot))
-      <= team.count(spot => spots.has(spot) and is_zoned(others, spot)) + in_last
-    prove in_last <= trucks_in(team, last.zone.spots)
-    prove last.zone.spots.has_any(spots) or in_last == 0
   }
 }
 
@@ -165,10 +137,7 @@ proof fn every_share_was_tried(
   prove every team: List<Size> {
     if fits(team, question.rooms) and keeps_to(team, squads) { not answers(team, question) }
   } by {
-    prove trucks_in(team, near.spots) + trucks_in(team, far.spots)
-      == trucks_in(team, squads[pick].zone.spots)
     sent = max(trucks_in(team, far.spots), fewest)
     team_keeps_to_share(team, squads, pick, near, far, sent)
-    prove is_hopeless(question, shared_out(squads, pick, near, far, sent))
   }
 }
