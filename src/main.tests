@@ -844,3 +844,200 @@ test "a drawn name is refused, or else printed exactly and known to --close" (se
     }
   })
 }
+
+// A ring of nine junctions that's quicker one way, with lay-bys and a fixed truck.
+fn write_long_ring() {
+  write_file(
+    "town/junctions.csv",
+    "junction\nGate\nMill\nQuay\nFarm\nPark\nHill\nFord\nDock\nShed\n",
+  )
+  write_file(
+    "town/roads.csv",
+    "from,to,minutes\nGate,Mill,5.5\nMill,Gate,11\nMill,Quay,2.5\nQuay,Mill,6\n"
+      + "Quay,Farm,5\nFarm,Quay,4.5\nFarm,Park,2\nPark,Farm,7\nPark,Hill,3.5\nHill,Park,6.5\n"
+      + "Hill,Ford,4\nFord,Hill,5\nFord,Dock,2\nDock,Ford,10.5\nDock,Shed,3\nShed,Dock,9.5\n"
+      + "Shed,Gate,4\nGate,Shed,7\n",
+  )
+  write_file(
+    "town/parking.csv",
+    "junction,capacity,fixed\nShed,,\nDock,1,\nFord,,\nHill,1,1\nPark,1,\nFarm,1,\nQuay,,\nMill,,\n"
+      + "Gate,1,\n",
+  )
+  write_file("town/fleet.csv", "trucks\n6\n")
+}
+
+test "five trucks that aren't fixed get the search by zone's placement" with scenarios {
+  with_town(() => {
+    write_long_ring()
+    expect run_command("town") == CommandResult {
+      stdout: """
+        Best placement for 6 trucks (1 fixed). No other has a lower worst time.
+
+          truck 1 at Shed
+          truck 2 at Ford
+          truck 3 at Hill (fixed)
+          truck 4 at Farm
+          truck 5 at Quay
+          truck 6 at Gate
+
+        Worst time:    6.5 min
+        To junction:   Park
+        Missing truck: truck 4 at Farm
+        Answered by:   truck 3 at Hill
+
+        """,
+    }
+  })
+}
+
+test "six trucks that aren't fixed get the search by spot's placement" with scenarios {
+  with_town(() => {
+    write_long_ring()
+    expect run_command("town --trucks 7") == CommandResult {
+      stdout: """
+        Best placement for 7 trucks (1 fixed). No other has a lower worst time.
+
+          truck 1 at Shed
+          truck 2 at Ford
+          truck 3 at Hill (fixed)
+          truck 4 at Park
+          truck 5 at Farm
+          truck 6 at Quay
+          truck 7 at Gate
+
+        Worst time:    6 min
+        To junction:   Mill
+        Missing truck: truck 7 at Gate
+        Answered by:   truck 6 at Quay
+
+        """,
+    }
+  })
+}
+
+// A two-way lane from West to East, with a spot at each junction.
+fn write_lane() {
+  write_file("town/junctions.csv", "junction\nWest\nMill\nEast\n")
+  write_file(
+    "town/roads.csv",
+    "from,to,minutes\nWest,Mill,2\nMill,West,3\nMill,East,4\nEast,Mill,5\n",
+  )
+  write_file("town/parking.csv", "junction\nEast\nMill\nWest\n")
+}
+
+test "a search that's cut short leaves a closed spot empty, and lists it" with scenarios {
+  with_town(() => {
+    write_lane()
+    expect run_command("town --time-limit 0s --close Mill") == CommandResult {
+      exit_code: 3,
+      stdout: """
+        SEARCH CUT SHORT. A placement of 2 trucks may exist that beats this one.
+        To search for longer, raise --time-limit.
+
+          truck 1 at West
+          truck 2 at West
+
+        Worst time:    6 min
+        To junction:   East
+        Missing truck: truck 1 at West
+        Answered by:   truck 2 at West
+
+        Closed for this run:
+          Mill
+
+        """,
+    }
+  })
+}
+
+test "NO PLACEMENT is given in full with no time to search" with scenarios {
+  with_town(() => {
+    write_lane()
+    expect run_command("town --trucks 1 --time-limit 0s") == CommandResult {
+      exit_code: 1,
+      stdout: """
+        NO PLACEMENT of 1 truck lets two trucks reach every junction.
+
+        It takes at least 2 trucks, as one may be busy.
+
+        """,
+    }
+  })
+}
+
+test "areas are listed in the order of junctions.csv, and not of parking.csv" with scenarios {
+  with_town(() => {
+    write_file("town/junctions.csv", "junction\nTown\nIsle\nHill\nQuarry\nPit\n")
+    write_file(
+      "town/roads.csv",
+      "from,to,minutes\nHill,Quarry,2\nQuarry,Pit,1\nPit,Hill,2\nHill,Town,5\nIsle,Town,9\n",
+    )
+    write_file("town/parking.csv", "junction\nPit\nTown\nIsle\n")
+    write_file("town/fleet.csv", "trucks\n3\n")
+    expect run_command("town") == CommandResult {
+      exit_code: 1,
+      stdout: """
+        NO PLACEMENT of 3 trucks lets two trucks reach every junction.
+
+        It takes at least 4 trucks. No road leads into these areas, so each needs two of its own:
+          Isle
+          Hill, and 2 other junctions that can reach it
+
+        """,
+    }
+  })
+}
+
+test "a spreadsheet's export is planned, with its twin roads and its repeated spot" with scenarios {
+  elm = `"Elm, 5th"`
+  with_town(() => {
+    write_file("town/junctions.csv", "\u{feff}Junction\r\nFarm\r\n{elm}\r\n,,\r\nQuay\r\nDock\r\n")
+    write_file(
+      "town/roads.csv",
+      "\u{feff}Minutes,To,From\r\n9,Farm,{elm}\r\n2.125,Farm,{elm}\r\n1.000,{elm},Farm\r\n"
+        + "7,Quay,{elm}\r\n0,Dock,Quay\r\n2.125,Farm,Dock\r\n",
+    )
+    write_file("town/parking.csv", "junction\r\nQuay\r\n{elm}\r\n Quay \r\n")
+    write_file("town/fleet.csv", "trucks\r\n6\r\n")
+    expect run_command("town") == CommandResult {
+      stdout: """
+        Best placement for 6 trucks. No other has a lower worst time.
+
+          truck 1 at Quay
+          truck 2 at Quay
+          truck 3 at Elm, 5th
+          truck 4 at Elm, 5th
+          2 trucks more at any parking spot, since a third truck at a spot never helps
+
+        Worst time:    2.125 min
+        To junction:   Farm
+        Missing truck: truck 1 at Quay
+        Answered by:   truck 2 at Quay
+
+        """,
+    }
+  })
+}
+
+test "of closed spots with fixed trucks, the first in parking.csv is refused" with scenarios {
+  with_town(() => {
+    write_lane()
+    write_file("town/parking.csv", "junction,capacity,fixed\nEast,,1\nMill,,\nWest,,1\n")
+    write_file("town/fleet.csv", "trucks\n3\n")
+    expect run_command("town --close West --close East") == refusal(
+      `--close: "East" has a fixed truck. To close it, clear its "fixed" cell in parking.csv`
+    )
+  })
+}
+
+test "a mistake in the files is pointed out before a name to close" with scenarios {
+  with_town(() => {
+    write_lane()
+    write_file(
+      "town/roads.csv",
+      "from,to,minutes\nWest,Mill,2\nMill,West,3\nMill,East,4.0005\nEast,Mill,5\n",
+    )
+    problem = "isn't a number of minutes from 0 to 1000000, with at most 3 decimals"
+    expect run_command("town --close Nowhere") == refusal("roads.csv, line 4: \"4.0005\" {problem}")
+  })
+}
