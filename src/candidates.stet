@@ -54,7 +54,7 @@ pub spec fn has_answer(open: [Candidate], needs: [Size], trucks: Int) -> Bool {
   any team: List<Candidate> { is_answer(team, open, needs, trucks) }
 }
 
-pub spec fn has_room(open: [Candidate], spot: Size, count: Int) -> Bool {
+pub spec fn can_hold(open: [Candidate], spot: Size, count: Int) -> Bool {
   any candidate in open { candidate.spot == spot and count <= candidate.room }
 }
 
@@ -90,7 +90,7 @@ pub fn undominated(candidates: [Candidate], needs: [Size], trucks: Int) -> List<
   proved require are_distinct(candidates)
   claim if has_answer(candidates, needs, trucks) { has_answer(result, needs, trucks) }
   claim are_distinct(result)
-  claim every each in result { each.room > 0 and has_room(candidates, each.spot, each.room) }
+  claim every each in result { each.room > 0 and can_hold(candidates, each.spot, each.room) }
 
   needy = needing_more_than(needs, 0)
   var narrowed = copy candidates

@@ -12,27 +12,27 @@ pub fn Refusal.explain(self) -> Text {
   }
 }
 
-spec fn is_spot(town: Town, name: Str) -> Bool {
+spec fn names_a_spot(town: Town, name: Str) -> Bool {
   any spot in town.spots { town.names[spot] == name.trim() }
 }
 
-spec fn is_named(spot_name: Str, names: [Text]) -> Bool {
+spec fn is_asked_for(spot_name: Str, names: [Text]) -> Bool {
   any name in names { spot_name == name.trim() }
 }
 
 spec fn Refusal.is_true_of(self, town: Town, names: [Text]) -> Bool {
   match self {
-    :not_a_spot(name) => names.first_where(each => not is_spot(town, each)) == name
-    :has_fixed_trucks(name) => (every each in names { is_spot(town, each) })
-      and is_named(name, names)
+    :not_a_spot(name) => names.first_where(each => not names_a_spot(town, each)) == name
+    :has_fixed_trucks(name) => (every each in names { names_a_spot(town, each) })
+      and is_asked_for(name, names)
       and any spot in town.spots { town.names[spot] == name and town.fixed_at(spot) > 0 }
   }
 }
 
 // Whether every name is a spot's, and the town is the everyday one with just those spots closed.
 pub spec fn is_closed_as_named(town: Town, everyday: Town, names: [Text]) -> Bool {
-  (every name in names { is_spot(everyday, name) })
-    and town.closed == everyday.spots.filter(spot => is_named(everyday.names[spot], names))
+  (every name in names { names_a_spot(everyday, name) })
+    and town.closed == everyday.spots.filter(spot => is_asked_for(everyday.names[spot], names))
     and town.is_closed_from(everyday, town.closed)
 }
 
@@ -46,13 +46,13 @@ pub fn close_named(edit town: Town, names: [Text]) {
 
   wanted = Set.of(names.map(name => copy name.trim()))
   prove every spot in town.spots {
-    wanted.has(town.names[spot]) == is_named(town.names[spot], names)
+    wanted.has(town.names[spot]) == is_asked_for(town.names[spot], names)
   }
 
   spots = town.spots.filter(spot => wanted.has(town.names[spot]))
-  prove spots == town.spots.filter(spot => is_named(town.names[spot], names))
+  prove spots == town.spots.filter(spot => is_asked_for(town.names[spot], names))
   found = Set.of(spots.map(spot => copy town.names[spot]))
-  prove every name in names { found.has(name.trim()) == is_spot(town, name) }
+  prove every name in names { found.has(name.trim()) == names_a_spot(town, name) }
   if names.first_where(name => not found.has(name.trim())) is some(unknown) {
     fail Refusal.not_a_spot(unknown)
   }

@@ -1,6 +1,6 @@
 // The exhaustive search for trucks that meet every junction's need.
 import ./candidates as terms {
-  Candidate, are_distinct, has_answer, has_room, heavy_enough, needs_after, undominated,
+  Candidate, are_distinct, has_answer, can_hold, heavy_enough, needs_after, undominated,
 }
 import ./relaxation
 
@@ -18,7 +18,7 @@ pub fn search(
   proved require are_distinct(candidates)
   claim if result is :found(spots) {
     spots.size <= trucks
-      and every spot in spots { has_room(candidates, spot, spots.count_of(spot)) }
+      and every spot in spots { can_hold(candidates, spot, spots.count_of(spot)) }
   }
 
   claim if result is :impossible { not has_answer(candidates, needs, trucks) }
@@ -31,7 +31,7 @@ pub fn search(
   var open = undominated(candidates, needs, trucks)
   loop {
     invariant are_distinct(open)
-    invariant every each in open { each.room > 0 and has_room(candidates, each.spot, each.room) }
+    invariant every each in open { each.room > 0 and can_hold(candidates, each.spot, each.room) }
     invariant if has_answer(candidates, needs, trucks) { has_answer(open, needs, trucks) }
 
     if should_stop() { return :stopped }

@@ -1,5 +1,5 @@
 import ./model {
-  all_times, best_time, closed_areas, fewest_trucks, junctions_with_room_for, limited, random_town,
+  all_times, best_time, areas_of, fewest_trucks, junctions_with_room_for, limited, random_town,
   of_kind, town_of, worst_time,
 }
 import ./town { Limits, no_route }
@@ -67,7 +67,7 @@ test "the areas are the model's, and two trucks for each is the smallest fleet" 
   fewest = fewest_trucks(town)
   expect smallest_placement(town, fewest - 1) fails Gap.too_few_trucks(least, listed)
     and least == fewest
-    and listed == closed_areas(town)
+    and listed == areas_of(town)
     and 2 * listed.size == fewest
   expect smallest_placement(town, fewest).size == fewest
 }

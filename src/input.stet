@@ -304,13 +304,13 @@ spec fn are_junctions(names: [Text], rows: [List<List<u8>>]) -> Bool {
 }
 
 spec fn are_roads(roads: [Road], names: [Text], rows: [List<List<u8>>]) -> Bool {
-  roads.size == rows.size and every at, row in rows { is_road(roads[at], names, row) }
+  roads.size == rows.size and every at, row in rows { is_road_in_row(roads[at], names, row) }
 }
 
-spec fn is_road(road: Road, names: [Text], row: [List<u8>]) -> Bool {
+spec fn is_road_in_row(road: Road, names: [Text], row: [List<u8>]) -> Bool {
   row is [from, to, minutes]
-    and is_named(road.from, names, from)
-    and is_named(road.to, names, to)
+    and has_name(road.from, names, from)
+    and has_name(road.to, names, to)
     and is_time(road.time, minutes)
 }
 
@@ -323,17 +323,21 @@ spec fn are_spots(
   spots.all_distinct(spot => spot)
     and (every spot, _ in limits { spots.has(spot) })
     and (every row in rows {
-      any spot in spots { is_spot(spot, limits.get(spot) else Limits {}, names, row) }
+      any spot in spots {
+        is_spot_in_row(spot, limits.get(spot) else Limits {}, names, row)
+      }
     })
     and every spot in spots {
-      any row in rows { is_spot(spot, limits.get(spot) else Limits {}, names, row) }
+      any row in rows {
+        is_spot_in_row(spot, limits.get(spot) else Limits {}, names, row)
+      }
     }
 }
 
-spec fn is_spot(spot: Size, limits: Limits, names: [Text], row: [List<u8>]) -> Bool {
+spec fn is_spot_in_row(spot: Size, limits: Limits, names: [Text], row: [List<u8>]) -> Bool {
   opaque
 
-  row is [name, ..] and is_named(spot, names, name) and are_limits(limits, row)
+  row is [name, ..] and has_name(spot, names, name) and are_limits(limits, row)
 }
 
 spec fn are_limits(limits: Limits, row: [List<u8>]) -> Bool {
@@ -346,7 +350,7 @@ spec fn is_count(count: Int, cell: [u8], if_empty: Int) -> Bool {
   if cell.size == 0 { count == if_empty } else { cell.parse_digits(10) == count }
 }
 
-spec fn is_named(junction: Size, names: [Text], name: [u8]) -> Bool {
+spec fn has_name(junction: Size, names: [Text], name: [u8]) -> Bool {
   junction < names.size and names[junction] == name
 }
 
@@ -364,7 +368,7 @@ spec fn is_numbered(numbers: Map<Text, Size>) -> Bool {
 fn Row.junction(self, column: Size, numbers: Map<Text, Size>) -> Size {
   proved require is_numbered(numbers)
   claim if succeeds {
-    column < @cells.size and is_named(result, numbers.keys(), @cells[column])
+    column < @cells.size and has_name(result, numbers.keys(), @cells[column])
   }
 
   numbers.get(@cells[column]) else fail @mistake("\"{@cells[column]}\" isn't in junctions.csv")
@@ -500,7 +504,7 @@ fn parse_spots(text: Str, numbers: Map<Text, Size>) -> (List<Size>, Map<Size, Li
       spots.keys().has(each) and limits.get(each) == limits_before.get(each)
     }
 
-    prove is_spot(spot, limits.get(spot) else Limits {}, numbers.keys(), all[done])
+    prove is_spot_in_row(spot, limits.get(spot) else Limits {}, numbers.keys(), all[done])
     proof one_more_spot(
       spots_before,
       limits_before,

@@ -162,7 +162,7 @@ pub fn junctions_with_room_for(town: Town, trucks: Int) -> List<Size> {
 }
 
 // Returns each group of junctions that can reach each other, and that no other junction can reach.
-pub fn closed_areas(town: Town) -> List<List<Size>> {
+pub fn areas_of(town: Town) -> List<List<Size>> {
   times = all_times(town)
   var areas = List<List<Size>>()
   for junction in junctions(town) {

@@ -2,7 +2,7 @@
 // as which of several best placements is given, are read from the report and then checked.
 import ./drawn { short_minutes }
 import ./model {
-  all_times, best_time, closed_areas, expect_placed, fewest_trucks, fixed_of, has_room,
+  all_times, best_time, areas_of, expect_placed, fewest_trucks, fixed_of, has_room,
   junctions_with_room_for, limited, limits_of, response_time, worst_time,
 }
 import ./town { Limits, Town, no_limit, no_route }
@@ -142,7 +142,7 @@ fn no_placement(town: Town, fleet: Int) -> Text {
   }
 
   text.add("It takes at least {fleet_of(town, fewest_trucks(town))}")
-  areas = closed_areas(town)
+  areas = areas_of(town)
   if areas.size == 1 and fixed_of(town).is_empty() { return text + ", as one may be busy.\n" }
   text.add(". No road leads into these areas, so each needs two of its own:\n")
   for area in areas {

@@ -153,7 +153,10 @@ fn try_target(
   should_stop: fn() -> Bool,
 ) -> Outcome {
   proved require are_fixed(town, fixed), every each in watched { each.is_true_of(town, fixed) }
-  claim if result is :found(spots) { spots.size <= fleet - fixed.size and have_room(town, spots) }
+  claim if result is :found(spots) {
+    spots.size <= fleet - fixed.size and fit_beside_fixed(town, spots)
+  }
+
   claim if result is :impossible { is_out_of_reach(town, fleet, target) }
   claim if fleet == fixed.size { result is not :stopped }
 
@@ -178,8 +181,8 @@ fn try_target(
 // The search by zone parks every truck, even one that it doesn't need. A third at a spot never
 // helps, so it's left out, to be placed as a spare.
 fn without_third_trucks(town: Town, spots: [Size]) -> List<Size> {
-  proved require have_room(town, spots)
-  claim result.size <= spots.size and have_room(town, result)
+  proved require fit_beside_fixed(town, spots)
+  claim result.size <= spots.size and fit_beside_fixed(town, result)
 
   var kept = Tally.of([])
   for done, spot in spots {
@@ -224,7 +227,7 @@ fn watch(town: Town, fixed: [Size], junction: Size) -> Watched {
   require junction < town.names.size
   claim result.is_true_of(town, fixed)
 
-  times = town.times_to(junction)
+  times = town.lower_bounds_to(junction)
   Watched {
     junction,
     times: town.spots.map(spot => times[spot]),

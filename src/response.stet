@@ -155,7 +155,7 @@ pub fn WorstCase.renumbered(self, town: Town, placement: [Size]) -> WorstCase {
     }
   }
 
-  times = town.checked_times_to(@junction)
+  times = town.times_to(@junction)
   var pair = Nearest {}
   for truck, spot in placement { pair = pair.with_truck(truck, times[spot]) }
 

@@ -200,6 +200,18 @@ pub fn Town.times_from(self, start: Size) -> List<Int> {
 pub fn Town.times_to(self, goal: Size) -> List<Int> {
   claim result.size == @names.size
   claim every start, time in result { not @can_drive(start, goal, time - 1) }
+  claim every start, time in result { time == no_route or @can_drive(start, goal, time) }
+
+  times = @lower_bounds_to(goal)
+  @check_routes_exist(:backward, goal, times)
+  times
+}
+
+// Returns a time from each junction to `goal` that no route beats. That's all that the search needs
+// to rule a placement out, so it saves the check that each time can be driven.
+pub fn Town.lower_bounds_to(self, goal: Size) -> List<Int> {
+  claim result.size == @names.size
+  claim every start, time in result { not @can_drive(start, goal, time - 1) }
 
   times = fastest_times(@backward, @road_times, goal)
   if times[goal] != 0 or @roads.any(road => times[road.from] - road.time > times[road.to]) {
@@ -207,17 +219,6 @@ pub fn Town.times_to(self, goal: Size) -> List<Int> {
   }
 
   proof nothing_beats_to(self, times, goal)
-  times
-}
-
-// The same, with a check that each time can be driven. The search's bounds can do without that.
-pub fn Town.checked_times_to(self, goal: Size) -> List<Int> {
-  claim result.size == @names.size
-  claim every start, time in result { not @can_drive(start, goal, time - 1) }
-  claim every start, time in result { time == no_route or @can_drive(start, goal, time) }
-
-  times = @times_to(goal)
-  @check_routes_exist(:backward, goal, times)
   times
 }
 

@@ -58,7 +58,7 @@ spec fn is_kept_or_spare(kept: [Candidate], candidate: Candidate, needs: [Size])
 
 // How many of the team's trucks aren't at one of `kept`.
 spec fn strays(team: [Candidate], kept: [Candidate]) -> Int {
-  team.count(member => not has_room(kept, member.spot, 0))
+  team.count(member => not can_hold(kept, member.spot, 0))
 }
 
 proof fn truck_can_move(
@@ -123,7 +123,7 @@ proof fn strays_can_leave(
   claim has_answer(kept, needs, trucks)
   decreases strays(team, kept)
 
-  if team.find_where(member => not has_room(kept, member.spot, 0)) is some(at) {
+  if team.find_where(member => not can_hold(kept, member.spot, 0)) is some(at) {
     prove offers(open, team[at], 1, needs)
     if open.first_where(each => is_same_spot(each, team[at], needs) and each.room > 0) is some(own)
         and kept.first_where(one => kept.any(other => stand_in(one, other, own, needs)))

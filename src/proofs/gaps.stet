@@ -1,7 +1,7 @@
 // Why two trucks in each area are needed, and are enough.
 part of gaps
 
-spec fn is_closed(town: Town, area: [Size]) -> Bool {
+spec fn no_road_enters(town: Town, area: [Size]) -> Bool {
   every road in town.roads {
     if area.has(road.to) { area.has(road.from) }
   }
@@ -30,7 +30,7 @@ proof fn no_fleet_reaches(town: Town, junction: Int) {
 }
 
 proof fn route_starts_inside(town: Town, area: [Size], route: [Road], start: Size, goal: Size) {
-  require is_closed(town, area), area.has(goal), town.leads(route, start, goal)
+  require no_road_enters(town, area), area.has(goal), town.leads(route, start, goal)
   claim area.has(start)
 
   if route.last() is some(last) {
@@ -39,7 +39,7 @@ proof fn route_starts_inside(town: Town, area: [Size], route: [Road], start: Siz
 }
 
 proof fn no_route_enters(town: Town, area: [Size], start: Size, goal: Size) {
-  require is_closed(town, area)
+  require no_road_enters(town, area)
   claim if area.has(goal) and town.has_route(start, goal) { area.has(start) }
 
   prove every route: Route {
@@ -53,7 +53,7 @@ proof fn no_route_enters(town: Town, area: [Size], start: Size, goal: Size) {
 // from one, that's their own.
 proof fn heads_are_own(town: Town, areas: [List<Size>], at: Int) {
   require 0 <= at < areas.size, are_apart(areas)
-  require every area in areas { area.size > 0 and is_closed(town, area) }
+  require every area in areas { area.size > 0 and no_road_enters(town, area) }
   require every member in areas[at] {
     any area in areas { town.has_route(area[0], member) }
   }

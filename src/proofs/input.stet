@@ -16,7 +16,7 @@ proof fn one_more_spot(
   require spots == if old_spots.has(spot) { old_spots } else { old_spots + [spot] }
   require every each, _ in limits { spots.has(each) }
   require every each in old_spots { limits.get(each) == old_limits.get(each) }
-  require is_spot(spot, limits.get(spot) else Limits {}, names, row)
+  require is_spot_in_row(spot, limits.get(spot) else Limits {}, names, row)
   claim are_spots(spots, limits, names, rows + [row])
 }
 

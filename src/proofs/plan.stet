@@ -120,7 +120,7 @@ spec fn candidate_at(town: Town, open: [Candidate], spot: Size) -> Candidate {
 }
 
 // Whether these trucks can wait at their spots beside the fixed ones.
-spec fn have_room(town: Town, free: [Size]) -> Bool {
+spec fn fit_beside_fixed(town: Town, free: [Size]) -> Bool {
   every spot in free {
     town.spots.has(spot) and free.count_of(spot) <= town.capacity(spot) - town.fixed_at(spot)
   }
@@ -150,7 +150,7 @@ spec fn positions_of(town: Town, free: [Size]) -> [Size] {
 }
 
 proof fn positions_fit(town: Town, rooms: [Room], free: [Size]) {
-  require are_rooms(town, rooms), have_room(town, free)
+  require are_rooms(town, rooms), fit_beside_fixed(town, free)
   claim zones.fits(positions_of(town, free), rooms)
 
   prove every spot in free { town.spots.get(position_of(town, spot)) == spot }
