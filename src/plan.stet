@@ -8,14 +8,14 @@ part proofs/plan
 
 import bitset { BitSet }
 import ./candidates { Candidate, Room, has_answer, is_answer, offers, trucks_at }
-import ./cover { Outcome }
+import ./by_spot as cover { Outcome }
 import ./gaps { has_placement }
 import ./placement {
   Tally, are_fixed, fixed_are_included, fixed_trucks, is_allowed, keeps_limits, others,
 }
 import ./response { Coverage, Nearest, WorstCase, is_worst_case, serves }
 import ./town { Town }
-import ./zones { Demand, Question }
+import ./by_zone as zones { Demand, Question }
 
 // No placement of the fleet has a worst time below `lower_bound`.
 pub data Plan { placement: List<Size>, worst: WorstCase, lower_bound: Int }

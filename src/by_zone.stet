@@ -3,11 +3,11 @@
 // out thousands of like placements at once, as it has to where a ring road makes many nearly tie.
 //
 // Here a spot is known by its position in the town's list, and a *team* has a spot for each truck.
-part proofs/zones
+part proofs/by_zone
 
 import bitset { BitSet }
 import ./candidates { Room }
-import ./cover { Outcome }
+import ./by_spot { Outcome }
 
 // A junction needs this many trucks at these spots, which reach it within the target time.
 pub data Demand { need: Size, spots: BitSet } where need <= 2

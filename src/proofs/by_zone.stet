@@ -1,5 +1,5 @@
 // Why splitting the zones loses no team.
-part of zones
+part of by_zone
 
 spec fn truck_count(squads: [Squad]) -> Int { squads.sum(squad => Int(squad.trucks)) }
 

@@ -1,4 +1,4 @@
-// The exhaustive search for trucks that meet every junction's need.
+// The exhaustive search for larger fleets. It settles one spot after another.
 import ./candidates as terms {
   Candidate, are_distinct, has_answer, can_hold, heavy_enough, needs_after, undominated,
 }
