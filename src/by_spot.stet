@@ -1,14 +1,58 @@
-// The exhaustive search for larger fleets. It settles one spot after another.
-import ./candidates as terms {
-  Candidate, are_distinct, has_answer, can_hold, heavy_enough, needs_after, undominated,
+// Answers a question for a larger fleet. It settles one spot after another, and rules spots out by
+// bounds that weigh all the trucks at once, so it copes with more trucks than zones do.
+part proofs/by_spot
+
+import bitset { BitSet }
+import ./candidates {
+  Candidate, are_distinct, can_hold, has_answer, heavy_enough, is_answer, need_is_reached,
+  needs_after, offers, trucks_at, undominated, used_or_not,
 }
+import ./question { Outcome, Question, answers, fits, has_team, trucks_in }
 import ./relaxation
 
-pub type Outcome = found(List<Size>) | impossible | stopped
+// Looks for a team of at most `trucks` that meets the demands.
+pub fn search(question: Question, trucks: Int, should_stop: fn() -> Bool) -> Outcome {
+  require trucks >= 0
+  claim if result is :found(team) { team.size <= trucks and fits(team, question.rooms) }
+  claim if result is :impossible { not has_team(question, trucks) }
+  claim if trucks == 0 { result is not :stopped }
+
+  candidates = candidates_for(question)
+  needs = question.demands.map(demand => demand.need)
+  proof layout_loses_no_team(question, candidates, needs, trucks)
+  settle(candidates, needs, trucks, should_stop)
+}
+
+// A question lists the spots that help with each demand. This search compares spots with each
+// other, so it lists the demands that each spot helps with.
+fn candidates_for(question: Question) -> List<Candidate> {
+  claim is_layout_of(result, question, question.demands.size)
+
+  var candidates = List.filled_by(question.rooms.size, spot => Candidate {
+    spot,
+    reach: BitSet.new(),
+    room: question.rooms[spot],
+  })
+
+  for number, demand in question.demands {
+    invariant is_layout_of(candidates, question, number)
+
+    for spot in demand.spots.iter() {
+      invariant is_layout_of(candidates, question, number)
+      invariant every at, candidate in candidates {
+        if demand.spots.has(at) and not _rest.has(at) { candidate.reach.has(number) }
+      }
+
+      candidates[spot].reach.add(number)
+    }
+  }
+
+  candidates
+}
 
 // Looks for at most `trucks` spots that meet the needs. A spot may be used as many times as it
 // has room for.
-pub fn search(
+fn settle(
   candidates: [Candidate],
   needs: [Size],
   trucks: Int,
@@ -37,7 +81,7 @@ pub fn search(
     if should_stop() { return :stopped }
     junction = scarcest_junction(open, needs)
     if not open.any(candidate => candidate.reach.has(junction)) {
-      proof terms.need_is_reached(open, needs, trucks, junction)
+      proof need_is_reached(open, needs, trucks, junction)
       return :impossible
     }
 
@@ -45,9 +89,9 @@ pub fn search(
     spot = likeliest_spot(open, junction, advice.shares)
     open = heavy_enough(open, needs, trucks, advice.weights)
     pick = open.find_where(candidate => candidate.spot == spot) else continue
-    proof terms.used_or_not(open, needs, trucks, pick)
+    proof used_or_not(open, needs, trucks, pick)
     open[pick].room -= 1
-    match search(open, needs_after(needs, open[pick]), trucks - 1, should_stop) {
+    match settle(open, needs_after(needs, open[pick]), trucks - 1, should_stop) {
       :found(others) => return :found(others + [open[pick].spot])
       :stopped => return :stopped
       :impossible => _ = open.remove(pick)

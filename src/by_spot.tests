@@ -1,5 +1,5 @@
-import bitset { BitSet }
 import random
+import ./question { draw_question, expect_right }
 
 // The candidates' spots are 0, 1 and so on.
 fn candidates_of(reaches: [List<Size>], room: Int = Int.max_value()) -> List<Candidate> {
@@ -27,20 +27,20 @@ fn can_meet(all: [Candidate], needs: [Size], spots: [Size], from: Size, trucks: 
 
 test "three trucks that overlap do the work of two pairs" {
   triangle = candidates_of([[0, 1], [1, 2], [0, 2]])
-  expect search(triangle, [2, 2, 2], 3, () => false) is :found(spots)
+  expect settle(triangle, [2, 2, 2], 3, () => false) is :found(spots)
     and spots.sorted() == [0, 1, 2]
-  expect search(triangle, [2, 2, 2], 2, () => false) == :impossible
+  expect settle(triangle, [2, 2, 2], 2, () => false) == :impossible
 }
 
 test "a spot may be used twice" {
-  expect search(candidates_of([[0], [1]]), [2, 0], 2, () => false) == :found([0, 0])
+  expect settle(candidates_of([[0], [1]]), [2, 0], 2, () => false) == :found([0, 0])
 }
 
 test "a spot with room for one truck doesn't push out the narrower one that backs it up" {
   lay_bys = candidates_of([[0, 1], [0], [1]], room: 1)
-  expect search(lay_bys, [2, 2], 3, () => false) is :found(spots) and spots.sorted() == [0, 1, 2]
-  expect search(lay_bys, [2, 2], 2, () => false) == :impossible
-  expect search(candidates_of([[0]], room: 0), [1], 2, () => false) == :impossible
+  expect settle(lay_bys, [2, 2], 3, () => false) is :found(spots) and spots.sorted() == [0, 1, 2]
+  expect settle(lay_bys, [2, 2], 2, () => false) == :impossible
+  expect settle(candidates_of([[0]], room: 0), [1], 2, () => false) == :impossible
 }
 
 test "two spots with room for one truck outdo a narrower one" {
@@ -49,7 +49,7 @@ test "two spots with room for one truck outdo a narrower one" {
 }
 
 test "a search that's stopped doesn't say that there's no answer" {
-  expect search(candidates_of([[0]]), [2], 2, () => true) == :stopped
+  expect settle(candidates_of([[0]]), [2], 2, () => true) == :stopped
 }
 
 test "the search agrees with trying every choice" (seed: u64) {
@@ -72,7 +72,7 @@ test "the search agrees with trying every choice" (seed: u64) {
 
 fn expect_exhaustive(all: [Candidate], needs: [Size]) {
   for trucks in 0..=5 {
-    outcome = search(all, needs, trucks, () => false)
+    outcome = settle(all, needs, trucks, () => false)
     if can_meet(all, needs, [], 0, trucks) {
       expect outcome is :found(spots) and spots.size <= trucks and meets(all, needs, spots)
     } else {
@@ -81,12 +81,20 @@ fn expect_exhaustive(all: [Candidate], needs: [Size]) {
   }
 }
 
+test "the answer to a question agrees with trying every team" (seed: u64) {
+  var rng = random.new(seed)
+  question = draw_question(edit rng)
+  for trucks in 0..=5 {
+    expect_right(question, trucks, search(question, trucks, () => false))
+  }
+}
+
 test "the advice shows at once that a ring of 99 needs more than 98 trucks" {
   ring = candidates_of(List.filled_by(99, at => List.filled_by(2, step => Size((at + step) % 99))))
   needs = List.filled(99, Size(2))
   advice = relaxation.advise(ring, needs, 98, () => false)
   expect heavy_enough(ring, needs, 98, advice.weights).is_empty()
-  expect search(ring, needs, 99, () => false) is :found(spots) and meets(ring, needs, spots)
+  expect settle(ring, needs, 99, () => false) is :found(spots) and meets(ring, needs, spots)
 }
 
 test "the advice shows at once that lay-bys can't take the pairs that would do" {
@@ -97,14 +105,14 @@ test "the advice shows at once that lay-bys can't take the pairs that would do" 
   needs = List.filled(60, Size(2))
   advice = relaxation.advise(lay_bys, needs, 89, () => false)
   expect heavy_enough(lay_bys, needs, 89, advice.weights).is_empty()
-  expect search(lay_bys, needs, 90, () => false) is :found(spots) and meets(lay_bys, needs, spots)
+  expect settle(lay_bys, needs, 90, () => false) is :found(spots) and meets(lay_bys, needs, spots)
 }
 
 test "the search goes on where only fractions of trucks would do" {
   two_triangles = candidates_of([[0, 1], [1, 2], [0, 2], [3, 4], [4, 5], [3, 5]])
   needs = List.filled(6, Size(1))
   expect relaxation.advise(two_triangles, needs, 3, () => false).shares.all(share => share == 0.5)
-  expect search(two_triangles, needs, 3, () => false) == :impossible
+  expect settle(two_triangles, needs, 3, () => false) == :impossible
 }
 
 test "no weights rule out a candidate that an answer uses" (weights: [u32; 3]) {

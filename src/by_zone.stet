@@ -1,34 +1,10 @@
-// The exhaustive search for a handful of trucks. It doesn't try one spot after another, but gives
-// each truck a *zone* of spots, and splits the zones until any spots in them would do. So it rules
-// out thousands of like placements at once, as it has to where a ring road makes many nearly tie.
-//
-// Here a spot is known by its position in the town's list, and a *team* has a spot for each truck.
+// Answers a question for a handful of trucks. It doesn't try one spot after another, but gives each
+// truck a *zone* of spots, and splits the zones until any spots in them would do. So it rules out
+// thousands of like placements at once, as it has to where a ring road makes many nearly tie.
 part proofs/by_zone
 
 import bitset { BitSet }
-import ./candidates { Room }
-import ./by_spot { Outcome }
-
-// A junction needs this many trucks at these spots, which reach it within the target time.
-pub data Demand { need: Size, spots: BitSet } where need <= 2
-
-// `rooms` says how many more trucks may wait at each spot. Teams like `hint` are tried first.
-pub data Question { demands: List<Demand>, rooms: List<Room>, hint: List<Size> }
-
-pub spec fn fits(team: [Size], rooms: [Room]) -> Bool {
-  every spot in team { spot < rooms.size and team.count_of(spot) <= rooms[spot] }
-}
-
-pub spec fn trucks_in(team: [Size], spots: BitSet) -> Int { team.count(spot => spots.has(spot)) }
-
-pub spec fn answers(team: [Size], question: Question) -> Bool {
-  fits(team, question.rooms)
-    and every demand in question.demands { trucks_in(team, demand.spots) >= demand.need }
-}
-
-pub spec fn has_team(question: Question, trucks: Int) -> Bool {
-  any team: List<Size> { team.size <= trucks and answers(team, question) }
-}
+import ./question { Demand, Outcome, Question, Room, answers, fits, has_team, trucks_in }
 
 // Some spots, how many there are, and how many of them help with each demand that's still open.
 // The counts only steer the search, and nothing is ruled out on their word.
@@ -37,8 +13,13 @@ type Zone { spots: BitSet, size: Int, helpers: List<Int> }
 // This many trucks wait somewhere in the zone.
 type Squad { zone: Frozen<Zone>, trucks: Size }
 
-// Looks for a team of at most `trucks` that meets the demands.
-pub fn search(question: Question, trucks: Size, should_stop: fn() -> Bool) -> Outcome {
+// Looks for a team of at most `trucks` that meets the demands. Teams like `hint` are tried first.
+pub fn search(
+  question: Question,
+  trucks: Size,
+  hint: [Size],
+  should_stop: fn() -> Bool,
+) -> Outcome {
   claim if result is :found(team) { team.size <= trucks and fits(team, question.rooms) }
   claim if result is :impossible { not has_team(question, trucks) }
   claim if trucks == 0 { result is not :stopped }
@@ -50,7 +31,8 @@ pub fn search(question: Question, trucks: Size, should_stop: fn() -> Bool) -> Ou
   helpers = question.demands.map(demand => Int(spots.count_shared(demand.spots)))
   zone = Frozen.of(Zone { size: spots.count(), spots, helpers })
   fleet = Squad { zone, trucks: room_in(zone.spots, question.rooms, trucks) }
-  narrow(question, [fleet], List.filled_by(question.demands.size, at => Size(at)), should_stop)
+  all_demands = List.filled_by(question.demands.size, at => Size(at))
+  narrow(question, [fleet], all_demands, hint, should_stop)
 }
 
 // Looks for a team with each squad in its zone. The demands that aren't listed are sure to be met.
@@ -58,6 +40,7 @@ fn narrow(
   question: Question,
   squads: [Squad],
   demands: [Size],
+  hint: [Size],
   should_stop: fn() -> Bool,
 ) -> Outcome {
   claim if result is :found(team) {
@@ -81,13 +64,13 @@ fn narrow(
   (near, far) = squads[pick].zone.split(question.demands, riskiest, open)
   fewest = trucks - room_in(near.spots, question.rooms, trucks)
   most = room_in(far.spots, question.rooms, trucks)
-  shares = nearest_first(fewest, most, question.hint.count(spot => far.spots.has(spot)))
+  shares = nearest_first(fewest, most, hint.count(spot => far.spots.has(spot)))
   for done, sent in shares {
     invariant every each in shares[..done] {
       is_hopeless(question, shared_out(squads, pick, near, far, each))
     }
 
-    outcome = narrow(question, share_out(squads, pick, near, far, sent), open, should_stop)
+    outcome = narrow(question, share_out(squads, pick, near, far, sent), open, hint, should_stop)
     if outcome is not :impossible { return outcome }
   }
 

@@ -1,15 +1,12 @@
-// The search asks one question many times: can this many trucks be placed so that each of some
-// junctions has the trucks that it needs within a target time? This module has its terms. The
-// junctions are numbered by their positions in `needs`, which says how many trucks each still
-// lacks.
+// The layout in which src/by_spot.stet keeps a question, and the shortcuts that this allows. Each
+// spot is a *candidate*. A junction is known by the position of its demand, and `needs` says how
+// many trucks each still lacks.
 part proofs/candidates
 
 import bitset { BitSet }
+import ./question { Room }
 
-pub type Room = Int where it >= 0
-
-// A parking spot, the junctions that it reaches within the target time, and how many more trucks
-// may wait there.
+// A spot, the junctions that it reaches within the target time, and its room.
 pub data Candidate { spot: Size, reach: BitSet, room: Room }
 
 pub spec fn are_distinct(open: [Candidate]) -> Bool {

@@ -7,15 +7,15 @@
 part proofs/plan
 
 import bitset { BitSet }
-import ./candidates { Candidate, Room, has_answer, is_answer, offers, trucks_at }
-import ./by_spot as cover { Outcome }
+import ./by_spot
+import ./by_zone
 import ./gaps { has_placement }
 import ./placement {
   Tally, are_fixed, fixed_are_included, fixed_trucks, is_allowed, keeps_limits, others,
 }
+import ./question { Demand, Outcome, Question, Room, fits, has_team, trucks_in }
 import ./response { Coverage, Nearest, WorstCase, is_worst_case, serves }
 import ./town { Town }
-import ./by_zone as zones { Demand, Question }
 
 // No placement of the fleet has a worst time below `lower_bound`.
 pub data Plan { placement: List<Size>, worst: WorstCase, lower_bound: Int }
@@ -160,22 +160,16 @@ fn try_target(
   claim if result is :impossible { is_out_of_reach(town, fleet, target) }
   claim if fleet == fixed.size { result is not :stopped }
 
-  match method {
-    :by_spot => {
-      needs = watched.map(each => each.need(target))
-      open = candidates_within(town, watched, target)
-      proof rivals_are_answers(town, fleet, fixed, watched, open, needs, target)
-      cover.search(open, needs, fleet - fixed.size, should_stop)
-    }
-    :by_zone => {
-      question = question_within(town, watched, target, last_team)
-      proof rivals_are_teams(town, fleet, fixed, watched, question, target)
-      outcome = zones.search(question, fleet - fixed.size, should_stop)
-      :found(team) = outcome else return outcome
-      last_team = team
-      :found(without_third_trucks(town, team.map(at => town.spots[at])))
-    }
+  question = question_within(town, watched, target)
+  proof rivals_are_teams(town, fleet, fixed, watched, question, target)
+  outcome = match method {
+    :by_spot => by_spot.search(question, fleet - fixed.size, should_stop)
+    :by_zone => by_zone.search(question, fleet - fixed.size, last_team, should_stop)
   }
+
+  :found(team) = outcome else return outcome
+  last_team = team
+  :found(without_third_trucks(town, team.map(at => town.spots[at])))
 }
 
 // The search by zone parks every truck, even one that it doesn't need. A third at a spot never
@@ -237,47 +231,42 @@ fn watch(town: Town, fixed: [Size], junction: Size) -> Watched {
 
 fn room_at(town: Town, spot: Size) -> Room { town.capacity(spot) - town.fixed_at(spot) }
 
-fn question_within(town: Town, watched: [Watched], target: Int, hint: [Size]) -> Question {
+fn question_within(town: Town, watched: [Watched], target: Int) -> Question {
   claim are_rooms(town, result.rooms) and are_demands(result.demands, watched, target)
 
   Question {
     demands: watched.map(each => each.demand(target)),
     rooms: town.spots.map(spot => room_at(town, spot)),
-    hint,
   }
 }
 
 fn Watched.demand(self, target: Int) -> Demand {
   claim is_demand(result, self, target)
 
-  var spots = BitSet.new()
-  for at, time in @times {
-    if time <= target { spots.add(at) }
-  }
-
-  Demand { need: @need(target), spots }
+  Demand { need: @need(target), spots: positions_within(@times, target) }
 }
 
-fn candidates_within(town: Town, watched: [Watched], target: Int) -> List<Candidate> {
-  claim are_candidates(town, result, watched, target)
+// Every question takes a pass over all the watched times, so this packs them without a branch.
+fn positions_within(times: [Int], target: Int) -> BitSet {
+  claim every at, time in times { time > target or result.has(at) }
 
-  List.filled_by(town.spots.size, at => Candidate {
-    spot: town.spots[at],
-    reach: reach_within(watched, at, target),
-    room: room_at(town, town.spots[at]),
-  })
+  BitSet.of_words(List.filled_by(times.size.ceil_div(64), word => {
+    bits_within(times[64 * word..min(64 * word + 64, times.size)], target)
+  }))
 }
 
-// Returns the watched junctions that the spot at position `at` reaches within the target.
-fn reach_within(watched: [Watched], at: Size, target: Int) -> BitSet {
-  claim has_all_within(result, watched, at, target)
+fn bits_within(times: [Int], target: Int) -> u64 {
+  require times.size <= 64
+  claim every at, time in times { time > target or (result >> at) & 1 == 1 }
 
-  var reach = BitSet.new()
-  for number, each in watched {
-    if each.times[at] <= target { reach.add(number) }
+  var bits: u64 = 0
+  for at, time in times {
+    invariant every done in 0..at { times[done] > target or (bits >> done) & 1 == 1 }
+
+    bits |= u64(Int(time <= target)) << at
   }
 
-  reach
+  bits
 }
 
 // Adds the rest of the fleet to a placement, each truck at the spot that's served worst so far. It

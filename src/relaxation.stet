@@ -1,4 +1,4 @@
-// Advises the exhaustive search, by solving the easier problem in which trucks can be split into
+// Advises the search by spot, by solving the easier problem in which trucks can be split into
 // fractions. It works in floats, and nothing relies on its being right: bad advice only makes the
 // search slower.
 //

@@ -1,4 +1,4 @@
-// Why none of the exhaustive search's shortcuts loses an answer.
+// Why none of the search by spot's shortcuts loses an answer.
 part of candidates
 
 // The weight of the needs of the first `count` junctions.

@@ -1,12 +1,6 @@
 // Why a target that the watched junctions rule out is out of reach for the whole town.
 part of plan
 
-spec fn has_all_within(reach: BitSet, watched: [Watched], at: Int, target: Int) -> Bool {
-  every number, each in watched {
-    if 0 <= at < each.times.size and each.times[at] <= target { reach.has(number) }
-  }
-}
-
 proof fn less_time_is_no_better(town: Town, fleet: Int, limit: Int, shorter: Int) {
   require is_out_of_reach(town, fleet, limit)
   claim if shorter <= limit { is_out_of_reach(town, fleet, shorter) }
@@ -25,98 +19,6 @@ proof fn free_trucks_meet_need(
   claim free.count(spot => town.can_drive(spot, each.junction, target)) >= each.need(target)
 
   response.two_reach(town, rival, each.junction, target)
-}
-
-spec fn team_at(town: Town, open: [Candidate], free: [Size]) -> [Candidate] {
-  free.map(spot => candidate_at(town, open, spot))
-}
-
-proof fn team_reaches(
-  town: Town,
-  fixed: [Size],
-  free: [Size],
-  open: [Candidate],
-  watched: [Watched],
-  number: Int,
-  target: Int,
-) {
-  require are_candidates(town, open, watched, target), every spot in free { town.spots.has(spot) }
-  require 0 <= number < watched.size, watched[number].is_true_of(town, fixed)
-  claim team_at(town, open, free).count(member => member.reach.has(number))
-    >= free.count(spot => town.can_drive(spot, watched[number].junction, target))
-
-  prove every spot in free {
-    if town.can_drive(spot, watched[number].junction, target) {
-      candidate_at(town, open, spot).reach.has(number)
-    }
-  }
-}
-
-proof fn team_fits(
-  town: Town,
-  rival: [Size],
-  fixed: [Size],
-  free: [Size],
-  open: [Candidate],
-  watched: [Watched],
-  needs: [Size],
-  target: Int,
-) {
-  require are_candidates(town, open, watched, target), every spot in free { town.spots.has(spot) }
-  require are_fixed(town, fixed), keeps_limits(town, rival), is_permutation(rival, fixed + free)
-
-  spec team = team_at(town, open, free)
-  claim every member in team { offers(open, member, trucks_at(team, member.spot), needs) }
-
-  prove every spot in free { candidate_at(town, open, spot).spot == spot }
-  prove every at, member in team { offers(open, member, trucks_at(team, member.spot), needs) } by {
-    prove trucks_at(team, free[at]) == free.count_of(free[at])
-  }
-}
-
-proof fn rivals_are_answers(
-  town: Town,
-  fleet: Int,
-  fixed: [Size],
-  watched: [Watched],
-  open: [Candidate],
-  needs: [Size],
-  target: Int,
-) {
-  require are_fixed(town, fixed), needs == watched.map(each => each.need(target))
-  require every each in watched { each.is_true_of(town, fixed) }
-  require are_candidates(town, open, watched, target)
-  claim has_answer(open, needs, fleet - fixed.size) or is_out_of_reach(town, fleet, target)
-
-  prove every rival: List<Size> {
-    if is_allowed(town, fleet, rival) and serves(town, rival, target) {
-      has_answer(open, needs, fleet - fixed.size)
-    }
-  } by {
-    free = others(rival, fixed)
-    fixed_are_included(town, fixed, rival)
-    team = team_at(town, open, free)
-    team_fits(town, rival, fixed, free, open, watched, needs, target)
-    prove every number in 0..needs.size {
-      team.count(member => member.reach.has(number)) >= needs[number]
-    } by {
-      free_trucks_meet_need(town, rival, fixed, free, watched[number], target)
-      team_reaches(town, fixed, free, open, watched, number, target)
-    }
-  }
-}
-
-spec fn are_candidates(town: Town, open: [Candidate], watched: [Watched], target: Int) -> Bool {
-  open.size == town.spots.size and every at, candidate in open {
-    candidate.spot == town.spots[at]
-      and candidate.room == town.capacity(candidate.spot) - town.fixed_at(candidate.spot)
-      and has_all_within(candidate.reach, watched, at, target)
-  }
-}
-
-spec fn candidate_at(town: Town, open: [Candidate], spot: Size) -> Candidate {
-  at = town.spots.find_where(each => each == spot) else open.size
-  if at < open.size { open[at] } else { Candidate { spot, reach: BitSet.new(), room: 0 } }
 }
 
 // Whether these trucks can wait at their spots beside the fixed ones.
@@ -151,7 +53,7 @@ spec fn positions_of(town: Town, free: [Size]) -> [Size] {
 
 proof fn positions_fit(town: Town, rooms: [Room], free: [Size]) {
   require are_rooms(town, rooms), fit_beside_fixed(town, free)
-  claim zones.fits(positions_of(town, free), rooms)
+  claim fits(positions_of(town, free), rooms)
 
   prove every spot in free { town.spots.get(position_of(town, spot)) == spot }
 }
@@ -166,7 +68,7 @@ proof fn positions_reach(
 ) {
   require is_demand(demand, each, target), each.is_true_of(town, fixed)
   require every spot in free { town.spots.has(spot) }
-  claim zones.trucks_in(positions_of(town, free), demand.spots)
+  claim trucks_in(positions_of(town, free), demand.spots)
     >= free.count(spot => town.can_drive(spot, each.junction, target))
 }
 
@@ -180,11 +82,11 @@ proof fn rivals_are_teams(
 ) {
   require are_fixed(town, fixed), every each in watched { each.is_true_of(town, fixed) }
   require are_rooms(town, question.rooms), are_demands(question.demands, watched, target)
-  claim zones.has_team(question, fleet - fixed.size) or is_out_of_reach(town, fleet, target)
+  claim has_team(question, fleet - fixed.size) or is_out_of_reach(town, fleet, target)
 
   prove every rival: List<Size> {
     if is_allowed(town, fleet, rival) and serves(town, rival, target) {
-      zones.has_team(question, fleet - fixed.size)
+      has_team(question, fleet - fixed.size)
     }
   } by {
     free = others(rival, fixed)
@@ -192,7 +94,7 @@ proof fn rivals_are_teams(
     team = positions_of(town, free)
     positions_fit(town, question.rooms, free)
     prove every number, demand in question.demands {
-      zones.trucks_in(team, demand.spots) >= demand.need
+      trucks_in(team, demand.spots) >= demand.need
     } by {
       free_trucks_meet_need(town, rival, fixed, free, watched[number], target)
       positions_reach(town, fixed, free, demand, watched[number], target)
