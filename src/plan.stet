@@ -1,21 +1,12 @@
 // Finds the placement with the lowest worst time, by narrowing the range in which that time lies.
-//
-// Few junctions decide the answer, so the search only *watches* some. If no placement serves those
-// within a target time, none serves the whole town. If one does, it's tried on the whole town, and
-// the junctions that it's late for are watched from then on. Fixed trucks stay out of the search,
-// and only lower what the junctions need.
-part proofs/plan
-
-import bitset { BitSet }
-import ./by_spot
-import ./by_zone
+// Each round asks whether some target time can be met. src/watchlist.stet puts that as a question,
+// and src/searches.stet answers it.
 import ./gaps { has_placement }
-import ./placement {
-  Tally, are_fixed, fixed_are_included, fixed_trucks, is_allowed, keeps_limits, others,
-}
-import ./question { Demand, Outcome, Question, Room, fits, has_team, trucks_in }
-import ./response { Coverage, Nearest, WorstCase, is_worst_case, serves }
+import ./placement { Tally, fixed_trucks, is_allowed }
+import ./response { Coverage, WorstCase, is_out_of_reach, is_worst_case, less_time_is_no_better }
+import ./searches { Searcher, Tactics, tactics_for }
 import ./town { Town }
+import ./watchlist { Watched, late_junctions, question_within, spots_of, watch }
 
 // No placement of the fleet has a worst time below `lower_bound`.
 pub data Plan { placement: List<Size>, worst: WorstCase, lower_bound: Int }
@@ -26,13 +17,6 @@ pub fn Plan.is_best(self) -> Bool { @worst.time <= @lower_bound }
 spec fn uses_fleet(town: Town, fleet: Int, placement: [Size]) -> Bool {
   placement.size >= fleet
     or every spot in town.spots { placement.count_of(spot) >= min(town.capacity(spot), 2) }
-}
-
-// Whether no allowed placement reaches every junction within `limit`, whichever truck is busy.
-spec fn is_out_of_reach(town: Town, fleet: Int, limit: Int) -> Bool {
-  every rival: List<Size> {
-    not (is_allowed(town, fleet, rival) and serves(town, rival, limit))
-  }
 }
 
 // Whether the plan keeps to the rules, its worst case is true, and no placement beats its bound.
@@ -48,39 +32,12 @@ pub spec fn Plan.is_unbeaten(self, town: Town, fleet: Int) -> Bool {
   @is_true_of(town, fleet) and is_out_of_reach(town, fleet, @worst.time - 1)
 }
 
-// A junction, and the time to it from each parking spot and each fixed truck.
-type Watched { junction: Size, times: List<Int>, fixed_times: List<Int> }
-
-spec fn Watched.is_true_of(self, town: Town, fixed: [Size]) -> Bool {
-  @junction < town.names.size
-    and @times.size == town.spots.size
-    and @fixed_times.size == fixed.size
-    and (every at, time in @times { not town.can_drive(town.spots[at], @junction, time - 1) })
-    and every at, time in @fixed_times { not town.can_drive(fixed[at], @junction, time - 1) }
-}
-
-// Returns how many trucks the junction needs within the target, besides the fixed ones.
-fn Watched.need(self, target: Int) -> Size {
-  max(2 - @fixed_times.count(time => time <= target), 0)
-}
-
-// Which exhaustive search is asked about each target, and how many steps it gets at first.
-pub data Tactics { method: Method, patience: Int }
-pub type Method = by_zone | by_spot
-
-// Zones are far quicker where many placements nearly tie. But their work multiplies with each
-// truck, and beyond a handful, some towns need the bounds that the search by spot has. Its steps
-// are longer.
-table tactics_for(free_trucks: Int) -> Tactics {
-  0..=5 => Tactics { method: :by_zone, patience: 100_000 }
-  else  => Tactics { method: :by_spot, patience: 2_000 }
-}
-
 // Returns the best plan, or the best so far once `should_stop` returns true, as it then has to keep
 // doing. It fails with a `gaps.Gap` if no placement lets two trucks reach every junction.
 //
 // It may use no clock or random numbers of its own, so that the same town gets the same plan.
-pub fn find(town: Town, fleet: Int, should_stop: fn() -> Bool, chosen: Tactics? = none) -> Plan
+// Only tests pass `forced`, to try either search on any fleet, or one with little patience.
+pub fn find(town: Town, fleet: Int, should_stop: fn() -> Bool, forced: Tactics? = none) -> Plan
     uses nothing {
   claim succeeds == has_placement(town, fleet)
   claim if fails gap { gap.is_true_of(town, fleet) }
@@ -97,34 +54,27 @@ pub fn find(town: Town, fleet: Int, should_stop: fn() -> Bool, chosen: Tactics? 
   fixed = fixed_trucks(town)
   var watched: List<Watched> = [watch(town, fixed, worst.junction)]
 
-  tactics = chosen else tactics_for(fleet - fixed.size)
-  var aim = Aim { floor: 0, patience: tactics.patience }, last_team = List<Size>()
+  free_trucks = fleet - fixed.size
+  tactics = forced else tactics_for(free_trucks)
+  var searcher = Searcher.new(tactics.method), aim = Aim { floor: 0, patience: tactics.patience }
   while not plan.is_best() {
     // The plan is true after every round, which is why the search can stop at any of them.
     invariant is_worst_case(town, plan.placement, plan.worst)
     invariant is_out_of_reach(town, fleet, plan.lower_bound - 1)
 
     target = aim.next_target(plan)
+    question = question_within(town, fixed, watched, target)
     var steps = 0
-    outcome = try_target(
-      town,
-      fleet,
-      fixed,
-      watched,
-      target,
-      tactics.method,
-      edit last_team,
-      () => {
-        steps += 1
-        steps > aim.patience or should_stop()
-      },
-    )
+    outcome = searcher.answer(question, free_trucks, () => {
+      steps += 1
+      steps > aim.patience or should_stop()
+    })
 
     match outcome {
       :stopped => if should_stop() { break } else { aim.floor = target + 1 }
       :impossible => plan.lower_bound = target + 1
-      :found(spots) => {
-        tried = with_spare_trucks(town, (copy fixed) + spots, fleet)
+      :found(team) => {
+        tried = with_spare_trucks(town, (copy fixed) + spots_of(town, team), fleet)
         if tried.worst_case() is some(case) and case.time < plan.worst.time {
           plan = Plan { ..plan, placement: tried.placement, worst: case }
         }
@@ -138,56 +88,6 @@ pub fn find(town: Town, fleet: Int, should_stop: fn() -> Bool, chosen: Tactics? 
 
   proof less_time_is_no_better(town, fleet, plan.lower_bound - 1, plan.worst.time - 1)
   plan.in_parking_order(town)
-}
-
-// Looks for spots at which the trucks that aren't fixed serve the watched junctions within the
-// target. The search by zone starts near its last team, since it has ruled out much of the rest.
-fn try_target(
-  town: Town,
-  fleet: Int,
-  fixed: [Size],
-  watched: [Watched],
-  target: Int,
-  method: Method,
-  edit last_team: List<Size>,
-  should_stop: fn() -> Bool,
-) -> Outcome {
-  proved require are_fixed(town, fixed), every each in watched { each.is_true_of(town, fixed) }
-  claim if result is :found(spots) {
-    spots.size <= fleet - fixed.size and fit_beside_fixed(town, spots)
-  }
-
-  claim if result is :impossible { is_out_of_reach(town, fleet, target) }
-  claim if fleet == fixed.size { result is not :stopped }
-
-  question = question_within(town, watched, target)
-  proof rivals_are_teams(town, fleet, fixed, watched, question, target)
-  outcome = match method {
-    :by_spot => by_spot.search(question, fleet - fixed.size, should_stop)
-    :by_zone => by_zone.search(question, fleet - fixed.size, last_team, should_stop)
-  }
-
-  :found(team) = outcome else return outcome
-  last_team = team
-  :found(without_third_trucks(town, team.map(at => town.spots[at])))
-}
-
-// The search by zone parks every truck, even one that it doesn't need. A third at a spot never
-// helps, so it's left out, to be placed as a spare.
-fn without_third_trucks(town: Town, spots: [Size]) -> List<Size> {
-  proved require fit_beside_fixed(town, spots)
-  claim result.size <= spots.size and fit_beside_fixed(town, result)
-
-  var kept = Tally.of([])
-  for done, spot in spots {
-    invariant every each: Size {
-      kept.placement.count_of(each) <= spots[..done].count_of(each)
-    }
-
-    if town.fixed_at(spot) + kept.at(spot) < 2 { kept.add(spot) }
-  }
-
-  kept.placement
 }
 
 // Numbers the trucks in the order of their spots in the town's list.
@@ -217,58 +117,6 @@ fn Aim.next_target(edit self, plan: Plan) -> Int {
   (max(@floor, plan.lower_bound) + plan.worst.time - 1) / 2
 }
 
-fn watch(town: Town, fixed: [Size], junction: Size) -> Watched {
-  require junction < town.names.size
-  claim result.is_true_of(town, fixed)
-
-  times = town.lower_bounds_to(junction)
-  Watched {
-    junction,
-    times: town.spots.map(spot => times[spot]),
-    fixed_times: fixed.map(spot => times[spot]),
-  }
-}
-
-fn room_at(town: Town, spot: Size) -> Room { town.capacity(spot) - town.fixed_at(spot) }
-
-fn question_within(town: Town, watched: [Watched], target: Int) -> Question {
-  claim are_rooms(town, result.rooms) and are_demands(result.demands, watched, target)
-
-  Question {
-    demands: watched.map(each => each.demand(target)),
-    rooms: town.spots.map(spot => room_at(town, spot)),
-  }
-}
-
-fn Watched.demand(self, target: Int) -> Demand {
-  claim is_demand(result, self, target)
-
-  Demand { need: @need(target), spots: positions_within(@times, target) }
-}
-
-// Every question takes a pass over all the watched times, so this packs them without a branch.
-fn positions_within(times: [Int], target: Int) -> BitSet {
-  claim every at, time in times { time > target or result.has(at) }
-
-  BitSet.of_words(List.filled_by(times.size.ceil_div(64), word => {
-    bits_within(times[64 * word..min(64 * word + 64, times.size)], target)
-  }))
-}
-
-fn bits_within(times: [Int], target: Int) -> u64 {
-  require times.size <= 64
-  claim every at, time in times { time > target or (result >> at) & 1 == 1 }
-
-  var bits: u64 = 0
-  for at, time in times {
-    invariant every done in 0..at { times[done] > target or (bits >> done) & 1 == 1 }
-
-    bits |= u64(Int(time <= target)) << at
-  }
-
-  bits
-}
-
 // Adds the rest of the fleet to a placement, each truck at the spot that's served worst so far. It
 // stops once each spot is full or has two trucks, since a third never helps.
 fn with_spare_trucks(town: Town, spots: [Size], fleet: Int) -> Coverage {
@@ -289,17 +137,4 @@ fn with_spare_trucks(town: Town, spots: [Size], fleet: Int) -> Coverage {
   }
 
   coverage
-}
-
-// Returns the latest junction in each truck's district, if its backup misses the target. Those are
-// spread over the town, so they tell the search more than the latest few overall would.
-fn late_junctions(nearest: [Nearest], target: Int) -> List<Size> {
-  var latest = Map<Size, Size>()
-  for junction, pair in nearest {
-    if pair.backup_time <= target { continue }
-    edit so_far = latest.get_or_insert(pair.first, junction)
-    if pair.backup_time > nearest[so_far].backup_time { so_far = junction }
-  }
-
-  latest.values()
 }

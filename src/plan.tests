@@ -2,6 +2,7 @@ import ./model {
   all_times, best_time, expect_placed, limited, of_kind, random_town, response_time, town_of,
   worst_time,
 }
+import ./searches { Method }
 import ./town { Limits, no_route }
 
 // Checks all that a plan says, apart from its lower bound.

@@ -2,6 +2,7 @@
 // junction at which each truck waits, and a truck is known by its position in that list.
 part proofs/response
 
+import ./placement { is_allowed }
 import ./town { Town, no_route }
 
 // While `busy` is on a job, `responder` is the quickest to `junction`, and takes `time`.
@@ -24,6 +25,13 @@ pub spec fn has_responder(
 pub spec fn serves(town: Town, placement: [Size], limit: Int) -> Bool {
   placement.size > 0 and every junction in 0..town.names.size {
     every busy in 0..placement.size { has_responder(town, placement, junction, busy, limit) }
+  }
+}
+
+// Whether no allowed placement reaches every junction within `limit`, whichever truck is busy.
+pub spec fn is_out_of_reach(town: Town, fleet: Int, limit: Int) -> Bool {
+  every rival: List<Size> {
+    not (is_allowed(town, fleet, rival) and serves(town, rival, limit))
   }
 }
 

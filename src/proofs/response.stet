@@ -1,4 +1,5 @@
-// Why the order of a placement's trucks makes no difference to its times.
+// Why the order of a placement's trucks makes no difference to its times, and other facts about
+// what it serves.
 part of response
 
 pub spec fn trucks_within(town: Town, placement: [Size], junction: Int, limit: Int) -> Int {
@@ -13,6 +14,11 @@ spec fn is_backed_up(town: Town, placement: [Size], junction: Int, limit: Int) -
 pub proof fn two_reach(town: Town, placement: [Size], junction: Int, limit: Int) {
   require placement.size > 0, is_backed_up(town, placement, junction, limit)
   claim trucks_within(town, placement, junction, limit) >= 2
+}
+
+pub proof fn less_time_is_no_better(town: Town, fleet: Int, limit: Int, shorter: Int) {
+  require is_out_of_reach(town, fleet, limit)
+  claim if shorter <= limit { is_out_of_reach(town, fleet, shorter) }
 }
 
 proof fn any_order_does(town: Town, before: [Size], after: [Size], junctions: Int, limit: Int) {

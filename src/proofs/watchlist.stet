@@ -1,10 +1,5 @@
 // Why a target that the watched junctions rule out is out of reach for the whole town.
-part of plan
-
-proof fn less_time_is_no_better(town: Town, fleet: Int, limit: Int, shorter: Int) {
-  require is_out_of_reach(town, fleet, limit)
-  claim if shorter <= limit { is_out_of_reach(town, fleet, shorter) }
-}
+part of watchlist
 
 proof fn free_trucks_meet_need(
   town: Town,
@@ -19,18 +14,6 @@ proof fn free_trucks_meet_need(
   claim free.count(spot => town.can_drive(spot, each.junction, target)) >= each.need(target)
 
   response.two_reach(town, rival, each.junction, target)
-}
-
-// Whether these trucks can wait at their spots beside the fixed ones.
-spec fn fit_beside_fixed(town: Town, free: [Size]) -> Bool {
-  every spot in free {
-    town.spots.has(spot) and free.count_of(spot) <= town.capacity(spot) - town.fixed_at(spot)
-  }
-}
-
-spec fn are_rooms(town: Town, rooms: [Room]) -> Bool {
-  rooms.size == town.spots.size
-    and every at, spot in town.spots { rooms[at] == town.capacity(spot) - town.fixed_at(spot) }
 }
 
 spec fn is_demand(demand: Demand, each: Watched, target: Int) -> Bool {
