@@ -20,14 +20,6 @@ proof fn one_more_spot(
   claim are_spots(spots, limits, names, rows + [row])
 }
 
-spec fn is_parking_header(name: [u8]) -> Bool {
-  name.size == 0
-    or name == "junction"
-    or name == "capacity"
-    or name == "fixed"
-    or name.starts_with("note")
-}
-
 spec fn are_names_distinct(header: [List<u8>]) -> Bool {
   opaque
 
