@@ -141,7 +141,7 @@ test "a missing or repeated header is pointed out before an unknown one" {
 }
 
 test "a name is refused for just the characters that a terminal can't be shown" {
-  row = Row { file: :junctions, line: 2, cells: [] }
+  row = Row { file: :junctions, line: 2, cells: [], written: [] }
   for code in 0..=0x10ffff {
     name = "x{Char.of(u32(code)) else continue}y"
     var is_refused = false

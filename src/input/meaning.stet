@@ -32,6 +32,15 @@ spec fn position_of(header: [List<u8>], column: [u8]) -> Int {
   header.find_where(name => name.trim().lower_ascii() == column) else header.size
 }
 
+spec fn are_names_distinct(header: [List<u8>]) -> Bool {
+  opaque
+
+  every i, cell in header {
+    cell.trim().lower_ascii().size == 0
+      or every j in 0..i { header[j].trim().lower_ascii() != cell.trim().lower_ascii() }
+  }
+}
+
 spec fn cells_at(row: [List<u8>], positions: [Int]) -> List<List<u8>> {
   positions.map(at => if 0 <= at < row.size { row[at].trim() } else { [] })
 }

@@ -44,19 +44,28 @@ fn check_parking_header(cell: Str, line: Int) {
   fail Mistake { file: :parking, line, message }
 }
 
-// Checks parking.csv's header row, and returns where it's empty.
-fn unnamed_columns(header: [Text], line: Int) -> List<Size> {
+fn check_parking_headers(header: [Text], line: Int) {
   proved require are_names_distinct(bytes_of(header))
-  claim if succeeds { accounts_for(bytes_of(header), result) }
+  claim if succeeds { accounts_for(bytes_of(header)) }
 
-  var unnamed = List<Size>()
   for at, cell in header {
-    invariant every done in 0..at { unnamed.has(done) or is_read_or_note(bytes_of(header), done) }
+    invariant every done in 0..at {
+      header[done].bytes.trim().size == 0 or is_read_or_note(bytes_of(header), done)
+    }
 
     check_parking_header(cell, line)
     proof allowed_header_is_read(bytes_of(header), at)
-    if cell.trim().is_empty() { unnamed.push(at) }
   }
+}
 
-  unnamed
+// An empty header is allowed, so long as no row fills its column.
+fn Row.check_unnamed_are_empty(self, header: [Text]) {
+  proved require accounts_for(bytes_of(header)), @written.size == header.size
+  claim if succeeds { is_read_in_full(bytes_of(header), bytes_of(@written)) }
+
+  for at, cell in @written {
+    if header[at].trim().is_empty() and not cell.trim().is_empty() {
+      fail @mistake("\"{cell.trim()}\" is in column {at + 1}, which has no header")
+    }
+  }
 }

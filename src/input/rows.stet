@@ -1,8 +1,9 @@
 // Finds a file's columns in its header, and picks them out of each row below it.
 part of input
 
-// A row's cells are those of its file's `columns`, in that order. Only optional ones may be empty.
-type Row { file: File, line: Int, cells: List<Text> }
+// A row's `cells` are those of its file's `columns`, in that order. Only optional ones may be
+// empty. `written` has all the cells of its line, as they stand there.
+type Row { file: File, line: Int, cells: List<Text>, written: List<Text> }
 
 fn Row.mistake(self, message: Str) -> Mistake { Mistake { file: @file, line: @line, message } }
 
@@ -38,25 +39,24 @@ fn find_columns(file: File, header: [Text], line: Int) -> List<Int> {
   positions
 }
 
-// The rows of a file that haven't been read yet. They have to leave the `unnamed` columns empty.
-type Rows { lines: Lines, width: Size, positions: List<Int>, unnamed: List<Size> }
+// A file's header, and the rows that haven't been read yet.
+type Rows { lines: Lines, header: List<Text>, header_line: Int, positions: List<Int> }
 
-spec fn Rows.fit_header(self) -> Bool { all_fit(filled_rows(@lines.rest), @width, @unnamed) }
+spec fn Rows.unread(self) -> [List<List<u8>>] { filled_rows(@lines.rest) }
 
-spec fn Rows.remaining(self) -> [List<List<u8>>] {
-  filled_rows(@lines.rest).map(row => cells_at(row, @positions))
-}
+spec fn Rows.remaining(self) -> [List<List<u8>>] { @unread().map(row => cells_at(row, @positions)) }
 
 fn Rows.new(file: File, text: Str) -> Rows {
   claim if succeeds { result.remaining() == records(text, file.columns) }
-  claim if succeeds and file == :parking and result.fit_header() { ignores_only_notes(text) }
+  claim if succeeds {
+    filled_rows(csv.without_bom(text, true)) == [bytes_of(result.header)] + result.unread()
+      and are_names_distinct(bytes_of(result.header))
+  }
 
   var lines = Lines { file, rest: text.trim_prefix("\u{feff}") }
   header = lines.next_filled() else []
   positions = find_columns(file, header, lines.number)
-  unnamed: List<Size> = if file == :parking { unnamed_columns(header, lines.number) } else { [] }
-  proof fitting_rows_are_read(text, bytes_of(header), filled_rows(lines.rest), unnamed)
-  Rows { lines, width: header.size, positions, unnamed }
+  Rows { lines, header, header_line: lines.number, positions }
 }
 
 fn Rows.next(edit self) -> Row? {
@@ -64,27 +64,22 @@ fn Rows.next(edit self) -> Row? {
     (old self).remaining() == [bytes_of(row.cells)] + @remaining()
   }
 
-  claim if succeeds and result is none { (old self).remaining().size == 0 }
-  claim if succeeds and (result is none or @fit_header()) { (old self).fit_header() }
+  claim if succeeds and result is some(row) {
+    (old self).unread() == [bytes_of(row.written)] + @unread() and row.written.size == @header.size
+  }
 
-  cells = try @lines.next_filled()
+  claim if succeeds and result is none { (old self).remaining().size == 0 }
+
+  written = try @lines.next_filled()
   (file, line) = (@lines.file, @lines.number)
-  if cells.size != @width { fail malformed(file, line, :wrong_cell_count) }
-  row = Row { file, line, cells: @positions.map(at => cell_at(cells, at)) }
+  if written.size != @header.size { fail malformed(file, line, :wrong_cell_count) }
+  cells = @positions.map(at => cell_at(written, at))
+  row = Row { file, line, cells, written }
   if row.cells.find_where(cell => cell.is_empty()) is some(at) and at < file.required {
     fail row.mistake("the \"{file.columns[at]}\" cell is empty")
   }
 
-  row.check_unnamed(cells, @unnamed)
   row
-}
-
-fn Row.check_unnamed(self, cells: [Text], unnamed: [Size]) {
-  claim if succeeds { leaves_empty(bytes_of(cells), unnamed) }
-
-  if unnamed.first_where(at => not cells[at].trim().is_empty()) is some(at) {
-    fail @mistake("\"{cells[at].trim()}\" is in column {at + 1}, which has no header")
-  }
 }
 
 fn cell_at(cells: [Text], at: Int) -> Text {

@@ -75,13 +75,16 @@ fn parse_spots(text: Str, numbers: Map<Text, Size>) -> (List<Size>, Map<Size, Li
   claim if succeeds { ignores_only_notes(text) }
 
   var spots = Set<Size>(), limits = Map<Size, Limits>(), rows = Rows.new(:parking, text)
+  check_parking_headers(rows.header, rows.header_line)
+  proof full_rows_ignore_nothing(text, bytes_of(rows.header), rows.unread())
   spec all = records(text, ["junction", "capacity", "fixed"])
   spec var done = 0
   while rows.next() is some(row) {
     invariant 0 <= done <= all.size and rows.remaining() == all[done..]
     invariant are_spots(spots.keys(), limits, numbers.keys(), all[..done])
-    invariant if rows.fit_header() { ignores_only_notes(text) }
+    invariant if are_read_in_full(bytes_of(rows.header), rows.unread()) { ignores_only_notes(text) }
 
+    row.check_unnamed_are_empty(rows.header)
     spot = row.junction(0, numbers)
     given = row.limits()
     if spots.has(spot) and (given is not none or limits.has(spot)) {

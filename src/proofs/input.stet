@@ -20,49 +20,32 @@ proof fn one_more_spot(
   claim are_spots(spots, limits, names, rows + [row])
 }
 
-spec fn are_names_distinct(header: [List<u8>]) -> Bool {
-  opaque
-
-  every i, cell in header {
-    cell.trim().lower_ascii().size == 0
-      or every j in 0..i { header[j].trim().lower_ascii() != cell.trim().lower_ascii() }
-  }
-}
-
 proof fn allowed_header_is_read(header: [List<u8>], at: Int) {
   require are_names_distinct(header), 0 <= at < header.size
   require is_parking_header(header[at].trim().lower_ascii())
   claim header[at].trim().size == 0 or is_read_or_note(header, at)
 }
 
-spec fn accounts_for(header: [List<u8>], unnamed: [Size]) -> Bool {
+// Whether each column is read, is a note's or has no header.
+spec fn accounts_for(header: [List<u8>]) -> Bool {
   opaque
 
-  every at in 0..header.size {
-    unnamed.any(each => each == at) or is_read_or_note(header, at)
-  }
+  every at, cell in header { cell.trim().size == 0 or is_read_or_note(header, at) }
 }
 
-spec fn leaves_empty(row: [List<u8>], unnamed: [Size]) -> Bool {
+spec fn is_read_in_full(header: [List<u8>], row: [List<u8>]) -> Bool {
   opaque
 
-  every at in unnamed { at >= row.size or row[at].trim().size == 0 }
+  every at, cell in row { cell.trim().size == 0 or is_read_or_note(header, at) }
 }
 
-spec fn all_fit(rows: [List<List<u8>>], width: Int, unnamed: [Size]) -> Bool {
+spec fn are_read_in_full(header: [List<u8>], rows: [List<List<u8>>]) -> Bool {
   opaque
 
-  every row in rows { row.size == width and leaves_empty(row, unnamed) }
+  every row in rows { is_read_in_full(header, row) }
 }
 
-proof fn fitting_rows_are_read(
-  text: [u8],
-  header: List<List<u8>>,
-  rows: [List<List<u8>>],
-  unnamed: [Size],
-) {
+proof fn full_rows_ignore_nothing(text: [u8], header: List<List<u8>>, rows: [List<List<u8>>]) {
   require filled_rows(csv.without_bom(text, true)) == [header] + rows
-  claim if accounts_for(header, unnamed) and all_fit(rows, header.size, unnamed) {
-    ignores_only_notes(text)
-  }
+  claim if are_read_in_full(header, rows) { ignores_only_notes(text) }
 }
