@@ -12,12 +12,15 @@ part proofs/input
 import csv
 import ./town { Limits, Minutes, Road, Town, no_limit }
 
+// Each column's name is its header.
+pub type Column = junction | from | to | minutes | capacity | fixed | trucks
+
 // The first `required` columns have to be there and be filled in. The rest are optional.
-pub table File | columns: [Str]                    | required: Size {
-  junctions    | ["junction"]                      | 1
-  roads        | ["from", "to", "minutes"]         | 3
-  parking      | ["junction", "capacity", "fixed"] | 1
-  fleet        | ["trucks"]                        | 1
+pub table File | columns: [Column]              | required: Size {
+  junctions    | [:junction]                    | 1
+  roads        | [:from, :to, :minutes]         | 3
+  parking      | [:junction, :capacity, :fixed] | 1
+  fleet        | [:trucks]                      | 1
 }
 
 pub fn File.file_name(self) -> Text { "{@name}.csv" }

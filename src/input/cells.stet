@@ -9,39 +9,34 @@ spec fn is_numbered(numbers: Map<Text, Size>) -> Bool {
   every at, entry in numbers.entry_list() { entry.value == at }
 }
 
-fn Row.junction(self, column: Size, numbers: Map<Text, Size>) -> Size {
+fn Row.junction(self, column: Column, numbers: Map<Text, Size>) -> Size {
   proved require is_numbered(numbers)
-  claim if succeeds {
-    column < @cells.size and has_name(result, numbers.keys(), @cells[column])
-  }
+  claim if succeeds { has_name(result, numbers.keys(), @cell(column)) }
 
-  numbers.get(@cells[column]) else fail @mistake("\"{@cells[column]}\" isn't in junctions.csv")
+  name = @cell(column)
+  numbers.get(name) else fail @mistake("\"{name}\" isn't in junctions.csv")
 }
 
-fn Row.road_time(self, column: Size) -> u32 {
-  claim if succeeds { column < @cells.size and is_time(result, @cells[column]) }
+fn Row.road_time(self, column: Column) -> u32 {
+  claim if succeeds { is_time(result, @cell(column)) }
 
-  if Minutes.read(@cells[column]) is some(minutes) and 0 <= minutes <= max_road_minutes {
+  cell = @cell(column)
+  if Minutes.read(cell) is some(minutes) and 0 <= minutes <= max_road_minutes {
     return u32(minutes.units)
   }
 
-  fail @mistake(
-    "\"{@cells[column]}\" isn't a number of minutes from 0 to 1000000, with at most 3 decimals"
-  )
+  fail @mistake("\"{cell}\" isn't a number of minutes from 0 to 1000000, with at most 3 decimals")
 }
 
 // Returns none for an empty cell.
-fn Row.truck_count(self, column: Size) -> Size? {
-  claim if succeeds {
-    column < @cells.size and (result is none) == @cells[column].is_empty()
-  }
+fn Row.truck_count(self, column: Column) -> Size? {
+  claim if succeeds { (result is none) == @cell(column).is_empty() }
+  claim if succeeds and result is some(count) { @cell(column).bytes.parse_digits(10) == count }
 
-  claim if succeeds and result is some(count) { @cells[column].bytes.parse_digits(10) == count }
-
-  cell = @cells[column]
+  cell = @cell(column)
   if cell.is_empty() { return none }
   if cell.parse_digits(10) is some(count) and count <= max_trucks_in_cell { return Size(count) }
-  fail @mistake("\"{cell}\" in \"{@file.columns[column]}\" isn't a whole number from 0 to 1000")
+  fail @mistake("\"{cell}\" in \"{column.name}\" isn't a whole number from 0 to 1000")
 }
 
 fn Row.check_printable(self, name: Str) {

@@ -9,8 +9,8 @@ pub fn parse_fleet(text: Str) -> Fleet {
   var rows = Rows.new(:fleet, text)
   row = rows.next()
     else fail Mistake { file: :fleet, line: none, message: "it gives no fleet size" }
-  fleet = row.cells[0].parse_digits(10)
-    else fail row.mistake("\"{row.cells[0]}\" isn't a number of trucks")
+  fleet = row.cell(:trucks).parse_digits(10)
+    else fail row.mistake("\"{row.cell(:trucks)}\" isn't a number of trucks")
   if rows.next() is some(extra) { fail extra.mistake("there can only be one fleet size") }
   fleet
 }

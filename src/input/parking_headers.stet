@@ -33,7 +33,8 @@ fn check_parking_header(cell: Str, line: Int) {
   claim succeeds == is_parking_header(cell.bytes.trim().lower_ascii())
 
   name = cell.trim().lower_ascii()
-  if name.is_empty() or name.starts_with("note") or File.parking.columns.has(name) { return }
+  is_column = File.parking.columns.any(column => column.name == name)
+  if is_column or name.is_empty() or name.starts_with("note") { return }
 
   var message = "the header \"{cell.trim()}\""
   if cell.trim().chars.first_where(char => char is not ' '..='~') is some(odd) {

@@ -7,12 +7,16 @@ type Row { file: File, line: Int, cells: List<Text>, written: List<Text> }
 
 fn Row.mistake(self, message: Str) -> Mistake { Mistake { file: @file, line: @line, message } }
 
+fn Row.cell(self, column: Column) -> Str {
+  @cells[@file.columns.find(column) else panic("the row's file has the column")]
+}
+
 // Returns where each of the file's columns is in its header row. One that's left out is past its
 // end.
 fn find_columns(file: File, header: [Text], line: Int) -> List<Int> {
   claim if succeeds { header.size > 0 and are_names_distinct(bytes_of(header)) }
   claim if succeeds {
-    result == file.columns.map(column => position_of(bytes_of(header), column))
+    result == file.columns.map(column => position_of(bytes_of(header), column.name))
   }
 
   names = header.map(name => name.trim().lower_ascii())
@@ -28,11 +32,15 @@ fn find_columns(file: File, header: [Text], line: Int) -> List<Int> {
   prove every i, name in bytes_of(header) { name.trim().lower_ascii() == names[i] }
   var positions = List<Int>()
   for done, column in file.columns {
-    at = names.find_where(name => name == column) else header.size
+    invariant positions
+      == file.columns[..done].map(each => position_of(bytes_of(header), each.name))
+
+    at = names.find_where(name => name == column.name) else header.size
     if at == header.size and done < file.required {
-      fail Mistake { file, line: none, message: `the header row has no "` + column + `"` }
+      fail Mistake { file, line: none, message: `the header row has no "` + column.name + `"` }
     }
 
+    prove at == position_of(bytes_of(header), column.name)
     positions.push(at)
   }
 
@@ -47,7 +55,11 @@ spec fn Rows.unread(self) -> [List<List<u8>>] { filled_rows(@lines.rest) }
 spec fn Rows.remaining(self) -> [List<List<u8>>] { @unread().map(row => cells_at(row, @positions)) }
 
 fn Rows.new(file: File, text: Str) -> Rows {
-  claim if succeeds { result.remaining() == records(text, file.columns) }
+  claim if succeeds { result.lines.file == file }
+  claim if succeeds {
+    result.remaining() == records(text, file.columns.map(column => column.name))
+  }
+
   claim if succeeds {
     filled_rows(csv.without_bom(text, true)) == [bytes_of(result.header)] + result.unread()
       and are_names_distinct(bytes_of(result.header))
@@ -56,6 +68,7 @@ fn Rows.new(file: File, text: Str) -> Rows {
   var lines = Lines { file, rest: text.trim_prefix("\u{feff}") }
   header = lines.next_filled() else []
   positions = find_columns(file, header, lines.number)
+  prove filled_rows(csv.without_bom(text, true)) == [bytes_of(header)] + filled_rows(lines.rest)
   Rows { lines, header, header_line: lines.number, positions }
 }
 
@@ -68,6 +81,8 @@ fn Rows.next(edit self) -> Row? {
     (old self).unread() == [bytes_of(row.written)] + @unread() and row.written.size == @header.size
   }
 
+  claim @lines.file == (old @lines).file
+  claim if succeeds and result is some(row) { row.file == @lines.file }
   claim if succeeds and result is none { (old self).remaining().size == 0 }
 
   written = try @lines.next_filled()
@@ -76,7 +91,7 @@ fn Rows.next(edit self) -> Row? {
   cells = @positions.map(at => cell_at(written, at))
   row = Row { file, line, cells, written }
   if row.cells.find_where(cell => cell.is_empty()) is some(at) and at < file.required {
-    fail row.mistake("the \"{file.columns[at]}\" cell is empty")
+    fail row.mistake("the \"{file.columns[at].name}\" cell is empty")
   }
 
   row

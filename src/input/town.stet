@@ -18,7 +18,7 @@ fn parse_junctions(text: Str) -> Map<Text, Size> {
     invariant is_numbered(numbers) and are_junctions(numbers.keys(), all[..numbers.size])
     invariant every each in numbers.keys() { is_printable(each) }
 
-    name = row.cells[0]
+    name = row.cell(:junction)
     row.check_printable(name)
     if numbers.has(name) { fail row.mistake("\"{name}\" is listed twice") }
     numbers[name] = numbers.size
@@ -40,12 +40,13 @@ fn parse_roads(text: Str, numbers: Map<Text, Size>) -> List<Road> {
   var roads = List<Road>(), rows = Rows.new(:roads, text)
   spec all = records(text, ["from", "to", "minutes"])
   while rows.next() is some(row) {
+    invariant rows.lines.file == :roads
     invariant roads.size <= all.size and rows.remaining() == all[roads.size..]
     invariant are_roads(roads, numbers.keys(), all[..roads.size])  // Each row so far is a road.
 
-    from = row.junction(0, numbers)
-    to = row.junction(1, numbers)
-    roads.push(Road { from, to, time: row.road_time(2) })
+    from = row.junction(:from, numbers)
+    to = row.junction(:to, numbers)
+    roads.push(Road { from, to, time: row.road_time(:minutes) })
   }
 
   roads
@@ -53,9 +54,10 @@ fn parse_roads(text: Str, numbers: Map<Text, Size>) -> List<Road> {
 
 // Returns none if the row of parking.csv gives none.
 fn Row.limits(self) -> Limits? {
+  proved require @file == :parking
   claim if succeeds { are_limits(result else Limits {}, bytes_of(@cells)) }
 
-  (given_capacity, given_fixed) = (@truck_count(1), @truck_count(2))
+  (given_capacity, given_fixed) = (@truck_count(:capacity), @truck_count(:fixed))
   if given_capacity is none and given_fixed is none { return none }
   capacity: Int = given_capacity else no_limit
   fixed = given_fixed else 0
@@ -80,16 +82,17 @@ fn parse_spots(text: Str, numbers: Map<Text, Size>) -> (List<Size>, Map<Size, Li
   spec all = records(text, ["junction", "capacity", "fixed"])
   spec var done = 0
   while rows.next() is some(row) {
+    invariant rows.lines.file == :parking
     invariant 0 <= done <= all.size and rows.remaining() == all[done..]
     invariant are_spots(spots.keys(), limits, numbers.keys(), all[..done])
     invariant if are_read_in_full(bytes_of(rows.header), rows.unread()) { ignores_only_notes(text) }
 
     row.check_unnamed_are_empty(rows.header)
-    spot = row.junction(0, numbers)
+    spot = row.junction(:junction, numbers)
     given = row.limits()
     if spots.has(spot) and (given is not none or limits.has(spot)) {
       fail row.mistake(
-        "\"{row.cells[0]}\" is listed twice. A spot with limits can only have one row"
+        "\"{row.cell(:junction)}\" is listed twice. A spot with limits can only have one row"
       )
     }
 
