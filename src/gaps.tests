@@ -1,7 +1,7 @@
-import ./model {
-  all_times, best_time, areas_of, fewest_trucks, junctions_with_room_for, limited, random_town,
-  of_kind, town_of, worst_time,
+import ./testing/model {
+  all_times, areas_of, best_time, fewest_trucks, junctions_with_room_for, worst_time,
 }
+import ./testing/towns { each_random_town, limited, random_town, town_of }
 import ./town { Limits, no_route }
 
 test "every junction that no spot reaches is named" {
@@ -41,7 +41,7 @@ test "a fixed truck only helps the area that it's in, and only as one of its two
 }
 
 test "there's a gap exactly when every placement leaves a junction out" (seed: u64) {
-  town = of_kind(random_town(seed, 6), each(0..4), seed)
+  town = each_random_town(seed, 6)
   times = all_times(town)
   for fleet in 0..=6 {
     placement = smallest_placement(town, fleet) catch gap {

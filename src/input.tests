@@ -1,7 +1,7 @@
 import printf
 import random { Rng }
-import ./drawn { Sheet, draw_town, sheets_of }
-import ./model { of_kind, random_town }
+import ./testing/drawn { Sheet, draw_town, each_drawn_town, sheets_of }
+import ./testing/towns { random_town }
 
 const two_junctions = "junction\nA\nB\n"
 const open_quote_problem = "a quote isn't closed on this line, and a cell can't have several lines"
@@ -194,7 +194,7 @@ test "a damaged file is read or refused, without a panic" (file: File, position:
 
 test "a town holds all that its files say, and nothing else" (seed: u64) {
   var rng = random.new(seed)
-  town = of_kind(draw_town(edit rng, 12), each(0..4), seed)
+  town = each_drawn_town(edit rng, 12)
   fleet = rng.below(1000)
   texts = sheets_of(edit rng, town, fleet).map(sheet => sheet.spell(edit rng).text)
 
@@ -253,7 +253,7 @@ fn spoil(edit rng: Rng, file: File, edit sheet: Sheet, slip: Slip) -> (Int, Text
 
 test "a mistake in any row of a drawn file is pointed out, on its own line" (seed: u64) {
   var rng = random.new(seed)
-  sound = sheets_of(edit rng, of_kind(draw_town(edit rng, 12), each(0..4), seed), 3)
+  sound = sheets_of(edit rng, each_drawn_town(edit rng, 12), 3)
   for file in File.all {
     for slip in Slip.all {
       var sheets = copy sound

@@ -3,9 +3,10 @@ import random
 import shlex
 import sockets { FakeSignals }
 import server/scenarios { CommandResult, read_file_bytes, run_command, start_command, write_file }
-import ./drawn { draw_town, sheets_of }
-import ./model { fixed_of, of_kind, town_of }
-import ./model_report { check_closed_report, check_report }
+import ./testing/drawn { draw_town, each_drawn_town, sheets_of }
+import ./testing/model { fixed_of }
+import ./testing/model_report { check_closed_report, check_report }
+import ./testing/towns { town_of }
 
 // A one-way ring of three junctions, with a two-way lane out to the Farm.
 fn with_town(scene: fn()) {
@@ -286,7 +287,7 @@ fn write_drawn(edit rng: random.Rng, town: Town, fleet: Int) {
 test "drawn files get the model's report and exit code" (seed: u64) with scenarios {
   var rng = random.new(seed)
   with_town(() => {
-    town = of_kind(draw_town(edit rng, 6), each(0..4), seed)
+    town = each_drawn_town(edit rng, 6)
     for fleet in 0..=6 {
       write_drawn(edit rng, town, fleet)
       finished = run_command("town")
@@ -693,7 +694,7 @@ test "drawn files with spots closed get the model's report and exit code" (seed:
     with scenarios {
   var rng = random.new(seed)
   with_town(() => {
-    town = of_kind(draw_town(edit rng, 6), each(0..4), seed)
+    town = each_drawn_town(edit rng, 6)
     free = town.spots.filter(spot => not fixed_of(town).has(spot))
     if free.is_empty() { return }
 

@@ -1,8 +1,6 @@
-import ./model {
-  all_times, best_time, expect_placed, limited, of_kind, random_town, response_time, town_of,
-  worst_time,
-}
 import ./searches { Method }
+import ./testing/model { all_times, best_time, expect_placed, response_time, worst_time }
+import ./testing/towns { each_random_town, limited, town_of }
 import ./town { Limits, no_route }
 
 // Checks all that a plan says, apart from its lower bound.
@@ -51,7 +49,7 @@ test "trucks are numbered in the order of the spots, and the lower number is the
 }
 
 test "no placement beats a finished search" (seed: u64) {
-  town = of_kind(random_town(seed, 9), each(0..4), seed)
+  town = each_random_town(seed, 9)
   tactics = each_method()
   for fleet in 0..=5 {
     best = best_time(town, fleet)
@@ -66,7 +64,7 @@ test "no placement beats a finished search" (seed: u64) {
 }
 
 test "the two methods agree on towns that are too large for the model" (seed: u64) {
-  town = of_kind(random_town(seed, 90), each(0..4), seed)
+  town = each_random_town(seed, 90)
   for fleet in 2..=6 {
     by_spot = find(town, fleet, () => false, Tactics {
       method: :by_spot,
@@ -82,7 +80,7 @@ test "the two methods agree on towns that are too large for the model" (seed: u6
 }
 
 test "a target that's put off is come back to" (seed: u64) {
-  town = of_kind(random_town(seed, 9), each(0..4), seed)
+  town = each_random_town(seed, 9)
   best = best_time(town, 4)
   if best == no_route { return }
   plan = find(town, 4, () => false, Tactics { ..each_method(), patience: 1 })
@@ -91,7 +89,7 @@ test "a target that's put off is come back to" (seed: u64) {
 }
 
 test "wherever a search is cut short, what it says is true" (seed: u64) {
-  town = of_kind(random_town(seed, 9), each(0..4), seed)
+  town = each_random_town(seed, 9)
   best = best_time(town, 4)
   if best == no_route { return }
   tactics = each_method()
@@ -116,7 +114,7 @@ fn find_within(town: Town, fleet: Int, tactics: Tactics, allowed: Int) -> (Plan,
 }
 
 test "a best placement is the same, however near the time limit came" (seed: u64) {
-  town = of_kind(random_town(seed, 9), each(0..4), seed)
+  town = each_random_town(seed, 9)
   tactics = each_method()
   for fleet in 2..=5 {
     unhurried = find(town, fleet, () => false, tactics) catch _ { continue }

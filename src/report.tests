@@ -1,8 +1,9 @@
 import random
-import ./drawn { draw_town }
-import ./model { fixed_of, of_kind, town_of }
-import ./model_report { check_closed_report, check_report }
 import ./response { WorstCase }
+import ./testing/drawn { draw_town, each_drawn_town }
+import ./testing/model { fixed_of }
+import ./testing/model_report { check_closed_report, check_report }
+import ./testing/towns { Kind, of_kind, town_of }
 
 test "a plan that's a thousandth of a minute from its bound isn't called best" {
   worst = WorstCase { time: 10_000, junction: 0, busy: 1, responder: 0 }
@@ -25,7 +26,7 @@ test "a plan that's a thousandth of a minute from its bound isn't called best" {
 
 test "wherever a search is cut short, its report is the model's" (seed: u64) {
   var rng = random.new(seed)
-  town = of_kind(draw_town(edit rng, 8), each(0..4), seed)
+  town = each_drawn_town(edit rng, 8)
   for allowed in 0..12 {
     var asked = 0
     found = plan.find(town, 3, () => {
@@ -41,7 +42,7 @@ test "wherever a search is cut short, its report is the model's" (seed: u64) {
 
 test "a town with limits gets the model's report, for any fleet" (seed: u64) {
   var rng = random.new(seed)
-  town = of_kind(draw_town(edit rng, 6), each(1..4), seed)
+  town = of_kind(draw_town(edit rng, 6), each(Kind.capacities, :fixed_trucks, :both_limits), seed)
   for fleet in fixed_of(town).size..=9 {
     expect check_report(town, fleet, finished_report(town, fleet)) != 3
   }
@@ -49,7 +50,7 @@ test "a town with limits gets the model's report, for any fleet" (seed: u64) {
 
 test "wherever a search is cut short, closed spots stay empty and are listed" (seed: u64) {
   var rng = random.new(seed)
-  everyday = of_kind(draw_town(edit rng, 8), each(0..4), seed)
+  everyday = each_drawn_town(edit rng, 8)
   closed = everyday.spots.filter(spot => everyday.fixed_at(spot) == 0 and rng.chance(0.4))
   if closed.is_empty() { return }
 

@@ -1,4 +1,5 @@
-import ./model { all_times, random_town, response_time, town_of, worst_time }
+import ./testing/model { all_times, response_time, worst_time }
+import ./testing/towns { random_town, town_of }
 
 fn worst_of(town: Town, placement: [Size]) -> WorstCase? {
   Coverage.new(town, placement).worst_case()

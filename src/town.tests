@@ -1,4 +1,5 @@
-import ./model { all_times, random_town, town_of }
+import ./testing/model { all_times }
+import ./testing/towns { random_town, town_of }
 
 test "a one-way road is only driven one way" {
   ring = town_of(4, [(0, 1, 1), (1, 2, 10), (2, 0, 100), (2, 3, 5)], [])

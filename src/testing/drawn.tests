@@ -1,7 +1,8 @@
 // Draws towns, and writes their files in the many ways that a person or a spreadsheet might.
 import random { Rng }
-import ./model { limits_of, random_town }
-import ./town { Road, Town, no_limit }
+import ../town { Road, Town, no_limit }
+import ./model { limits_of }
+import ./towns { Kind, of_kind, random_town }
 
 // Some of these need quotes, have an unseen joiner, differ only in case or spaces, or look like a
 // number or a header.
@@ -22,7 +23,7 @@ const awkward_names: List<Text> = [
   "#3",
 ]
 
-// Returns one of the model's random towns, with awkward names and times of any size.
+// Returns a random town, with awkward names and times of any size.
 pub fn draw_town(edit rng: Rng, max_junctions: Size) -> Town {
   plain = random_town(rng.next(), max_junctions)
   scale = rng.choice([u32(1), 250, 1_000_001]) else panic("there are scales")
@@ -32,6 +33,12 @@ pub fn draw_town(edit rng: Rng, max_junctions: Size) -> Town {
     plain.spots,
     Map(),
   )
+}
+
+// A test that calls this runs once for each kind of town.
+pub fn each_drawn_town(edit rng: Rng, max_junctions: Size) -> Town {
+  town = draw_town(edit rng, max_junctions)
+  of_kind(town, each(Kind.all), rng.next())
 }
 
 // What a file says, before it's spelled out as CSV. A strict one's spare columns have to be notes,

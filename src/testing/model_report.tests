@@ -1,11 +1,12 @@
 // Checks each word of a report against the slow model. The choices that the spec leaves free, such
 // as which of several best placements is given, are read from the report and then checked.
+import ../town { Limits, Town, no_limit, no_route }
 import ./drawn { short_minutes }
 import ./model {
-  all_times, best_time, areas_of, expect_placed, fewest_trucks, fixed_of, has_room,
-  junctions_with_room_for, limited, limits_of, response_time, worst_time,
+  all_times, areas_of, best_time, expect_placed, fewest_trucks, fixed_of, has_room,
+  junctions_with_room_for, limits_of, response_time, worst_time,
 }
-import ./town { Limits, Town, no_limit, no_route }
+import ./towns { limited }
 
 // Returns the exit code that has to go with the report.
 pub fn check_report(town: Town, fleet: Int, report: Str) -> Int {
