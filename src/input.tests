@@ -2,10 +2,9 @@ import printf
 import random { Rng }
 import ./testing/drawn { Sheet, draw_town, each_drawn_town, sheets_of }
 import ./testing/towns { random_town }
+import ./testing/words { bad_header, bad_minutes, open_quote, repeated_spot, unprintable }
 
 const two_junctions = "junction\nA\nB\n"
-const open_quote_problem = "a quote isn't closed on this line, and a cell can't have several lines"
-const repeat_problem = "is listed twice. A spot with limits can only have one row"
 
 // Returns what's wrong with a town of A and B, after one of its files is replaced.
 fn complaint(file: File, text: Str) -> Text {
@@ -71,18 +70,18 @@ test "a blank row is skipped, however many cells it has" {
 
 test "a row that isn't valid CSV is refused, so that the rows after it aren't lost" {
   expect complaint(:roads, "from,to,minutes\nA,B,1\n\"B,A,1\nA,A,1\n")
-    == "roads.csv, line 3: {open_quote_problem}"
+    == "roads.csv, line 3: {open_quote}"
   expect complaint(:roads, "from,to,minutes\nA,B,1\nB,A\nA,A,1\n")
     == "roads.csv, line 3: a row has a different number of cells than the header"
 }
 
 test "a ditto mark is refused, so that the rows up to the next one aren't lost" {
   expect complaint(:junctions, "junction,district\nA,North\nB,\"\nIsle,\"\n")
-    == "junctions.csv, line 3: {open_quote_problem}"
+    == "junctions.csv, line 3: {open_quote}"
   expect complaint(:roads, "street,from,to,minutes\nElm,A,B,1\n\",B,A,1\n\",B,B,2\n")
-    == "roads.csv, line 3: {open_quote_problem}"
+    == "roads.csv, line 3: {open_quote}"
   expect complaint(:junctions, "a,b,junction,c\n\",\",A,\"\n90\",\",B,\"\n")
-    == "junctions.csv, line 2: {open_quote_problem}"
+    == "junctions.csv, line 2: {open_quote}"
 }
 
 test "a note may have commas, but not several lines" {
@@ -91,7 +90,7 @@ test "a note may have commas, but not several lines" {
 
   note = each("12 Elm St\nSpringfield, IL", "12 Elm St,\r\nSpringfield,\r\n", "\nshut", "a\rb")
   expect complaint(:junctions, "junction,note\nA,\"{note}\"\nB,\n")
-    == "junctions.csv, line 2: {open_quote_problem}"
+    == "junctions.csv, line 2: {open_quote}"
 }
 
 test "a misplaced quote or CR isn't taken for an open quote" {
@@ -119,19 +118,18 @@ test "a header can't name a column twice, since either could be the one that's m
 }
 
 test "parking.csv's first unknown header is quoted, with its first odd character" {
-  allowed = `isn't allowed. Use "junction", "capacity", "fixed" or one that starts with "note"`
-  (header, quoted) = each(
-    ("junction, Address ,fixd", `"Address"`),
-    ("junction,my note,é", `"my note"`),
-    ("junction,capacity (trucks)", `"capacity (trucks)"`),
-    ("junction,“capacity”", `"“capacity”", which has the character U+201C,`),
-    ("junction,\u{a0}", "\"\u{a0}\", which has the character U+00A0,"),
-    ("junction,\tfi\u{7f}xed", "\"fi\u{7f}xed\", which has the character U+007F,"),
-    ("junction,\u{1f69a}", "\"\u{1f69a}\", which has the character U+1F69A,"),
-    ("\u{feff}\u{feff}fixed,junction", "\"\u{feff}fixed\", which has the character U+FEFF,"),
+  (header, problem) = each(
+    ("junction, Address ,fixd", bad_header("Address")),
+    ("junction,my note,é", bad_header("my note")),
+    ("junction,capacity (trucks)", bad_header("capacity (trucks)")),
+    ("junction,“capacity”", bad_header("“capacity”", "U+201C")),
+    ("junction,\u{a0}", bad_header("\u{a0}", "U+00A0")),
+    ("junction,\tfi\u{7f}xed", bad_header("fi\u{7f}xed", "U+007F")),
+    ("junction,\u{1f69a}", bad_header("\u{1f69a}", "U+1F69A")),
+    ("\u{feff}\u{feff}fixed,junction", bad_header("\u{feff}fixed", "U+FEFF")),
   )
 
-  expect complaint(:parking, header) == "parking.csv, line 1: the header {quoted} {allowed}"
+  expect complaint(:parking, header) == "parking.csv, line 1: {problem}"
 }
 
 test "a missing or repeated header is pointed out before an unknown one" {
@@ -152,13 +150,13 @@ test "a name is refused for just the characters that a terminal can't be shown" 
 
 test "a name's first unprintable character is given, once spaces and tabs around it are dropped" {
   expect complaint(:junctions, "junction\n \tA\t \n\n\t\u{202e}B\u{7}\n")
-    == "junctions.csv, line 4: the name has the character U+202E, which can't be printed"
+    == "junctions.csv, line 4: {unprintable("U+202E")}"
 }
 
 test "a travel time is never rounded or guessed" {
   minutes = each("-1", "0.0001", "1000000.001", "1e30", "NaN", "3 min")
   expect complaint(:roads, "from,to,minutes\nA,B,{minutes}")
-    == "roads.csv, line 2: \"{minutes}\" isn't a number of minutes from 0 to 1000000, with at most 3 decimals"
+    == "roads.csv, line 2: {bad_minutes(minutes)}"
 }
 
 test "a limit is empty, or a whole number from 0 to 1000" {
@@ -175,7 +173,7 @@ test "a spot can only be repeated if neither row fills a limit" {
   expect complaint(:parking, "junction,{column}\nA,\nB,1\nA,") == "nothing"
   (first, second) = each(("1", "1"), ("", "0"), ("0", ""))
   expect complaint(:parking, "junction,{column}\nA,{first}\nB,\nA,{second}")
-    == "parking.csv, line 4: \"A\" {repeat_problem}"
+    == "parking.csv, line 4: {repeated_spot("A")}"
 }
 
 test "a spot can't have more fixed trucks than its capacity" {
@@ -243,7 +241,7 @@ fn spoil(edit rng: Rng, file: File, edit sheet: Sheet, slip: Slip) -> (Int, Text
         :junctions => (later, "\"{sheet.rows[at][0]}\" is listed twice")
         :fleet => (later, "there can only be one fleet size")
         :parking if sheet.rows[at][1..].any(cell => not cell.is_empty()) => {
-          (later, "\"{sheet.rows[at][0]}\" {repeat_problem}")
+          (later, repeated_spot(sheet.rows[at][0]))
         }
         :roads | :parking => none
       }
@@ -323,7 +321,7 @@ test "a quote that's left open is refused on its own line, whatever follows" (se
     lines.insert(at, open_quote_row(edit rng))
     texts[Int(file)] = lines.join("\n")
 
-    expected = Mistake { file, line: at + 1, message: open_quote_problem }
+    expected = Mistake { file, line: at + 1, message: open_quote }
     if file == :fleet {
       expect parse_fleet(texts[3]) fails mistake and mistake == expected
     } else {

@@ -7,6 +7,7 @@ import ./testing/drawn { draw_town, each_drawn_town, sheets_of }
 import ./testing/model { fixed_of }
 import ./testing/model_report { check_closed_report, check_report }
 import ./testing/towns { town_of }
+import ./testing/words { bad_header, bad_minutes, not_utf8, open_quote, repeated_spot, unprintable }
 
 // A one-way ring of three junctions, with a two-way lane out to the Farm.
 fn with_town(scene: fn()) {
@@ -135,7 +136,7 @@ test "junctions that are cut off are named, until there are spots and trucks for
 test "a name can't forge a line of the report" with scenarios {
   with_town(() => {
     write_file("town/junctions.csv", "junction\nDepot\nMill\nQuay\nFarm\n\"x\u{b}Best\u{1b}\"\n")
-    expect run_command("town") == unprintable(6, "U+000B")
+    expect run_command("town") == refusal("junctions.csv, line 6: {unprintable("U+000B")}")
   })
 }
 
@@ -176,11 +177,10 @@ test "a quote that isn't closed on its line is refused, so that it hides no rows
     ("fleet.csv", 1, "trucks,\"checked\nby\"\n2,office\n"),
   )
 
-  problem = "a quote isn't closed on this line, and a cell can't have several lines"
   with_town(() => {
     write_shortcut_town()
     write_file("town/{name}", text)
-    expect run_command("town") == refusal("{name}, line {line}: {problem}")
+    expect run_command("town") == refusal("{name}, line {line}: {open_quote}")
   })
 }
 
@@ -228,8 +228,6 @@ test "a junction after a quoted note isn't left out" with scenarios {
     }
   })
 }
-
-const not_utf8 = "it isn't UTF-8 text. Save the file as UTF-8"
 
 test "a file that isn't UTF-8 is refused with its line" with scenarios {
   with_town(() => {
@@ -474,9 +472,7 @@ test "a repeated spot with limits, and more fixed trucks than the fleet, are ref
     write_street()
     write_file("town/fleet.csv", "trucks\n4\n")
     write_file("town/parking.csv", "junction,capacity,fixed\nMill,1,\nPark,2,2\nMill,1,\n")
-    expect run_command("town") == refusal(
-      `parking.csv, line 4: "Mill" is listed twice. A spot with limits can only have one row`
-    )
+    expect run_command("town") == refusal("parking.csv, line 4: {repeated_spot("Mill")}")
 
     write_file("town/parking.csv", "junction,fixed\nMill,2\nPark,1\n")
     expect run_command("town --trucks 2") == too_many_fixed(3, 2)
@@ -722,18 +718,11 @@ fn write_two_spots(parking: Str) {
   write_file("town/parking.csv", parking)
 }
 
-const not_allowed =
-  `isn't allowed. Use "junction", "capacity", "fixed" or one that starts with "note"`
-
 test "a misspelled or missing header doesn't drop a spot's limits" with scenarios {
   (parking, line, problem) = each(
-    ("junction,capacty\nA,0\nB,2\n", 1, "the header \"capacty\" {not_allowed}"),
-    ("\n\njunction,capacity,fixd\nA,1,\nB,2,\n", 3, "the header \"fixd\" {not_allowed}"),
-    (
-      "junction,capacity\u{a0}\nA,0\nB,2\n",
-      1,
-      "the header \"capacity\u{a0}\", which has the character U+00A0, {not_allowed}",
-    ),
+    ("junction,capacty\nA,0\nB,2\n", 1, bad_header("capacty")),
+    ("\n\njunction,capacity,fixd\nA,1,\nB,2,\n", 3, bad_header("fixd")),
+    ("junction,capacity\u{a0}\nA,0\nB,2\n", 1, bad_header("capacity\u{a0}", "U+00A0")),
     ("junction,\nB,\n\nA,0\n", 4, copy `"0" is in column 2, which has no header`),
   )
 
@@ -769,17 +758,13 @@ test "notes and empty columns are harmless, as are the other files' spare ones" 
   })
 }
 
-fn unprintable(line: Int, code: Str) -> CommandResult {
-  refusal("junctions.csv, line {line}: the name has the character {code}, which can't be printed")
-}
-
 test "a name that a report would garble is refused" with scenarios {
   (name, code) = each(("Mill\u{200e}", "U+200E"), ("Mill\tLane", "U+0009"))
   with_town(() => {
     write_file("town/junctions.csv", "junction\nA\n{name}\n")
     write_file("town/roads.csv", "from,to,minutes\nA,{name},2\n{name},A,1\n")
     write_file("town/parking.csv", "junction\nA\n" + each("", name))
-    expect run_command("town") == unprintable(3, code)
+    expect run_command("town") == refusal("junctions.csv, line 3: {unprintable(code)}")
   })
 }
 
@@ -840,7 +825,8 @@ test "a drawn name is refused, or else printed exactly and known to --close" (se
         expect said.stdout.contains("To junction:   {name}\n")
         expect said.stdout.ends_with("Closed for this run:\n  {name}\n")
       } else {
-        expect said == unprintable(2, "U+{Int(char).hex(4).upper_ascii()}")
+        code = "U+{Int(char).hex(4).upper_ascii()}"
+        expect said == refusal("junctions.csv, line 2: {unprintable(code)}")
       }
     }
   })
@@ -1038,7 +1024,7 @@ test "a mistake in the files is pointed out before a name to close" with scenari
       "town/roads.csv",
       "from,to,minutes\nWest,Mill,2\nMill,West,3\nMill,East,4.0005\nEast,Mill,5\n",
     )
-    problem = "isn't a number of minutes from 0 to 1000000, with at most 3 decimals"
-    expect run_command("town --close Nowhere") == refusal("roads.csv, line 4: \"4.0005\" {problem}")
+    expect run_command("town --close Nowhere")
+      == refusal("roads.csv, line 4: {bad_minutes("4.0005")}")
   })
 }

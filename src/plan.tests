@@ -12,6 +12,18 @@ fn expect_sound(town: Town, fleet: Size, plan: Plan) {
     == response_time(times, plan.placement, plan.worst.junction, plan.worst.busy)
 }
 
+// Returns the plan of a search that's told to stop once it has asked `allowed` times, and whether
+// it came to that.
+pub fn find_within(town: Town, fleet: Int, allowed: Int, tactics: Tactics? = none) -> (Plan, Bool) {
+  var asked = 0
+  plan = find(town, fleet, () => {
+    asked += 1
+    asked > allowed
+  }, tactics)
+
+  (plan, asked > allowed)
+}
+
 // Small fleets are only searched by zone, so the tests that draw towns ask for each method.
 fn each_method() -> Tactics { Tactics { method: each(Method.all), patience: 2_000 } }
 
@@ -94,23 +106,11 @@ test "wherever a search is cut short, what it says is true" (seed: u64) {
   if best == no_route { return }
   tactics = each_method()
   for allowed in 0..20 {
-    (plan, was_stopped) = find_within(town, 4, tactics, allowed)
+    (plan, was_stopped) = find_within(town, 4, allowed, tactics)
     expect_sound(town, 4, plan)
     expect plan.lower_bound <= best
     expect if plan.is_best() { plan.worst.time == best } else { was_stopped }
   }
-}
-
-// Returns the plan of a search that's told to stop once it has asked `allowed` times, and whether
-// it came to that.
-fn find_within(town: Town, fleet: Int, tactics: Tactics, allowed: Int) -> (Plan, Bool) {
-  var asked = 0
-  plan = find(town, fleet, () => {
-    asked += 1
-    asked > allowed
-  }, tactics)
-
-  (plan, asked > allowed)
 }
 
 test "a best placement is the same, however near the time limit came" (seed: u64) {
@@ -120,7 +120,7 @@ test "a best placement is the same, however near the time limit came" (seed: u64
     unhurried = find(town, fleet, () => false, tactics) catch _ { continue }
     var allowed = 0
     loop {
-      (plan, was_stopped) = find_within(town, fleet, tactics, allowed)
+      (plan, was_stopped) = find_within(town, fleet, allowed, tactics)
       if plan.is_best() { expect plan == unhurried }
       if not was_stopped { break }
       allowed += 1

@@ -28,13 +28,7 @@ test "wherever a search is cut short, its report is the model's" (seed: u64) {
   var rng = random.new(seed)
   town = each_drawn_town(edit rng, 8)
   for allowed in 0..12 {
-    var asked = 0
-    found = plan.find(town, 3, () => {
-      asked += 1
-      asked > allowed
-    }) catch _ {
-      return
-    }
+    (found, _) = plan.find_within(town, 3, allowed) catch _ { return }
 
     expect check_report(town, 3, of_plan(town, 3, found)) == if found.is_best() { 0 } else { 3 }
   }
@@ -58,11 +52,7 @@ test "wherever a search is cut short, closed spots stay empty and are listed" (s
   town.close(closed)
   fleet = fixed_of(everyday).size + rng.below(5)
   for allowed in 0..12 {
-    var asked = 0
-    found = plan.find(town, fleet, () => {
-      asked += 1
-      asked > allowed
-    }) catch gap {
+    (found, _) = plan.find_within(town, fleet, allowed) catch gap {
       expect check_closed_report(everyday, fleet, closed, of_gap(town, fleet, gap)) == 1
       return
     }
