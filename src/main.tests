@@ -3,32 +3,30 @@ import random
 import shlex
 import sockets { FakeSignals }
 import server/scenarios { CommandResult, read_file_bytes, run_command, start_command, write_file }
-import ./testing/drawn { draw_town, each_drawn_town, sheets_of }
+import ./testing/drawn { draw_town, each_drawn_town, sheets_of, spelled_folder }
+import ./testing/folders { Folder, lane, long_ring, ring, shortcut, street, two_spots }
 import ./testing/model { fixed_of }
 import ./testing/model_report { check_closed_report, check_report }
 import ./testing/towns { town_of }
 import ./testing/words { bad_header, bad_minutes, not_utf8, open_quote, repeated_spot, unprintable }
 
-// A one-way ring of three junctions, with a two-way lane out to the Farm.
-fn with_town(scene: fn()) {
+// Runs the scene on a machine that has these files in the folder "town".
+fn with_town(folder: Folder, scene: fn()) {
   scenarios.run(
     main,
     autostart: false,
     files: [
-      ("town/junctions.csv", "junction\nDepot\nMill\nQuay\nFarm\n"),
-      (
-        "town/roads.csv",
-        "from,to,minutes\nDepot,Mill,2\nMill,Quay,3\nQuay,Depot,4\nMill,Farm,6.5\nFarm,Mill,7\n",
-      ),
-      ("town/parking.csv", "junction\nDepot\nQuay\n"),
-      ("town/fleet.csv", "trucks\n2\n"),
+      ("town/junctions.csv", folder.junctions),
+      ("town/roads.csv", folder.roads),
+      ("town/parking.csv", folder.parking),
+      ("town/fleet.csv", folder.fleet),
     ],
     scene,
   )
 }
 
 test "the report has the placement, the worst time and what causes it" with scenarios {
-  with_town(() => {
+  with_town(ring, () => {
     expect run_command("town") == CommandResult {
       stdout: """
         Best placement for 2 trucks. No other has a lower worst time.
@@ -47,8 +45,7 @@ test "the report has the placement, the worst time and what causes it" with scen
 }
 
 test "--trucks stands in for the fleet's file" with scenarios {
-  with_town(() => {
-    write_file("town/fleet.csv", "not read")
+  with_town(Folder { ..ring, fleet: "not read" }, () => {
     said = run_command("town --trucks 7").stdout
     expect said.starts_with("Best placement for 7 trucks.")
     expect said.contains("  truck 4 at Quay\n  3 trucks more at any parking spot")
@@ -56,8 +53,7 @@ test "--trucks stands in for the fleet's file" with scenarios {
 }
 
 test "a search that runs out of time says so, and still covers the town" with scenarios {
-  with_town(() => {
-    write_file("town/parking.csv", "junction\nMill\nDepot\n")
+  with_town(Folder { ..ring, parking: "junction\nMill\nDepot\n" }, () => {
     expect run_command("town --time-limit 0s") == CommandResult {
       exit_code: 3,
       stdout: """
@@ -80,13 +76,13 @@ test "a search that runs out of time says so, and still covers the town" with sc
 }
 
 test "running out of time doesn't hide that there's no placement" with scenarios {
-  with_town(() => {
+  with_town(ring, () => {
     expect run_command("town --trucks 1 --time-limit 0s").exit_code == 1
   })
 }
 
 test "one truck is never enough" with scenarios {
-  with_town(() => {
+  with_town(ring, () => {
     expect run_command("town --trucks 1") == CommandResult {
       exit_code: 1,
       stdout: """
@@ -101,8 +97,8 @@ test "one truck is never enough" with scenarios {
 
 test "junctions that are cut off are named, until there are spots and trucks for them"
     with scenarios {
-  with_town(() => {
-    write_file("town/junctions.csv", "junction\nDepot\nMill\nQuay\nFarm\nIsle\nCove\n")
+  folder = Folder { ..ring, junctions: "junction\nDepot\nMill\nQuay\nFarm\nIsle\nCove\n" }
+  with_town(folder, () => {
     expect run_command("town") == CommandResult {
       exit_code: 1,
       stdout: """
@@ -134,14 +130,14 @@ test "junctions that are cut off are named, until there are spots and trucks for
 }
 
 test "a name can't forge a line of the report" with scenarios {
-  with_town(() => {
-    write_file("town/junctions.csv", "junction\nDepot\nMill\nQuay\nFarm\n\"x\u{b}Best\u{1b}\"\n")
+  folder = Folder { ..ring, junctions: "junction\nDepot\nMill\nQuay\nFarm\n\"x\u{b}Best\u{1b}\"\n" }
+  with_town(folder, () => {
     expect run_command("town") == refusal("junctions.csv, line 6: {unprintable("U+000B")}")
   })
 }
 
 test "bad input gets a message and no report" with scenarios {
-  with_town(() => {
+  with_town(ring, () => {
     expect run_command("city") == CommandResult {
       exit_code: 2,
       stderr: "standby: city/junctions.csv: no such file or folder\n",
@@ -154,13 +150,6 @@ test "bad input gets a message and no report" with scenarios {
       stderr: "standby: parking.csv, line 3: \"Key\" isn't in junctions.csv\n",
     }
   })
-}
-
-// The way from A to C takes 2 minutes through B, or 9 by the direct road.
-fn write_shortcut_town() {
-  write_file("town/junctions.csv", "junction\nA\nB\nC\n")
-  write_file("town/roads.csv", "from,to,minutes\nA,B,1\nA,C,9\nB,C,1\n")
-  write_file("town/parking.csv", "junction\nA\n")
 }
 
 fn refusal(message: Str) -> CommandResult {
@@ -177,21 +166,20 @@ test "a quote that isn't closed on its line is refused, so that it hides no rows
     ("fleet.csv", 1, "trucks,\"checked\nby\"\n2,office\n"),
   )
 
-  with_town(() => {
-    write_shortcut_town()
+  with_town(shortcut, () => {
     write_file("town/{name}", text)
     expect run_command("town") == refusal("{name}, line {line}: {open_quote}")
   })
 }
 
 test "quoted cells on one line keep their commas and quotes, and hide no rows" with scenarios {
-  with_town(() => {
-    write_shortcut_town()
-    write_file(
-      "town/roads.csv",
-      "from,to,minutes,note\nA,B,1,\nA,C,9,\"\"\"Old\"\" road, slow\"\nB,C,1,\"bridge 90\"\"\"\n",
-    )
-    write_file("town/fleet.csv", "trucks,\"checked\nby\"\n5,office\n")  // This isn't read.
+  folder = Folder {
+    ..shortcut,
+    roads: "from,to,minutes,note\nA,B,1,\nA,C,9,\"\"\"Old\"\" road, slow\"\nB,C,1,\"bridge 90\"\"\"\n",
+    fleet: "trucks,\"checked\nby\"\n5,office\n",  // This isn't read.
+  }
+
+  with_town(folder, () => {
     expect run_command("town --trucks 2") == CommandResult {
       stdout: """
         Best placement for 2 trucks. No other has a lower worst time.
@@ -210,12 +198,12 @@ test "quoted cells on one line keep their commas and quotes, and hide no rows" w
 }
 
 test "a junction after a quoted note isn't left out" with scenarios {
-  with_town(() => {
-    write_shortcut_town()
-    write_file(
-      "town/junctions.csv",
-      "junction,note\nA,town\nB,town\nC,\"North, by the river\"\nIsle,\"bridge 90\"\"\"\n",
-    )
+  folder = Folder {
+    ..shortcut,
+    junctions: "junction,note\nA,town\nB,town\nC,\"North, by the river\"\nIsle,\"bridge 90\"\"\"\n",
+  }
+
+  with_town(folder, () => {
     expect run_command("town") == CommandResult {
       exit_code: 1,
       stdout: """
@@ -230,7 +218,7 @@ test "a junction after a quoted note isn't left out" with scenarios {
 }
 
 test "a file that isn't UTF-8 is refused with its line" with scenarios {
-  with_town(() => {
+  with_town(ring, () => {
     write_file("town/junctions.csv", concat(["junction\nDepot\nMill\nQuay\nCaf", [0xe9], "\n"]))
     expect run_command("town") == refusal("junctions.csv, line 5: {not_utf8}")
   })
@@ -241,7 +229,7 @@ const bad_bytes: List<List<u8>> = [[0xe9], [0xff, 0xfe], [0x80], [0xe2, 0x82], [
 
 test "the first bad byte is pointed out, on any line of any file" (seed: u64) with scenarios {
   var rng = random.new(seed)
-  with_town(() => {
+  with_town(ring, () => {
     sheets = sheets_of(edit rng, draw_town(edit rng, 6), 2)
     for file in input.File.all {
       name = file.file_name()
@@ -262,7 +250,7 @@ test "the first bad byte is pointed out, on any line of any file" (seed: u64) wi
 }
 
 test "a report that can't be written isn't a success" with scenarios {
-  with_town(() => {
+  with_town(ring, () => {
     process = start_command("town")
     process.close_output()
     expect process.wait_for_exit(1m) == 4
@@ -275,23 +263,15 @@ fn too_many_fixed(fixed: Int, fleet: Int) -> CommandResult {
   )
 }
 
-fn write_drawn(edit rng: random.Rng, town: Town, fleet: Int) {
-  for at, sheet in sheets_of(edit rng, town, fleet) {
-    name = ["junctions", "roads", "parking", "fleet"][at]
-    write_file("town/{name}.csv", sheet.spell(edit rng).text)
-  }
-}
-
 test "drawn files get the model's report and exit code" (seed: u64) with scenarios {
   var rng = random.new(seed)
-  with_town(() => {
-    town = each_drawn_town(edit rng, 6)
-    for fleet in 0..=6 {
-      write_drawn(edit rng, town, fleet)
+  town = each_drawn_town(edit rng, 6)
+  for fleet in 0..=6 {
+    with_town(spelled_folder(edit rng, town, fleet), () => {
       finished = run_command("town")
       if fleet < fixed_of(town).size {
         expect finished == too_many_fixed(fixed_of(town).size, fleet)
-        continue
+        return
       }
 
       expect finished.exit_code == check_report(town, fleet, finished.stdout)
@@ -302,8 +282,8 @@ test "drawn files get the model's report and exit code" (seed: u64) with scenari
       hurried = run_command("town --time-limit 0s")
       expect hurried.exit_code == check_report(town, fleet, hurried.stdout)
       expect hurried.stderr == ""
-    }
-  })
+    })
+  }
 }
 
 test "Ctrl-C doesn't take the exit code from NO PLACEMENT" with Signals = FakeSignals.new() {
@@ -312,21 +292,14 @@ test "Ctrl-C doesn't take the exit code from NO PLACEMENT" with Signals = FakeSi
   expect ending == :no_placement and Signals.exit_signal is none
 }
 
-// One street from West to East, whose two directions take different times.
-fn write_street(more_junctions: Str = "", more_roads: Str = "") {
-  write_file("town/junctions.csv", "junction\nWest\nMill\nCenter\nPark\nEast\n" + more_junctions)
-  write_file(
-    "town/roads.csv",
-    "from,to,minutes\nWest,Mill,2\nMill,West,3\nMill,Center,4\nCenter,Mill,5\n"
-      + "Center,Park,1\nPark,Center,1.5\nPark,East,6.5\nEast,Park,7\n"
-      + more_roads,
-  )
-}
-
 test "two lay-bys stand in for a pair" with scenarios {
-  with_town(() => {
-    write_street("Shed\n", "Shed,Center,0.5\nCenter,Shed,0.5\n")
-    write_file("town/parking.csv", "junction,capacity\nWest,\nShed,1\nPark,0\nCenter,1\nEast,2\n")
+  folder = Folder {
+    junctions: street.junctions + "Shed\n",
+    roads: street.roads + "Shed,Center,0.5\nCenter,Shed,0.5\n",
+    parking: "junction,capacity\nWest,\nShed,1\nPark,0\nCenter,1\nEast,2\n",
+  }
+
+  with_town(folder, () => {
     expect run_command("town") == CommandResult {
       stdout: """
         Best placement for 2 trucks. No other has a lower worst time.
@@ -345,11 +318,14 @@ test "two lay-bys stand in for a pair" with scenarios {
 }
 
 test "junctions that no truck or only one can wait for are listed apart" with scenarios {
-  with_town(() => {
-    write_file("town/junctions.csv", "junction\nFarm\nIsle\nHill\nTown\n")
-    write_file("town/roads.csv", "from,to,minutes\nHill,Farm,4\nHill,Town,5\n")
-    write_file("town/parking.csv", "junction,capacity\nIsle,0\nHill,1\nTown,1\n")
-    write_file("town/fleet.csv", "trucks\n4\n")
+  folder = Folder {
+    junctions: "junction\nFarm\nIsle\nHill\nTown\n",
+    roads: "from,to,minutes\nHill,Farm,4\nHill,Town,5\n",
+    parking: "junction,capacity\nIsle,0\nHill,1\nTown,1\n",
+    fleet: "trucks\n4\n",
+  }
+
+  with_town(folder, () => {
     expect run_command("town") == CommandResult {
       exit_code: 1,
       stdout: """
@@ -368,13 +344,13 @@ test "junctions that no truck or only one can wait for are listed apart" with sc
 }
 
 test "other trucks may join a fixed one" with scenarios {
-  with_town(() => {
-    write_street()
-    write_file(
-      "town/parking.csv",
-      "Junction,Fixed,note,Capacity\nEast,1,contract,\nCenter,,,1\nMill,0,,1\nWest,,,1\n",
-    )
-    write_file("town/fleet.csv", "trucks\n4\n")
+  folder = Folder {
+    ..street,
+    parking: "Junction,Fixed,note,Capacity\nEast,1,contract,\nCenter,,,1\nMill,0,,1\nWest,,,1\n",
+    fleet: "trucks\n4\n",
+  }
+
+  with_town(folder, () => {
     expect run_command("town") == CommandResult {
       stdout: """
         Best placement for 4 trucks (1 fixed). No other has a lower worst time.
@@ -395,10 +371,13 @@ test "other trucks may join a fixed one" with scenarios {
 }
 
 test "my own placement is scored, whatever the time limit" with scenarios {
-  with_town(() => {
-    write_street()
-    write_file("town/parking.csv", "junction,fixed\nEast,1\nCenter,\nWest,2\n")
-    write_file("town/fleet.csv", "trucks\n5\n")
+  folder = Folder {
+    ..street,
+    parking: "junction,fixed\nEast,1\nCenter,\nWest,2\n",
+    fleet: "trucks\n5\n",
+  }
+
+  with_town(folder, () => {
     expect run_command("town --trucks 3 --time-limit 0s") == CommandResult {
       stdout: """
         Your own placement of 3 trucks. No other was tried.
@@ -418,13 +397,13 @@ test "my own placement is scored, whatever the time limit" with scenarios {
 }
 
 test "leftover trucks are split into those that fit and those that don't" with scenarios {
-  with_town(() => {
-    write_street()
-    write_file(
-      "town/parking.csv",
-      "junction,capacity,fixed\nPark,4,3\nMill,3,1\nEast,1,\nWest,0,\n",
-    )
-    write_file("town/fleet.csv", "trucks\n9\n")
+  folder = Folder {
+    ..street,
+    parking: "junction,capacity,fixed\nPark,4,3\nMill,3,1\nEast,1,\nWest,0,\n",
+    fleet: "trucks\n9\n",
+  }
+
+  with_town(folder, () => {
     expect run_command("town") == CommandResult {
       stdout: """
         Best placement for 9 trucks (4 fixed). No other has a lower worst time.
@@ -449,10 +428,13 @@ test "leftover trucks are split into those that fit and those that don't" with s
 }
 
 test "the smallest fleet leaves the fixed trucks where they are" with scenarios {
-  with_town(() => {
-    write_file("town/junctions.csv", "junction\nTown\nHill\nQuarry\n")
-    write_file("town/roads.csv", "from,to,minutes\nHill,Quarry,2\nQuarry,Hill,2\nHill,Town,5\n")
-    write_file("town/parking.csv", "junction,capacity,fixed\nTown,,1\nHill,1,1\nQuarry,1,\n")
+  folder = Folder {
+    junctions: "junction\nTown\nHill\nQuarry\n",
+    roads: "from,to,minutes\nHill,Quarry,2\nQuarry,Hill,2\nHill,Town,5\n",
+    parking: "junction,capacity,fixed\nTown,,1\nHill,1,1\nQuarry,1,\n",
+  }
+
+  with_town(folder, () => {
     expect run_command("town") == CommandResult {
       exit_code: 1,
       stdout: """
@@ -468,10 +450,13 @@ test "the smallest fleet leaves the fixed trucks where they are" with scenarios 
 
 test "a repeated spot with limits, and more fixed trucks than the fleet, are refused"
     with scenarios {
-  with_town(() => {
-    write_street()
-    write_file("town/fleet.csv", "trucks\n4\n")
-    write_file("town/parking.csv", "junction,capacity,fixed\nMill,1,\nPark,2,2\nMill,1,\n")
+  folder = Folder {
+    ..street,
+    parking: "junction,capacity,fixed\nMill,1,\nPark,2,2\nMill,1,\n",
+    fleet: "trucks\n4\n",
+  }
+
+  with_town(folder, () => {
     expect run_command("town") == refusal("parking.csv, line 4: {repeated_spot("Mill")}")
 
     write_file("town/parking.csv", "junction,fixed\nMill,2\nPark,1\n")
@@ -480,9 +465,7 @@ test "a repeated spot with limits, and more fixed trucks than the fleet, are ref
 }
 
 test "trucks drive through a closed spot, but don't wait there" with scenarios {
-  with_town(() => {
-    write_street()
-    write_file("town/parking.csv", "junction\nWest\nCenter\nPark\nEast\n")
+  with_town(Folder { ..street, parking: "junction\nWest\nCenter\nPark\nEast\n" }, () => {
     expect run_command("town --close Center") == CommandResult {
       stdout: """
         Best placement for 2 trucks. No other has a lower worst time.
@@ -504,14 +487,14 @@ test "trucks drive through a closed spot, but don't wait there" with scenarios {
 }
 
 test "closed spots are listed once each, in the order of parking.csv" with scenarios {
-  with_town(() => {
-    write_street()
-    write_file("town/parking.csv", "junction\nWest\nMill\nCenter\nPark\nEast\n")
-    for name in ["junctions", "roads", "parking"] {
-      text = read_file_bytes("town/{name}.csv") else panic("the town has every file")
-      write_file("town/{name}.csv", text.replace("Mill", `"Mill Lane, north"`))
-    }
+  mill_lane = `"Mill Lane, north"`
+  folder = Folder {
+    junctions: street.junctions.replace("Mill", mill_lane),
+    roads: street.roads.replace("Mill", mill_lane),
+    parking: street.parking.replace("Mill", mill_lane),
+  }
 
+  with_town(folder, () => {
     said =
       run_command("town --close Park --close 'Mill Lane, north' --close ' Center ' --close Park")
     expect said == CommandResult {
@@ -537,9 +520,12 @@ test "closed spots are listed once each, in the order of parking.csv" with scena
 }
 
 test "a spot with no room may be closed, and is only listed if it's named" with scenarios {
-  with_town(() => {
-    write_street()
-    write_file("town/parking.csv", "junction,capacity\nEast,0\nCenter,1\nMill,1\nWest,\nPark,0\n")
+  folder = Folder {
+    ..street,
+    parking: "junction,capacity\nEast,0\nCenter,1\nMill,1\nWest,\nPark,0\n",
+  }
+
+  with_town(folder, () => {
     expect run_command("town --close Park") == CommandResult {
       stdout: """
         Best placement for 2 trucks. No other has a lower worst time.
@@ -561,10 +547,7 @@ test "a spot with no room may be closed, and is only listed if it's named" with 
 }
 
 test "with a spot closed, leftover trucks need a spot with room" with scenarios {
-  with_town(() => {
-    write_street()
-    write_file("town/parking.csv", "junction\nWest\nCenter\n")
-    write_file("town/fleet.csv", "trucks\n5\n")
+  with_town(Folder { ..street, parking: "junction\nWest\nCenter\n", fleet: "trucks\n5\n" }, () => {
     expect run_command("town --close Center") == CommandResult {
       stdout: """
         Best placement for 5 trucks. No other has a lower worst time.
@@ -587,10 +570,13 @@ test "with a spot closed, leftover trucks need a spot with room" with scenarios 
 }
 
 test "a closed spot has no room for leftover trucks" with scenarios {
-  with_town(() => {
-    write_street()
-    write_file("town/parking.csv", "junction,capacity,fixed\nEast,1,1\nCenter,,\nMill,2,\n")
-    write_file("town/fleet.csv", "trucks\n4\n")
+  folder = Folder {
+    ..street,
+    parking: "junction,capacity,fixed\nEast,1,1\nCenter,,\nMill,2,\n",
+    fleet: "trucks\n4\n",
+  }
+
+  with_town(folder, () => {
     expect run_command("town --close Center") == CommandResult {
       stdout: """
         Best placement for 4 trucks (1 fixed). No other has a lower worst time.
@@ -614,14 +600,14 @@ test "a closed spot has no room for leftover trucks" with scenarios {
 }
 
 test "NO PLACEMENT counts only the spots that are still open" with scenarios {
-  with_town(() => {
-    write_file("town/junctions.csv", "junction\nFarm\nIsle\nHill\nQuarry\nTown\n")
-    write_file(
-      "town/roads.csv",
-      "from,to,minutes\nHill,Farm,4\nHill,Town,5\nHill,Quarry,2\nQuarry,Hill,2\n",
-    )
-    write_file("town/parking.csv", "junction,capacity\nQuarry,\nIsle,\nHill,1\nTown,\n")
-    write_file("town/fleet.csv", "trucks\n4\n")
+  folder = Folder {
+    junctions: "junction\nFarm\nIsle\nHill\nQuarry\nTown\n",
+    roads: "from,to,minutes\nHill,Farm,4\nHill,Town,5\nHill,Quarry,2\nQuarry,Hill,2\n",
+    parking: "junction,capacity\nQuarry,\nIsle,\nHill,1\nTown,\n",
+    fleet: "trucks\n4\n",
+  }
+
+  with_town(folder, () => {
     expect run_command("town --close Isle --close Quarry") == CommandResult {
       exit_code: 1,
       stdout: """
@@ -650,9 +636,7 @@ fn not_a_spot(name: Str) -> CommandResult {
 
 test "the first name to close that isn't a spot is refused, even if it's a junction"
     with scenarios {
-  with_town(() => {
-    write_street()
-    write_file("town/parking.csv", "junction\nWest\nCenter\nPark\n")
+  with_town(Folder { ..street, parking: "junction\nWest\nCenter\nPark\n" }, () => {
     expect run_command("town --close Park --close Mill --close East") == not_a_spot("Mill")
     for name in ["center", "Cent", "West,Park", "Park\u{a0}", "", " ", "--help"] {
       expect run_command("town --close '{name}'") == not_a_spot(name)
@@ -664,17 +648,19 @@ test "the first name to close that isn't a spot is refused, even if it's a junct
 }
 
 test "a spot whose name starts with a dash can be closed" with scenarios {
-  with_town(() => {
-    write_street("-x\n", "Park,-x,1\n")
-    write_file("town/parking.csv", "junction\n-x\nWest\n")
+  folder = Folder {
+    junctions: street.junctions + "-x\n",
+    roads: street.roads + "Park,-x,1\n",
+    parking: "junction\n-x\nWest\n",
+  }
+
+  with_town(folder, () => {
     expect run_command("town --close -x").stdout.ends_with("\n\nClosed for this run:\n  -x\n")
   })
 }
 
 test "a spot with a fixed truck can't be closed, though others beside it can" with scenarios {
-  with_town(() => {
-    write_street()
-    write_file("town/parking.csv", "junction,fixed\nEast,1\nCenter,0\nWest,1\n")
+  with_town(Folder { ..street, parking: "junction,fixed\nEast,1\nCenter,0\nWest,1\n" }, () => {
     expect run_command("town --close West --close Center --close East") == refusal(
       `--close: "East" has a fixed truck. To close it, clear its "fixed" cell in parking.csv`
     )
@@ -689,33 +675,25 @@ test "a spot with a fixed truck can't be closed, though others beside it can" wi
 test "drawn files with spots closed get the model's report and exit code" (seed: u64)
     with scenarios {
   var rng = random.new(seed)
-  with_town(() => {
-    town = each_drawn_town(edit rng, 6)
-    free = town.spots.filter(spot => not fixed_of(town).has(spot))
-    if free.is_empty() { return }
+  town = each_drawn_town(edit rng, 6)
+  free = town.spots.filter(spot => not fixed_of(town).has(spot))
+  if free.is_empty() { return }
 
-    fleet = fixed_of(town).size + rng.below(6)
-    write_drawn(edit rng, town, fleet)
-    closed = List.filled_by(rng.between(1, 3), _ => free[rng.below(free.size)])
-    var words: List<Text> = ["town"]
-    for spot in closed {
-      words.push("--close")
-      words.push(" ".repeat(rng.below(2)) + town.names[spot] + " ".repeat(rng.below(2)))
-    }
+  fleet = fixed_of(town).size + rng.below(6)
+  closed = List.filled_by(rng.between(1, 3), _ => free[rng.below(free.size)])
+  var words: List<Text> = ["town"]
+  for spot in closed {
+    words.push("--close")
+    words.push(" ".repeat(rng.below(2)) + town.names[spot] + " ".repeat(rng.below(2)))
+  }
 
+  with_town(spelled_folder(edit rng, town, fleet), () => {
     for time_limit in ["1m", "0s"] {
       said = run_command("{shlex.join(words)} --time-limit {time_limit}")
       expect said.exit_code == check_closed_report(town, fleet, closed, said.stdout)
       expect said.stderr == "" and (said.exit_code != 3 or time_limit == "0s")
     }
   })
-}
-
-// Trucks are quicker from A, so they only wait at B if A has no room.
-fn write_two_spots(parking: Str) {
-  write_file("town/junctions.csv", "junction\nA\nB\n")
-  write_file("town/roads.csv", "from,to,minutes\nA,B,1\nB,A,2\n")
-  write_file("town/parking.csv", parking)
 }
 
 test "a misspelled or missing header doesn't drop a spot's limits" with scenarios {
@@ -726,21 +704,20 @@ test "a misspelled or missing header doesn't drop a spot's limits" with scenario
     ("junction,\nB,\n\nA,0\n", 4, copy `"0" is in column 2, which has no header`),
   )
 
-  with_town(() => {
-    write_two_spots(parking)
+  with_town(Folder { ..two_spots, parking }, () => {
     expect run_command("town") == refusal("parking.csv, line {line}: {problem}")
   })
 }
 
 test "notes and empty columns are harmless, as are the other files' spare ones" with scenarios {
-  with_town(() => {
-    write_file("town/junctions.csv", "junction,district\nA,north\nB,south\n")
-    write_file("town/roads.csv", "from,to,minutes,\nA,B,1,bridge\nB,A,2,tunnel")
-    write_file("town/fleet.csv", "trucks,shift\n2,night\n")
-    write_file(
-      "town/parking.csv",
-      "Notes,junction,, Capacity ,note: address,\nmarket,A,,0,1 High St,\n,B, ,2,2 Low St,",
-    )
+  folder = Folder {
+    junctions: "junction,district\nA,north\nB,south\n",
+    roads: "from,to,minutes,\nA,B,1,bridge\nB,A,2,tunnel",
+    parking: "Notes,junction,, Capacity ,note: address,\nmarket,A,,0,1 High St,\n,B, ,2,2 Low St,",
+    fleet: "trucks,shift\n2,night\n",
+  }
+
+  with_town(folder, () => {
     expect run_command("town") == CommandResult {
       stdout: """
         Best placement for 2 trucks. No other has a lower worst time.
@@ -760,26 +737,26 @@ test "notes and empty columns are harmless, as are the other files' spare ones" 
 
 test "a name that a report would garble is refused" with scenarios {
   (name, code) = each(("Mill\u{200e}", "U+200E"), ("Mill\tLane", "U+0009"))
-  with_town(() => {
-    write_file("town/junctions.csv", "junction\nA\n{name}\n")
-    write_file("town/roads.csv", "from,to,minutes\nA,{name},2\n{name},A,1\n")
-    write_file("town/parking.csv", "junction\nA\n" + each("", name))
+  folder = Folder {
+    junctions: "junction\nA\n{name}\n",
+    roads: "from,to,minutes\nA,{name},2\n{name},A,1\n",
+    parking: "junction\nA\n" + each("", name),
+  }
+
+  with_town(folder, () => {
     expect run_command("town") == refusal("junctions.csv, line 3: {unprintable(code)}")
   })
 }
 
 test "names in any script are printed as they are, and can be closed" with scenarios {
   (cafe, fork, station) = ("Café\u{a0}Nord", "سه\u{200c}راه", "駅前")
-  with_town(() => {
-    write_file(
-      "town/junctions.csv",
-      "junction,note\n\t{cafe}\t,by the\tbridge\u{200e}\n{fork},\n{station},\n",
-    )
-    write_file(
-      "town/roads.csv",
-      "from,to,minutes\n{cafe},{fork},2\n{fork},{cafe},1\n{fork},{station},3\n{station},{fork},4.5\n",
-    )
-    write_file("town/parking.csv", "junction\n{cafe}\n{fork}\n{station}\n")
+  folder = Folder {
+    junctions: "junction,note\n\t{cafe}\t,by the\tbridge\u{200e}\n{fork},\n{station},\n",
+    roads: "from,to,minutes\n{cafe},{fork},2\n{fork},{cafe},1\n{fork},{station},3\n{station},{fork},4.5\n",
+    parking: "junction\n{cafe}\n{fork}\n{station}\n",
+  }
+
+  with_town(folder, () => {
     expect run_command("town --close {fork}") == CommandResult {
       stdout: """
         Best placement for 2 trucks. No other has a lower worst time.
@@ -812,14 +789,17 @@ const code_ranges = [
 test "a drawn name is refused, or else printed exactly and known to --close" (seed: u64)
     with scenarios {
   var rng = random.new(seed)
-  with_town(() => {
-    for (low, high) in code_ranges {
-      char = Char.of(u32(rng.between(low, high))) else panic("no range has a surrogate")
-      if char is '\n' | '\r' | '"' { continue }  // These are CSV's own.
-      name = "x{char}y"
-      write_file("town/junctions.csv", "junction\n\"{name}\"\nA\n")
-      write_file("town/roads.csv", "from,to,minutes\nA,\"{name}\",1\n")
-      write_file("town/parking.csv", "junction\nA\n\"{name}\"\n")
+  for (low, high) in code_ranges {
+    char = Char.of(u32(rng.between(low, high))) else panic("no range has a surrogate")
+    if char is '\n' | '\r' | '"' { continue }  // These are CSV's own.
+    name = "x{char}y"
+    folder = Folder {
+      junctions: "junction\n\"{name}\"\nA\n",
+      roads: "from,to,minutes\nA,\"{name}\",1\n",
+      parking: "junction\nA\n\"{name}\"\n",
+    }
+
+    with_town(folder, () => {
       said = run_command(shlex.join(["town", "--close", name]))
       if said.exit_code == 0 {
         expect said.stdout.contains("To junction:   {name}\n")
@@ -828,34 +808,12 @@ test "a drawn name is refused, or else printed exactly and known to --close" (se
         code = "U+{Int(char).hex(4).upper_ascii()}"
         expect said == refusal("junctions.csv, line 2: {unprintable(code)}")
       }
-    }
-  })
-}
-
-// A ring of nine junctions that's quicker one way, with lay-bys and a fixed truck.
-fn write_long_ring() {
-  write_file(
-    "town/junctions.csv",
-    "junction\nGate\nMill\nQuay\nFarm\nPark\nHill\nFord\nDock\nShed\n",
-  )
-  write_file(
-    "town/roads.csv",
-    "from,to,minutes\nGate,Mill,5.5\nMill,Gate,11\nMill,Quay,2.5\nQuay,Mill,6\n"
-      + "Quay,Farm,5\nFarm,Quay,4.5\nFarm,Park,2\nPark,Farm,7\nPark,Hill,3.5\nHill,Park,6.5\n"
-      + "Hill,Ford,4\nFord,Hill,5\nFord,Dock,2\nDock,Ford,10.5\nDock,Shed,3\nShed,Dock,9.5\n"
-      + "Shed,Gate,4\nGate,Shed,7\n",
-  )
-  write_file(
-    "town/parking.csv",
-    "junction,capacity,fixed\nShed,,\nDock,1,\nFord,,\nHill,1,1\nPark,1,\nFarm,1,\nQuay,,\nMill,,\n"
-      + "Gate,1,\n",
-  )
-  write_file("town/fleet.csv", "trucks\n6\n")
+    })
+  }
 }
 
 test "five trucks that aren't fixed get the search by zone's placement" with scenarios {
-  with_town(() => {
-    write_long_ring()
+  with_town(long_ring, () => {
     expect run_command("town") == CommandResult {
       stdout: """
         Best placement for 6 trucks (1 fixed). No other has a lower worst time.
@@ -878,8 +836,7 @@ test "five trucks that aren't fixed get the search by zone's placement" with sce
 }
 
 test "six trucks that aren't fixed get the search by spot's placement" with scenarios {
-  with_town(() => {
-    write_long_ring()
+  with_town(long_ring, () => {
     expect run_command("town --trucks 7") == CommandResult {
       stdout: """
         Best placement for 7 trucks (1 fixed). No other has a lower worst time.
@@ -902,19 +859,8 @@ test "six trucks that aren't fixed get the search by spot's placement" with scen
   })
 }
 
-// A two-way lane from West to East, with a spot at each junction.
-fn write_lane() {
-  write_file("town/junctions.csv", "junction\nWest\nMill\nEast\n")
-  write_file(
-    "town/roads.csv",
-    "from,to,minutes\nWest,Mill,2\nMill,West,3\nMill,East,4\nEast,Mill,5\n",
-  )
-  write_file("town/parking.csv", "junction\nEast\nMill\nWest\n")
-}
-
 test "a search that's cut short leaves a closed spot empty, and lists it" with scenarios {
-  with_town(() => {
-    write_lane()
+  with_town(lane, () => {
     expect run_command("town --time-limit 0s --close Mill") == CommandResult {
       exit_code: 3,
       stdout: """
@@ -938,8 +884,7 @@ test "a search that's cut short leaves a closed spot empty, and lists it" with s
 }
 
 test "NO PLACEMENT is given in full with no time to search" with scenarios {
-  with_town(() => {
-    write_lane()
+  with_town(lane, () => {
     expect run_command("town --trucks 1 --time-limit 0s") == CommandResult {
       exit_code: 1,
       stdout: """
@@ -953,14 +898,14 @@ test "NO PLACEMENT is given in full with no time to search" with scenarios {
 }
 
 test "areas are listed in the order of junctions.csv, and not of parking.csv" with scenarios {
-  with_town(() => {
-    write_file("town/junctions.csv", "junction\nTown\nIsle\nHill\nQuarry\nPit\n")
-    write_file(
-      "town/roads.csv",
-      "from,to,minutes\nHill,Quarry,2\nQuarry,Pit,1\nPit,Hill,2\nHill,Town,5\nIsle,Town,9\n",
-    )
-    write_file("town/parking.csv", "junction\nPit\nTown\nIsle\n")
-    write_file("town/fleet.csv", "trucks\n3\n")
+  folder = Folder {
+    junctions: "junction\nTown\nIsle\nHill\nQuarry\nPit\n",
+    roads: "from,to,minutes\nHill,Quarry,2\nQuarry,Pit,1\nPit,Hill,2\nHill,Town,5\nIsle,Town,9\n",
+    parking: "junction\nPit\nTown\nIsle\n",
+    fleet: "trucks\n3\n",
+  }
+
+  with_town(folder, () => {
     expect run_command("town") == CommandResult {
       exit_code: 1,
       stdout: """
@@ -977,15 +922,15 @@ test "areas are listed in the order of junctions.csv, and not of parking.csv" wi
 
 test "a spreadsheet's export is planned, with its twin roads and its repeated spot" with scenarios {
   elm = `"Elm, 5th"`
-  with_town(() => {
-    write_file("town/junctions.csv", "\u{feff}Junction\r\nFarm\r\n{elm}\r\n,,\r\nQuay\r\nDock\r\n")
-    write_file(
-      "town/roads.csv",
-      "\u{feff}Minutes,To,From\r\n9,Farm,{elm}\r\n2.125,Farm,{elm}\r\n1.000,{elm},Farm\r\n"
-        + "7,Quay,{elm}\r\n0,Dock,Quay\r\n2.125,Farm,Dock\r\n",
-    )
-    write_file("town/parking.csv", "junction\r\nQuay\r\n{elm}\r\n Quay \r\n")
-    write_file("town/fleet.csv", "trucks\r\n6\r\n")
+  folder = Folder {
+    junctions: "\u{feff}Junction\r\nFarm\r\n{elm}\r\n,,\r\nQuay\r\nDock\r\n",
+    roads: "\u{feff}Minutes,To,From\r\n9,Farm,{elm}\r\n2.125,Farm,{elm}\r\n1.000,{elm},Farm\r\n"
+      + "7,Quay,{elm}\r\n0,Dock,Quay\r\n2.125,Farm,Dock\r\n",
+    parking: "junction\r\nQuay\r\n{elm}\r\n Quay \r\n",
+    fleet: "trucks\r\n6\r\n",
+  }
+
+  with_town(folder, () => {
     expect run_command("town") == CommandResult {
       stdout: """
         Best placement for 6 trucks. No other has a lower worst time.
@@ -1007,10 +952,13 @@ test "a spreadsheet's export is planned, with its twin roads and its repeated sp
 }
 
 test "of closed spots with fixed trucks, the first in parking.csv is refused" with scenarios {
-  with_town(() => {
-    write_lane()
-    write_file("town/parking.csv", "junction,capacity,fixed\nEast,,1\nMill,,\nWest,,1\n")
-    write_file("town/fleet.csv", "trucks\n3\n")
+  folder = Folder {
+    ..lane,
+    parking: "junction,capacity,fixed\nEast,,1\nMill,,\nWest,,1\n",
+    fleet: "trucks\n3\n",
+  }
+
+  with_town(folder, () => {
     expect run_command("town --close West --close East") == refusal(
       `--close: "East" has a fixed truck. To close it, clear its "fixed" cell in parking.csv`
     )
@@ -1018,12 +966,12 @@ test "of closed spots with fixed trucks, the first in parking.csv is refused" wi
 }
 
 test "a mistake in the files is pointed out before a name to close" with scenarios {
-  with_town(() => {
-    write_lane()
-    write_file(
-      "town/roads.csv",
-      "from,to,minutes\nWest,Mill,2\nMill,West,3\nMill,East,4.0005\nEast,Mill,5\n",
-    )
+  folder = Folder {
+    ..lane,
+    roads: "from,to,minutes\nWest,Mill,2\nMill,West,3\nMill,East,4.0005\nEast,Mill,5\n",
+  }
+
+  with_town(folder, () => {
     expect run_command("town --close Nowhere")
       == refusal("roads.csv, line 4: {bad_minutes("4.0005")}")
   })

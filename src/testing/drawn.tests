@@ -1,6 +1,7 @@
 // Draws towns, and writes their files in the many ways that a person or a spreadsheet might.
 import random { Rng }
 import ../town { Road, Town, no_limit }
+import ./folders { Folder, lane }
 import ./model { limits_of }
 import ./towns { Kind, of_kind, random_town }
 
@@ -59,6 +60,11 @@ pub fn sheets_of(edit rng: Rng, town: Town, fleet: Int) -> List<Sheet> {
     parking_sheet(edit rng, town),
     Sheet { header: ["trucks"], rows: [["{fleet}"]] },
   ]
+}
+
+pub fn spelled_folder(edit rng: Rng, town: Town, fleet: Int) -> Folder {
+  texts = sheets_of(edit rng, town, fleet).map(sheet => sheet.spell(edit rng).text)
+  Folder { junctions: texts[0], roads: texts[1], parking: texts[2], fleet: texts[3] }
 }
 
 // A spot with no limits may be repeated, and a column that's empty may be left out.
