@@ -3,29 +3,22 @@
 import os
 import subprocess
 
+from towns import Town
+
+# One long one-way ring, and many junctions that have no roads.
 RING, ISLANDS = 200_000, 50_000
 ring = [f"ring {at}" for at in range(RING)]
 islands = [f"island {at}" for at in range(ISLANDS)]
-
-
-def write(name, header, rows):
-    with open(f"town/{name}.csv", "w") as file:
-        file.write("\n".join([header, *rows]))
+roads = [f"{ring[at - 1]},{ring[at]},1" for at in range(RING)]
 
 
 def expect(parking, lines, header="junction"):
-    write("parking", header, parking)
+    Town(ring + islands, roads, parking, header, fleet=9).write("town")
     run = subprocess.run([os.environ["PROGRAM"], "town"], capture_output=True, text=True, timeout=60)
     heading = ["NO PLACEMENT of 9 trucks lets two trucks reach every junction.", ""]
     assert run.returncode == 1, (run.returncode, run.stderr)
     assert run.stdout.splitlines() == heading + lines, run.stdout[:500]
 
-
-# One long one-way ring, and many junctions that have no roads.
-os.mkdir("town")
-write("junctions", "junction", ring + islands)
-write("roads", "from,to,minutes", (f"{ring[at - 1]},{ring[at]},1" for at in range(RING)))
-write("fleet", "trucks", ["9"])
 
 expect(
     islands,
