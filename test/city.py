@@ -1,5 +1,8 @@
 #!/usr/bin/env python3
-"""Runs the built program on large cities, and checks each report's figures from the files."""
+"""Runs the built program on large cities, and checks each report's figures from the files.
+
+Each check writes the towns that it needs, so any can run alone: PROGRAM=tmp/standby test/city.py NAME
+"""
 import csv
 import heapq
 import os
@@ -8,11 +11,33 @@ import re
 import signal
 import subprocess
 import sys
+import tempfile
 import time
+from contextlib import contextmanager
+
+from make_city import make_city
+from make_ring import make_ring
 
 PROGRAM = os.environ["PROGRAM"]
-MAKE_CITY = os.path.join(os.path.dirname(os.path.abspath(__file__)), "make_city.py")
-MAKE_RING = os.path.join(os.path.dirname(os.path.abspath(__file__)), "make_ring.py")
+BEST = 0, "Best placement"
+CUT_SHORT = 3, "SEARCH CUT SHORT"
+
+
+def large_town():
+    return make_city(side=317, spots=2000)
+
+
+def hard_town():
+    """With 40 trucks and these 10,000 spots, the search is far too long to finish."""
+    return make_city(side=100, spots=10000)
+
+
+@contextmanager
+def written(town):
+    """Gives a folder of its own that has the town's files."""
+    with tempfile.TemporaryDirectory() as city:
+        town.write(city)
+        yield city
 
 
 def rows(city, name):
@@ -35,7 +60,7 @@ def times_from(start, roads):
     return times
 
 
-def check_figures(city, fleet, report):
+def expect_true_figures(city, fleet, report):
     roads = {name: [] for [name] in rows(city, "junctions")}
     for start, end, minutes in rows(city, "roads"):
         roads[start].append((end, thousandths(minutes)))
@@ -66,80 +91,102 @@ def expect(run, city, fleet, exit_code, verdict):
     finally:
         run.kill()
     assert run.returncode == exit_code and report.startswith(verdict), (run.returncode, report)
-    check_figures(city, fleet, report)
+    expect_true_figures(city, fleet, report)
     return report
 
 
-def set_limits(city, limits_at):
-    """Gives the spots their "capacity,fixed" cells, by their position in parking.csv."""
-    lines = [f"{name},{limits_at(at)}\n" for at, (name, *_) in enumerate(rows(city, "parking"))]
-    with open(f"{city}/parking.csv", "w") as file:
-        file.writelines(["junction,capacity,fixed\n", *lines])
+def expect_run(city, fleet, time_limit, exit_code, verdict, closed=()):
+    return expect(start(city, fleet, time_limit, closed), city, fleet, exit_code, verdict)
 
 
-# A handful of trucks among 100,000 junctions.
-subprocess.run([sys.executable, MAKE_CITY, "large", "317", "2000"], check=True)
-expect(start("large", 5, "1m"), "large", 5, 0, "Best placement")
+def check_a_handful_among_100000_junctions():
+    with written(large_town()) as city:
+        expect_run(city, 5, "1m", *BEST)
 
-# Runs that compete for the processor, each with its own limit, all give the same best placement.
-subprocess.run([sys.executable, MAKE_CITY, "small", "30", "900"], check=True)
-runs = [start("small", 8, time_limit) for time_limit in ("1m", "1m", "5m", "1h")]
-reports = {expect(run, "small", 8, 0, "Best placement") for run in runs}
-assert len(reports) == 1, reports
 
-# With 40 trucks and 10,000 spots, the search is far too long to finish.
-subprocess.run([sys.executable, MAKE_CITY, "hard", "100", "10000"], check=True)
-expect(start("hard", 40, "1s"), "hard", 40, 3, "SEARCH CUT SHORT")
+def check_runs_that_compete_for_the_processor_agree():
+    with written(make_city(side=30, spots=900)) as city:
+        runs = [start(city, 8, time_limit) for time_limit in ("1m", "1m", "5m", "1h")]
+        reports = {expect(run, city, 8, *BEST) for run in runs}
+        assert len(reports) == 1, reports
 
-interrupted = start("hard", 40, "10m")
-time.sleep(3)
-interrupted.send_signal(signal.SIGINT)
-expect(interrupted, "hard", 40, 3, "SEARCH CUT SHORT")
 
-# Half of the spots are closed, and are named against the order of parking.csv.
-closed = [name for [name] in rows("hard", "parking")[::2]]
-for fleet, limit, *ending in (8, "30s", 0, "Best placement"), (40, "1s", 3, "SEARCH CUT SHORT"):
-    report = expect(start("hard", fleet, limit, closed[::-1]), "hard", fleet, *ending)
-    plan, listed = report.split("\n\nClosed for this run:\n")
-    assert listed.split() == closed, listed
-    assert set(re.findall(r"truck \d+ at (\S+)", plan)).isdisjoint(closed), plan
+def check_the_time_limit_gives_a_plan():
+    with written(hard_town()) as city:
+        expect_run(city, 40, "1s", *CUT_SHORT)
 
-# Every spot is a lay-by, and then some are closed or larger, and two trucks are fixed.
-set_limits("hard", lambda at: "1,")
-expect(start("hard", 8, "30s"), "hard", 8, 0, "Best placement for 8 trucks.")
-set_limits("hard", lambda at: "1,1" if at < 2 else ["1,", "1,", "0,", "2,", ","][at % 5])
-expect(start("hard", 8, "30s"), "hard", 8, 0, "Best placement for 8 trucks (2 fixed).")
-expect(start("hard", 40, "1s"), "hard", 40, 3, "SEARCH CUT SHORT")
 
-# The most trucks that a spot can have fixed, with no time to search.
-set_limits("hard", lambda at: "1000,1000" if at < 2 else ",")
-expect(start("hard", 2000, "0s"), "hard", 2000, 0, "Your own placement of 2,000 trucks.")
+def check_ctrl_c_gives_a_plan():
+    with written(hard_town()) as city:
+        run = start(city, 40, "10m")
+        time.sleep(3)
+        run.send_signal(signal.SIGINT)
+        expect(run, city, 40, *CUT_SHORT)
 
-# A fast ring road makes many placements nearly tie. The reviewer's brute force gave these times.
-for side, best in ("50", "9.161"), ("100", "18.291"):
-    for city in "ring", "lay-bys":
-        subprocess.run([sys.executable, MAKE_RING, city, side], check=True)
-    set_limits("lay-bys", lambda at: "1,")
-    for city in "ring", "lay-bys":
-        report = expect(start(city, 3, "30s"), city, 3, 0, "Best placement")
-        assert f"Worst time:    {best} min" in report, report
 
-# Any handful of trucks gets a best placement, whatever the ring road's pace and the spots' limits.
-rng = random.Random(1)
-for seed in range(12):
-    shape = [str(rng.randint(35, 50)), str(seed), str(rng.uniform(0.2, 0.6))]
-    subprocess.run([sys.executable, MAKE_RING, "ring", *shape], check=True)
-    cells, fixed_at = rng.choice([[","], ["1,"], ["0,", "1,", "2,"]]), rng.choice([None, None, 99])
-    set_limits("ring", lambda at: "1,1" if at == fixed_at else rng.choice(cells))
-    fleet = 5 - seed % 3
-    expect(start("ring", fleet, "50s"), "ring", fleet, 0, "Best placement")
+def check_a_second_ctrl_c_ends_it_at_once():
+    """Just timing 4,000 trucks takes long, and a second Ctrl-C doesn't wait for that."""
+    with written(large_town()) as city:
+        run = start(city, 4000, "10m")
+        try:
+            for pause in 3, 0.5:
+                time.sleep(pause)
+                run.send_signal(signal.SIGINT)
+            assert run.wait(timeout=10) == -signal.SIGINT
+        finally:
+            run.kill()
 
-# Just timing 4,000 trucks takes long, and a second Ctrl-C doesn't wait for that.
-impatient = start("large", 4000, "10m")
-try:
-    for pause in 3, 0.5:
-        time.sleep(pause)
-        impatient.send_signal(signal.SIGINT)
-    assert impatient.wait(timeout=10) == -signal.SIGINT
-finally:
-    impatient.kill()
+
+def check_half_of_the_spots_closed():
+    """They're named against the order of parking.csv."""
+    town = hard_town()
+    closed = town.parking[::2]
+    with written(town) as city:
+        for fleet, time_limit, ending in (8, "30s", BEST), (40, "1s", CUT_SHORT):
+            report = expect_run(city, fleet, time_limit, *ending, closed=closed[::-1])
+            plan, listed = report.split("\n\nClosed for this run:\n")
+            assert listed.split() == closed, listed
+            assert set(re.findall(r"truck \d+ at (\S+)", plan)).isdisjoint(closed), plan
+
+
+def check_every_spot_a_lay_by():
+    with written(hard_town().with_lay_bys()) as city:
+        expect_run(city, 8, "30s", 0, "Best placement for 8 trucks.")
+
+
+def check_mixed_capacities_with_two_fixed_trucks():
+    cells = ["1,", "1,", "0,", "2,", ","]
+    with written(hard_town().with_limits(lambda at: "1,1" if at < 2 else cells[at % 5])) as city:
+        expect_run(city, 8, "30s", 0, "Best placement for 8 trucks (2 fixed).")
+        expect_run(city, 40, "1s", *CUT_SHORT)
+
+
+def check_the_most_fixed_trucks_with_no_time_to_search():
+    with written(hard_town().with_limits(lambda at: "1000,1000" if at < 2 else ",")) as city:
+        expect_run(city, 2000, "0s", 0, "Your own placement of 2,000 trucks.")
+
+
+def check_three_trucks_on_a_ring_road():
+    """A fast ring road makes many placements nearly tie. A reviewer's brute force gave these times."""
+    for side, best in (50, "9.161"), (100, "18.291"):
+        ring = make_ring(side)
+        for town in ring, ring.with_lay_bys():
+            with written(town) as city:
+                report = expect_run(city, 3, "30s", *BEST)
+                assert f"Worst time:    {best} min" in report, report
+
+
+def check_any_handful_on_drawn_ring_roads():
+    """Each gets a best placement, whatever the ring road's pace and the spots' limits."""
+    rng = random.Random(1)
+    for seed in range(12):
+        ring = make_ring(side=rng.randint(35, 50), seed=seed, pace=rng.uniform(0.2, 0.6))
+        cells, fixed_at = rng.choice([[","], ["1,"], ["0,", "1,", "2,"]]), rng.choice([None, None, 99])
+        with written(ring.with_limits(lambda at: "1,1" if at == fixed_at else rng.choice(cells))) as city:
+            expect_run(city, 5 - seed % 3, "50s", *BEST)
+
+
+CHECKS = {name: check for name, check in globals().items() if name.startswith("check_")}
+for name in sys.argv[1:] or CHECKS:
+    print(name, flush=True)
+    CHECKS[name]()

@@ -1,7 +1,7 @@
-"""Writes a made-up town with a ring road: python3 make_ring.py FOLDER SIDE [SEED] [PACE]
+"""Writes a made-up town with a ring road: python3 make_ring.py FOLDER SIDE [SEED] [PACE] [--lay-bys]
 
 It's a grid of SIDE by SIDE junctions, each a parking spot, with two-way streets. The road around the
-edge takes PACE of a street's time.
+edge takes PACE of a street's time. With --lay-bys, each spot has room for one truck.
 """
 import random
 import sys
@@ -22,4 +22,6 @@ def make_ring(side, seed=1, pace=0.33):
 
 
 if __name__ == "__main__":
-    make_ring(*map(int, sys.argv[2:4]), *map(float, sys.argv[4:])).write(sys.argv[1])
+    folder, *shape = (word for word in sys.argv[1:] if word != "--lay-bys")
+    town = make_ring(*map(int, shape[:2]), *map(float, shape[2:]))
+    (town.with_lay_bys() if "--lay-bys" in sys.argv else town).write(folder)
