@@ -30,7 +30,8 @@ None.
   blank. That covers ditto marks (`"`). A CR alone counts as a line break there.
 - Blank rows are skipped, however many cells they have, and above the header too. Any other row has
   to have as many cells as the header.
-- In every file, a header may be in any case, and no two can be the same, even those of notes.
+- In every file, a header may be in any case. Only an empty one may be repeated, so two notes can't
+  have the same header.
 - In parking.csv, a repeated header or a missing `junction` is pointed out before a header that isn't
   allowed. A no-break space doesn't count as empty, as a header or below an empty one.
 
