@@ -35,8 +35,6 @@ fn candidates_for(question: Question) -> List<Candidate> {
   })
 
   for number, demand in question.demands {
-    invariant is_layout_of(candidates, question, number)
-
     for spot in demand.spots.iter() {
       invariant is_layout_of(candidates, question, number)
       invariant every at, candidate in candidates {

@@ -102,11 +102,7 @@ fn bits_within(times: [Int], target: Int) -> u64 {
   claim every at, time in times { time > target or (result >> at) & 1 == 1 }
 
   var bits: u64 = 0
-  for at, time in times {
-    invariant every done in 0..at { times[done] > target or (bits >> done) & 1 == 1 }
-
-    bits |= u64(Int(time <= target)) << at
-  }
+  for at, time in times { bits |= u64(Int(time <= target)) << at }
 
   bits
 }

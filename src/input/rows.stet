@@ -40,7 +40,6 @@ fn find_columns(file: File, header: [Text], line: Int) -> List<Int> {
       fail Mistake { file, line: none, message: `the header row has no "` + column.name + `"` }
     }
 
-    prove at == position_of(bytes_of(header), column.name)
     positions.push(at)
   }
 

@@ -40,7 +40,6 @@ fn parse_roads(text: Str, numbers: Map<Text, Size>) -> List<Road> {
   var roads = List<Road>(), rows = Rows.new(:roads, text)
   spec all = records(text, ["from", "to", "minutes"])
   while rows.next() is some(row) {
-    invariant rows.lines.file == :roads
     invariant roads.size <= all.size and rows.remaining() == all[roads.size..]
     invariant are_roads(roads, numbers.keys(), all[..roads.size])  // Each row so far is a road.
 

@@ -32,13 +32,6 @@ proof fn members_fit(question: Question, candidates: [Candidate], needs: [Size],
   claim every member in members {
     offers(candidates, member, trucks_at(members, member.spot), needs)
   }
-
-  prove every spot in team { candidate_at(candidates, spot).spot == spot }
-  prove every at, member in members {
-    offers(candidates, member, trucks_at(members, member.spot), needs)
-  } by {
-    prove trucks_at(members, team[at]) == team.count_of(team[at])
-  }
 }
 
 proof fn members_reach(question: Question, candidates: [Candidate], team: [Size], number: Int) {
@@ -46,10 +39,6 @@ proof fn members_reach(question: Question, candidates: [Candidate], team: [Size]
   require 0 <= number < question.demands.size
   claim members_of(candidates, team).count(member => member.reach.has(number))
     >= trucks_in(team, question.demands[number].spots)
-
-  prove every spot in team {
-    if question.demands[number].spots.has(spot) { candidate_at(candidates, spot).reach.has(number) }
-  }
 }
 
 proof fn layout_loses_no_team(
